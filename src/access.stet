@@ -1,0 +1,49 @@
+// Who is calling, and which rows they may reach. A statement can only name a table through one of
+// these functions.
+
+import json { Json }
+import keys
+import sql { Row }
+import server/auth
+import server/http { Staff }
+import server/tables
+
+// ## Callers
+
+// What an account may do. These are in order of rank, since the library knows each by its number.
+pub type Access = register | worker | supervisor | manager
+pub Access is Json
+pub Access is Row
+
+pub type Manager = Staff<Text>
+
+// The first migration adds this account, which is a manager.
+const admin_id = 1
+
+data TokenOwner is Row { id: Int, access: Access }
+
+// The admin's token is a setting. Every other is stored, as its hash.
+pub fn sign_in(request: http.SignInRequest, admin_token: keys.Key) -> auth.SignIn<Text> {
+  proof = auth.verify_key("ADMIN_TOKEN", request.bearer(), admin_token) catch e {
+    return auth.key_unavailable(e)
+  }
+
+  if proof is not none {
+    return auth.by_proof_lookup(proof, _ => :found("{admin_id}", Int(Access.manager)))
+  }
+
+  auth.by_hash(request.bearer(), hash => {
+    owner = Accounts.whole().find_by_token<TokenOwner>("token_hash", hash) else return :unknown
+    :found("{owner.id}", Int(owner.access))
+  })
+}
+
+// ## Accounts
+
+pub type Accounts {}
+Accounts is tables.Shared { name = "account" }
+
+// The admin's account is left out, since ADMIN_TOKEN is the only way into it.
+pub fn accounts_to_manage(_: Manager) -> sql.Writable<Accounts, sql.Everyone> {
+  Accounts.rows().where("id <> {admin_id}")
+}
