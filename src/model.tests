@@ -1,0 +1,77 @@
+// A slow, plain version of the rules, written from SPEC.md and NOTES.md. It looks at each tip by
+// itself, and knows nothing of stretches. It borrows only the rounding, which has its own proof.
+import random
+import ./roster { AccountId, Agreement, PlaceId, Role, Roster, Weights }
+import ./samples { agreed, fryer, grill, minute, north, south, supplied, works }
+import ./span { Span }
+import ./split { TipCents, Weight }
+import ./stretch { Tip }
+
+pub data Match { roster: Roster, tips: List<(PlaceId, Tip)> }
+
+// A few people and places in a few minutes, so that overlaps, gaps and ties are common.
+pub fn random_match(seed: Int, workers: [AccountId]) -> Match {
+  var rng = random.new(seed), roster = Roster { assignments: [], supplies: [], agreements: [] }
+  for _ in 0..12 {
+    (worker, place) = (workers[rng.below(workers.size)], [north, south, grill, fryer][rng.below(4)])
+    from = rng.below(12)
+    to = if rng.chance(0.2) { none } else { some(from + 1 + rng.below(8)) }
+    roster.assignments.push(works(worker, place, Role.all[rng.below(Role.all.size)], from, to))
+  }
+
+  for stand in [north, south] {
+    change = 3 + rng.below(8)
+    roster.supplies.push(supplied(stand, [grill, fryer][rng.below(2)], rng.below(3), change))
+    roster.supplies.push(supplied(stand, [grill, fryer][rng.below(2)], change + rng.below(2), none))
+  }
+
+  for id, from in [rng.below(3), rng.below(12), rng.below(12)] {
+    [cashier, runner, cook, prep] = [rng.below(4), rng.below(4), rng.below(4), rng.below(4)]
+    roster.agreements.push(agreed(id, from, Weights { cashier, runner, cook, prep }))
+  }
+
+  tips = List.filled_by(30, i => {
+    cents: TipCents = 1 + rng.below(500)
+    ([north, south][rng.below(2)], Tip { id: i + 1, ordered_at: minute(rng.below(16)), cents })
+  })
+
+  Match { roster, tips }
+}
+
+fn is_on(span: Span, at: Moment) -> Bool { span.starts_at <= at < (span.ends_at else at + 1s) }
+
+fn weight_of(roster: Roster, worker: AccountId, stand: PlaceId, at: Moment) -> Weight {
+  in_order = roster.agreements.sorted_by(each => each.id).sorted_by(each => each.starts_at)
+  agreement: Agreement = in_order.last_where(each => each.starts_at <= at) else return 0
+
+  var best: Weight = 0
+  for job in roster.assignments.filter(job => job.worker_id == worker and is_on(job.span, at)) {
+    weight = match job.role {
+      :supervisor => return 0
+      :cashier => agreement.weights.cashier
+      :runner => agreement.weights.runner
+      :cook => agreement.weights.cook
+      :prep => agreement.weights.prep
+    }
+
+    supplies_it = roster.supplies.any(supply => {
+      supply.kitchen_id == job.place_id and supply.stand_id == stand and is_on(supply.span, at)
+    })
+
+    if job.place_id == stand or supplies_it { best = max(best, weight) }
+  }
+
+  best
+}
+
+// Each worker's cents, for workers in order of id. Whatever is left over is the pool's.
+pub fn Match.earnings(self, workers: [AccountId], period: Span) -> List<Int> {
+  var earned = List.filled(workers.size, 0)
+  for (stand, tip) in @tips {
+    weights = workers.map(worker => weight_of(@roster, worker, stand, tip.ordered_at))
+    if not is_on(period, tip.ordered_at) or weights.all(weight => weight == 0) { continue }
+    for i, share in split.by_weight(tip.cents, weights, u64(tip.id)) { earned[i] += share }
+  }
+
+  earned
+}
