@@ -7,6 +7,7 @@ import sql { Row }
 import server/auth
 import server/http { Staff }
 import server/tables
+import server/verbs
 
 // ## Callers
 
@@ -15,7 +16,14 @@ pub type Access = register | worker | supervisor | manager
 pub Access is Json
 pub Access is Row
 
+// Each of these also admits the ranks above it.
+pub type Worker = verbs.HasRole<Text, worker_rank>
+pub type Supervisor = verbs.HasRole<Text, supervisor_rank>
 pub type Manager = Staff<Text>
+
+const worker_rank = 1
+const supervisor_rank = 2
+expect worker_rank == Int(Access.worker) and supervisor_rank == Int(Access.supervisor)
 
 // The first migration adds this account, which is a manager.
 const admin_id = 1
@@ -42,6 +50,8 @@ pub fn sign_in(request: http.SignInRequest, admin_token: keys.Key) -> auth.SignI
 
 pub type Accounts {}
 Accounts is tables.Shared { name = "account" }
+
+pub fn accounts(_: Supervisor) -> sql.Rows<Accounts> { Accounts.rows().read_only() }
 
 // The admin's account is left out, since ADMIN_TOKEN is the only way into it.
 pub fn accounts_to_manage(_: Manager) -> sql.Writable<Accounts, sql.Everyone> {

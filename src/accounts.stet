@@ -1,23 +1,49 @@
-// Managers add the accounts of people and registers.
+// Managers add the accounts of people and registers, and hand out their tokens.
 import json { Json }
 import sql { Row }
-import server/db { Tx }
+import server/auth
+import server/db { Page, Tx }
 import server/http { Created }
 import server/row
 import server/verbs { Verbs }
-import ./access { Access, Manager }
+import ./access { Access, Manager, Supervisor }
+import ./api { Added, Name, Paging }
+import ./roster { AccountId }
 
-pub fn add_routes(edit router: http.Router<Text>) { router.change("POST /accounts", add_account) }
+pub fn add_routes(edit router: http.Router<Text>) {
+  router.read("GET /accounts", list_accounts)
+  router.change("POST /accounts", add_account)
 
-pub type Name = Text
-  where not it.is_blank() and it.char_count() <= 100, "must have 1 to 100 characters"
+  // A token is never stored, so a retry can't be sent the same one. It gets a new one.
+  router.change("POST /accounts/:id/token", replace_token, key: :ignored)
+  router.change("DELETE /accounts/:id/token", revoke_token)
+}
+
+data Account is Json, Row { id: AccountId, name: Text, access: Access }
+
+fn list_accounts(supervisor: Supervisor, paging: Paging) -> Page<Account> {
+  db.page<Account>(access.accounts(supervisor), "id", paging.page())
+}
 
 data NewAccount is Json { name: Name, access: Access }
-data Added is Json, Row { id: Int }
 
 fn add_account(manager: Manager, edit tx: Tx, new: NewAccount) -> Created<Added> {
   Created(row.required(tx.execute_one<Added>("""
     insert into {access.accounts_to_manage(manager)} (name, access)
     values ({new.name}, {new.access}) returning *
     """)))
+}
+
+// The account's last token stops working.
+fn replace_token(manager: Manager, edit tx: Tx, id: AccountId) -> http.Response {
+  token = auth.new_token()
+  accounts = access.accounts_to_manage(manager)
+  tx.must_change("update {accounts} set token_hash = {token.hash} where id = {id}")
+  http.json_with_token(201, "token", token)
+}
+
+// The account stays, since someone who has left may still be owed their shares.
+fn revoke_token(manager: Manager, edit tx: Tx, id: AccountId) {
+  accounts = access.accounts_to_manage(manager)
+  tx.must_change("update {accounts} set token_hash = null where id = {id}")
 }

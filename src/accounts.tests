@@ -1,6 +1,6 @@
 import keys
 import server/scenarios { anonymous }
-import ./scene { admin, with_server }
+import ./scene { admin, hire, with_server }
 
 with scenarios, Keys, keys.KeyChecks = scene.fake_keys()
 
@@ -11,5 +11,25 @@ test "the admin adds an account, and a stranger can't" {
     expect admin().post("/accounts", ann).int_at("id") == 2
     expect admin().post("/accounts", `{"name":" ","access":"worker"}`).status() == 400
     expect admin().post("/accounts", `{"name":"Bo"}`).status() == 400
+  })
+}
+
+test "a token works until it's replaced or revoked" {
+  with_server(() => {
+    sue = hire("sue", :supervisor)
+    expect sue.client.get("/accounts").text_at("items.1.name") == "sue"
+
+    renewed = scene.with_token("sue", admin().post("/accounts/{sue.id}/token", "").text_at("token"))
+    expect sue.client.get("/accounts").status() == 401
+    expect renewed.get("/accounts").status() == 200
+
+    expect admin().delete("/accounts/{sue.id}/token").status() == 204
+    expect renewed.get("/accounts").status() == 401
+  })
+}
+
+test "no manager can get a token for the admin's account" {
+  with_server(() => {
+    expect hire("max", :manager).client.post("/accounts/1/token", "").status() == 404
   })
 }

@@ -19,7 +19,13 @@ pub fn minutes(from: Int, to: Int?) -> Span {
   Span { starts_at: minute(from), ends_at: to.map(n => minute(n)) }
 }
 
-pub fn works(worker_id: AccountId, place_id: PlaceId, role: Role, from: Int, to: Int?) -> Assignment {
+pub fn works(
+  worker_id: AccountId,
+  place_id: PlaceId,
+  role: Role,
+  from: Int,
+  to: Int?,
+) -> Assignment {
   Assignment { id: 0, worker_id, place_id, role, span: minutes(from, to) }
 }
 

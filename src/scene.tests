@@ -1,9 +1,11 @@
 // Helpers for the tests that run the real server beside an empty database, on a simulated network
 // and clock.
+import json
 import keys { FakeKeys }
 import server/db { Schema }
 import server/scenarios { TestClient, as_user }
 import server/test_db
+import ./access { Access }
 import ./database
 import ./main as server
 
@@ -21,3 +23,14 @@ pub fn with_token(name: Str, token: Str) -> TestClient {
 }
 
 pub fn admin() -> TestClient { with_token("admin", admin_token) }
+
+pub data Person { id: Int, client: TestClient }
+
+pub fn hire(name: Str, rank: Access) -> Person {
+  add_account(name, json.object().put("name", name).put("access", rank).finish())
+}
+
+fn add_account(name: Str, body: Str) -> Person {
+  id = admin().post("/accounts", body).int_at("id")
+  Person { id, client: with_token(name, admin().post("/accounts/{id}/token", "").text_at("token")) }
+}

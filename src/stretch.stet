@@ -31,9 +31,8 @@ pub type Stretch {
 
 // Returns a stretch with no tips yet, and with the crew that the roster has at its start.
 pub fn Stretch.new(roster: Roster, stand: PlaceId, span: Span) -> Stretch {
-  weights = roster.weights_at(span.starts_at) else {
-    return Stretch { span, crew: [], pool_reason: :no_agreement, shares: [] }
-  }
+  weights = roster.weights_at(span.starts_at)
+    else return Stretch { span, crew: [], pool_reason: :no_agreement, shares: [] }
 
   crew = roster.crew(stand, span.starts_at, weights)
   pool_reason: PoolReason? = if crew.is_empty() { :nobody_eligible } else { none }
@@ -53,7 +52,9 @@ pub fn Stretch.add(edit self, tip: Tip) {
 
   parts = split.by_weight(tip.cents, @crew.map(member => member.weight), seed: u64(tip.id))
   for at, part in parts {
-    invariant @shares.size == parts.size and @shares.sum() == (old @shares).sum() + parts[..at].sum()
+    invariant @shares.size == parts.size
+      and @shares.sum() == (old @shares).sum() + parts[..at].sum()
+
     @shares[at] += part
   }
 }

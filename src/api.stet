@@ -1,0 +1,14 @@
+// What the requests and replies of several routes have in common.
+import json { Json }
+import sql { Row }
+import server/owned
+
+pub type Name = Text
+  where not it.is_blank() and it.char_count() <= 100, "must have 1 to 100 characters"
+
+// A list's `after` and `limit`, from the query string.
+pub type Paging = owned.Wanted<200>
+
+pub data Added { id: Int }
+pub Added is Json
+pub Added is Row
