@@ -57,3 +57,15 @@ pub fn accounts(_: Supervisor) -> sql.Rows<Accounts> { Accounts.rows().read_only
 pub fn accounts_to_manage(_: Manager) -> sql.Writable<Accounts, sql.Everyone> {
   Accounts.rows().where("id <> {admin_id}")
 }
+
+// ## Places
+
+pub type Places {}
+
+Places is tables.Shared {
+  name = "place"
+  fixed = ["kind"]
+}
+
+pub fn places() -> sql.Rows<Places> { Places.rows().read_only() }
+pub fn places_to_manage(_: Manager) -> sql.Writable<Places, sql.Everyone> { Places.rows() }

@@ -22,5 +22,14 @@ pub Migrations is db.Schema {
         insert into account (name, access) values ('admin', 'manager')
         """,
     ),
+    db.step(
+      "create_place",
+      """
+        create table place (
+          id bigserial primary key,
+          name text not null unique,
+          kind text not null check (kind in ('stand', 'kitchen')))
+        """,
+    ),
   ]
 }
