@@ -69,3 +69,14 @@ Places is tables.Shared {
 
 pub fn places() -> sql.Rows<Places> { Places.rows().read_only() }
 pub fn places_to_manage(_: Manager) -> sql.Writable<Places, sql.Everyone> { Places.rows() }
+
+// ## The roster
+
+pub type Supplies {}
+
+Supplies is tables.Shared {
+  name = "supply"
+  fixed = ["stand_id", "kitchen_id"]
+}
+
+pub fn supplies(_: Supervisor) -> sql.Writable<Supplies, sql.Everyone> { Supplies.rows() }

@@ -31,5 +31,22 @@ pub Migrations is db.Schema {
           kind text not null check (kind in ('stand', 'kitchen')))
         """,
     ),
+    // The constraint compares stands as ranges of one id, so that it needs no extension.
+    db.step(
+      "create_supply",
+      """
+        create table supply (
+          id bigserial primary key,
+          stand_id bigint not null references place,
+          kitchen_id bigint not null references place,
+          starts_at timestamptz not null,
+          ends_at timestamptz,
+          during tstzrange not null generated always as (tstzrange(starts_at, ends_at)) stored,
+          constraint one_kitchen_at_a_time
+            exclude using gist (int8range(stand_id, stand_id, '[]') with =, during with &&));
+        create index supply_by_stand on supply (stand_id);
+        create index supply_by_kitchen on supply (kitchen_id)
+        """,
+    ),
   ]
 }

@@ -10,17 +10,17 @@ pub type Ledger { pub readonly stand: PlaceId, pub readonly stretches: List<Stre
 pub fn Ledger.new(roster: Roster, stand: PlaceId, period: Span) -> Ledger {
   // `current` has only the assignments that are under way, so that a season's ledger doesn't search
   // all of the season's assignments for each stretch.
-  by_start = roster.assignments.sorted_by(job => job.span.starts_at)
+  by_start = roster.assignments.sorted_by(job => job.span().starts_at)
   var current = Roster { assignments: [], supplies: roster.supplies, agreements: roster.agreements }
   var started = 0, stretches = List<Stretch>()
 
   for at in possible_starts(roster, period) {
-    while by_start.get(started) is some(job) and job.span.starts_at <= at {
+    while by_start.get(started) is some(job) and job.span().starts_at <= at {
       current.assignments.push(job)
       started += 1
     }
 
-    current.assignments.retain(job => not job.span.is_over_by(at))
+    current.assignments.retain(job => not job.span().is_over_by(at))
 
     next = Stretch(current, stand, Span { starts_at: at, ends_at: period.ends_at })
     if edit stretches.last() is some(last) {
@@ -38,7 +38,8 @@ pub fn Ledger.new(roster: Roster, stand: PlaceId, period: Span) -> Ledger {
 fn possible_starts(roster: Roster, period: Span) -> List<Moment> {
   var moments = roster.agreements.map(agreement => agreement.starts_at)
   moments.push(period.starts_at)
-  for span in roster.assignments.map(job => job.span) + roster.supplies.map(supply => supply.span) {
+  for span in roster.assignments.map(job => job.span())
+      + roster.supplies.map(supply => supply.span()) {
     moments.push(span.starts_at)
     if span.ends_at is some(end) { moments.push(end) }
   }

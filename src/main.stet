@@ -10,12 +10,15 @@ import server/db { Db }
 import server/http
 import ./access { Access }
 import ./accounts
+import ./api
 import ./database
+import ./supplies
 import ./places
 
 fn add_routes(edit router: http.Router<Text>) {
   accounts.add_routes(edit router)
   places.add_routes(edit router)
+  supplies.add_routes(edit router)
   router.health("/healthz", () => true)
 }
 
@@ -49,7 +52,7 @@ pub fn main() {
         port,
         http_config,
         request => access.sign_in(request, admin_token),
-        http.json_errors,
+        api.error_reply,
         add_routes,
       )
     }

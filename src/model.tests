@@ -45,7 +45,7 @@ fn weight_of(roster: Roster, worker: AccountId, stand: PlaceId, at: Moment) -> W
   agreement: Agreement = in_order.last_where(each => each.starts_at <= at) else return 0
 
   var best: Weight = 0
-  for job in roster.assignments.filter(job => job.worker_id == worker and is_on(job.span, at)) {
+  for job in roster.assignments.filter(job => job.worker_id == worker and is_on(job.span(), at)) {
     weight = match job.role {
       :supervisor => return 0
       :cashier => agreement.weights.cashier
@@ -55,7 +55,7 @@ fn weight_of(roster: Roster, worker: AccountId, stand: PlaceId, at: Moment) -> W
     }
 
     supplies_it = roster.supplies.any(supply => {
-      supply.kitchen_id == job.place_id and supply.stand_id == stand and is_on(supply.span, at)
+      supply.kitchen_id == job.place_id and supply.stand_id == stand and is_on(supply.span(), at)
     })
 
     if job.place_id == stand or supplies_it { best = max(best, weight) }

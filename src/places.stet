@@ -34,3 +34,17 @@ fn add_place(manager: Manager, edit tx: Tx, new: NewPlace) -> Created<Added> {
 
   Created(added else fail error.conflict("another place has that name", code: "name_taken"))
 }
+
+pub fn kind_of(edit tx: Tx, id: PlaceId) -> Kind? { tx.find<Place>(access.places(), id)?.kind }
+
+pub fn check_stand(edit tx: Tx, id: PlaceId) {
+  if kind_of(edit tx, id) != :stand {
+    fail error.bad_request("no stand has that id", code: "no_such_stand")
+  }
+}
+
+pub fn check_kitchen(edit tx: Tx, id: PlaceId) {
+  if kind_of(edit tx, id) != :kitchen {
+    fail error.bad_request("no kitchen has that id", code: "no_such_kitchen")
+  }
+}

@@ -32,8 +32,29 @@ fn Weights.for_role(self, role: Role) -> Weight {
   }
 }
 
-pub data Assignment { id: Int, worker_id: AccountId, place_id: PlaceId, role: Role, span: Span }
-pub data Supply { id: Int, stand_id: PlaceId, kitchen_id: PlaceId, span: Span }
+pub data Assignment {
+  id: Int,
+  worker_id: AccountId,
+  place_id: PlaceId,
+  role: Role,
+  starts_at: Moment,
+  ends_at: Moment?,
+}
+
+pub fn Assignment.span(self) -> Span { Span { starts_at: @starts_at, ends_at: @ends_at } }
+
+pub data Supply {
+  id: Int,
+  stand_id: PlaceId,
+  kitchen_id: PlaceId,
+  starts_at: Moment,
+  ends_at: Moment?,
+}
+
+pub Supply is Json { writes_null = true }
+pub Supply is Row
+
+pub fn Supply.span(self) -> Span { Span { starts_at: @starts_at, ends_at: @ends_at } }
 
 // An agreement lasts until the next one starts.
 pub data Agreement { id: Int, starts_at: Moment, weights: Weights }
@@ -78,15 +99,15 @@ pub fn Roster.crew(self, stand: PlaceId, at: Moment, weights: Weights) -> List<M
     }
   }
 
-  supplies = @supplies.filter(supply => supply.stand_id == stand and supply.span.has(at))
-  supervising = @assignments.filter(job => job.role == :supervisor and job.span.has(at))
+  supplies = @supplies.filter(supply => supply.stand_id == stand and supply.span().has(at))
+  supervising = @assignments.filter(job => job.role == :supervisor and job.span().has(at))
 
   var members = List<Member>()
   for job in @assignments {
     weight = weights.for_role(job.role)
     is_here = job.place_id == stand or supplies.any(supply => supply.kitchen_id == job.place_id)
     is_supervisor = supervising.any(other => other.worker_id == job.worker_id)
-    if job.span.has(at) and is_here and not is_supervisor and weight > 0 {
+    if job.span().has(at) and is_here and not is_supervisor and weight > 0 {
       add_once(edit members, Member { worker_id: job.worker_id, role: job.role, weight })
     }
   }
@@ -111,17 +132,17 @@ spec fn is_during(span: Span, at: Moment) -> Bool {
 
 spec fn Roster.supervises(self, worker: AccountId, at: Moment) -> Bool {
   any job in @assignments {
-    job.worker_id == worker and job.role == :supervisor and is_during(job.span, at)
+    job.worker_id == worker and job.role == :supervisor and is_during(job.span(), at)
   }
 }
 
 // The job is at the stand's counter, or in a kitchen that supplies the stand at that moment.
 spec fn Roster.serves(self, job: Assignment, stand: PlaceId, at: Moment) -> Bool {
   is_supplier = any supply in @supplies {
-    supply.stand_id == stand and supply.kitchen_id == job.place_id and is_during(supply.span, at)
+    supply.stand_id == stand and supply.kitchen_id == job.place_id and is_during(supply.span(), at)
   }
 
-  is_during(job.span, at) and (job.place_id == stand or is_supplier)
+  is_during(job.span(), at) and (job.place_id == stand or is_supplier)
 }
 
 spec fn Roster.is_earned(

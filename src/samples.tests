@@ -1,4 +1,4 @@
-// A small stadium, for the tests that need no server. Times are in minutes.
+// A small stadium, for tests. Times are in minutes after the kickoff.
 import ./roster { AccountId, Agreement, Assignment, PlaceId, Role, Supply, Weights }
 import ./span { Span }
 
@@ -13,10 +13,13 @@ pub const fryer = PlaceId(4)
 
 pub const usual_weights = Weights { cashier: 3, runner: 1, cook: 2, prep: 0 }
 
-pub fn minute(n: Int) -> Moment { Moment.from_seconds(n * 60) }
+// 15:00 UTC on 2027-02-28, which is the day before a scene begins.
+const kickoff = Moment.from_seconds(1_803_826_800)
+
+pub fn minute(n: Int) -> Moment { kickoff + 1m * n }
 
 pub fn minutes(from: Int, to: Int?) -> Span {
-  Span { starts_at: minute(from), ends_at: to.map(n => minute(n)) }
+  Span { starts_at: minute(from), ends_at: to.map(minute) }
 }
 
 pub fn works(
@@ -26,11 +29,11 @@ pub fn works(
   from: Int,
   to: Int?,
 ) -> Assignment {
-  Assignment { id: 0, worker_id, place_id, role, span: minutes(from, to) }
+  Assignment { id: 0, worker_id, place_id, role, starts_at: minute(from), ends_at: to.map(minute) }
 }
 
 pub fn supplied(stand_id: PlaceId, kitchen_id: PlaceId, from: Int, to: Int?) -> Supply {
-  Supply { id: 0, stand_id, kitchen_id, span: minutes(from, to) }
+  Supply { id: 0, stand_id, kitchen_id, starts_at: minute(from), ends_at: to.map(minute) }
 }
 
 pub fn agreed(id: Int, from: Int, weights: Weights = usual_weights) -> Agreement {

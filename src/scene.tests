@@ -3,11 +3,13 @@
 import json
 import keys { FakeKeys }
 import server/db { Schema }
-import server/scenarios { TestClient, as_user }
+import server/scenarios { Reply, TestClient, as_user }
 import server/test_db
 import ./access { Access }
 import ./database
 import ./main as server
+import ./roster { PlaceId }
+import ./samples { fryer, grill, minute, north, south }
 
 const admin_token: Str = "the admin's token for tests"
 
@@ -33,4 +35,28 @@ pub fn hire(name: Str, rank: Access) -> Person {
 fn add_account(name: Str, body: Str) -> Person {
   id = admin().post("/accounts", body).int_at("id")
   Person { id, client: with_token(name, admin().post("/accounts/{id}/token", "").text_at("token")) }
+}
+
+// Starts the server with the stands and kitchens of samples.tests.
+pub fn with_stadium(scene: fn()) {
+  with_server(() => {
+    for (id, kind) in [(north, "stand"), (south, "stand"), (grill, "kitchen"), (fryer, "kitchen")] {
+      body = json.object().put("name", "{kind} {Int(id)}").put("kind", kind).finish()
+      expect admin().post("/places", body).int_at("id") == Int(id)
+    }
+
+    scene()
+  })
+}
+
+data NewSupply is json.Json {
+  stand_id: PlaceId,
+  kitchen_id: PlaceId,
+  starts_at: Moment,
+  ends_at: Moment?,
+}
+
+pub fn supply(stand_id: PlaceId, kitchen_id: PlaceId, from: Int, to: Int?) -> Reply {
+  new = NewSupply { stand_id, kitchen_id, starts_at: minute(from), ends_at: to.map(minute) }
+  admin().post("/supplies", json.encode(new))
 }
