@@ -5,9 +5,10 @@ import json { Json }
 import keys
 import sql { Row }
 import server/auth
-import server/http { Staff }
+import server/http { SignedIn }
 import server/tables
 import server/verbs
+import ./roster { AccountId }
 
 // ## Callers
 
@@ -19,11 +20,15 @@ pub Access is Row
 // Each of these also admits the ranks above it.
 pub type Worker = verbs.HasRole<Text, worker_rank>
 pub type Supervisor = verbs.HasRole<Text, supervisor_rank>
-pub type Manager = Staff<Text>
+pub type Manager = verbs.HasRole<Text, manager_rank>
 
 const worker_rank = 1
 const supervisor_rank = 2
-expect worker_rank == Int(Access.worker) and supervisor_rank == Int(Access.supervisor)
+const manager_rank = 3
+
+expect worker_rank == Int(Access.worker)
+expect supervisor_rank == Int(Access.supervisor)
+expect manager_rank == Int(Access.manager)
 
 // The first migration adds this account, which is a manager.
 const admin_id = 1
@@ -44,6 +49,10 @@ pub fn sign_in(request: http.SignInRequest, admin_token: keys.Key) -> auth.SignI
     owner = Accounts.whole().find_by_token<TokenOwner>("token_hash", hash) else return :unknown
     :found("{owner.id}", Int(owner.access))
   })
+}
+
+pub fn id_of(caller: SignedIn<Text>) -> AccountId {
+  AccountId(caller.id.to_int() else panic("sign_in names each caller by their account's id"))
 }
 
 // ## Accounts
@@ -80,3 +89,12 @@ Supplies is tables.Shared {
 }
 
 pub fn supplies(_: Supervisor) -> sql.Writable<Supplies, sql.Everyone> { Supplies.rows() }
+
+pub type Agreements {}
+Agreements is tables.Shared { name = "agreement" }
+
+pub fn agreements() -> sql.Rows<Agreements> { Agreements.rows().read_only() }
+
+pub fn agreements_to_manage(_: Manager) -> sql.Writable<Agreements, sql.Everyone> {
+  Agreements.rows()
+}

@@ -48,5 +48,19 @@ pub Migrations is db.Schema {
         create index supply_by_kitchen on supply (kitchen_id)
         """,
     ),
+    db.step(
+      "create_agreement",
+      """
+        create table agreement (
+          id bigserial primary key,
+          starts_at timestamptz not null,
+          cashier int not null,
+          runner int not null,
+          cook int not null,
+          prep int not null,
+          recorded_by bigint not null references account,
+          recorded_at timestamptz not null default now())
+        """,
+    ),
   ]
 }

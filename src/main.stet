@@ -12,6 +12,7 @@ import ./access { Access }
 import ./accounts
 import ./api
 import ./database
+import ./agreements
 import ./supplies
 import ./places
 
@@ -19,6 +20,7 @@ fn add_routes(edit router: http.Router<Text>) {
   accounts.add_routes(edit router)
   places.add_routes(edit router)
   supplies.add_routes(edit router)
+  agreements.add_routes(edit router)
   router.health("/healthz", () => true)
 }
 

@@ -8,8 +8,8 @@ import server/test_db
 import ./access { Access }
 import ./database
 import ./main as server
-import ./roster { PlaceId }
-import ./samples { fryer, grill, minute, north, south }
+import ./roster { PlaceId, Weights }
+import ./samples { fryer, grill, minute, north, south, usual_weights }
 
 const admin_token: Str = "the admin's token for tests"
 
@@ -59,4 +59,9 @@ data NewSupply is json.Json {
 pub fn supply(stand_id: PlaceId, kitchen_id: PlaceId, from: Int, to: Int?) -> Reply {
   new = NewSupply { stand_id, kitchen_id, starts_at: minute(from), ends_at: to.map(minute) }
   admin().post("/supplies", json.encode(new))
+}
+
+pub fn agree(from: Int, weights: Weights = usual_weights) {
+  body = json.object().put("starts_at", minute(from)).put("weights", weights).finish()
+  expect admin().post("/agreements", body).status() == 201
 }

@@ -1,0 +1,30 @@
+// Managers record the agreed weight of each role. An agreement is never edited, only replaced.
+import json { Json }
+import server/db { Page, Tx }
+import server/http { Created }
+import server/row
+import server/verbs { Verbs }
+import ./access { Manager, Worker }
+import ./api { Paging, Time }
+import ./roster { Agreement, Weights }
+
+pub fn add_routes(edit router: http.Router<Text>) {
+  router.read("GET /agreements", list_agreements)
+  router.change("POST /agreements", add_agreement)
+}
+
+fn list_agreements(_: Worker, paging: Paging) -> Page<Agreement> {
+  db.page<Agreement>(access.agreements(), "id", paging.page())
+}
+
+data NewAgreement is Json { starts_at: Time, weights: Weights }
+
+fn add_agreement(manager: Manager, edit tx: Tx, new: NewAgreement) -> Created<Agreement> {
+  Weights { cashier, runner, cook, prep } = new.weights
+  recorded_by = access.id_of(manager.caller)
+  Created(row.required(tx.execute_one<Agreement>("""
+    insert into {access.agreements_to_manage(manager)}
+      (starts_at, cashier, runner, cook, prep, recorded_by)
+    values ({new.starts_at}, {cashier}, {runner}, {cook}, {prep}, {recorded_by}) returning *
+    """)))
+}
