@@ -5,6 +5,7 @@ import json { Json }
 import keys
 import sql { Row }
 import server/auth
+import server/db { Tx }
 import server/http { SignedIn }
 import server/tables
 import server/verbs
@@ -67,6 +68,11 @@ pub fn accounts_to_manage(_: Manager) -> sql.Writable<Accounts, sql.Everyone> {
   Accounts.rows().where("id <> {admin_id}")
 }
 
+pub fn is_person(edit tx: Tx, id: AccountId) -> Bool {
+  rank = tx.one<Access>("select access from {Accounts.rows()} where id = {id}") else return false
+  rank != :register
+}
+
 // ## Places
 
 pub type Places {}
@@ -97,4 +103,23 @@ pub fn agreements() -> sql.Rows<Agreements> { Agreements.rows().read_only() }
 
 pub fn agreements_to_manage(_: Manager) -> sql.Writable<Agreements, sql.Everyone> {
   Agreements.rows()
+}
+
+pub type Assignments {}
+
+Assignments is tables.Shared {
+  name = "assignment"
+  fixed = ["worker_id", "place_id", "role"]
+}
+
+// A worker sees their own, and the ranks above see everyone's.
+pub fn assignments_seen_by(worker: Worker) -> sql.Rows<Assignments> {
+  rows = Assignments.rows().read_only()
+  if worker.caller.role >= supervisor_rank { return rows }
+  rows.where("worker_id = {id_of(worker.caller)}")
+}
+
+// Nobody records or changes their own hours.
+pub fn assignments_edited_by(editor: AccountId) -> sql.Writable<Assignments, sql.Everyone> {
+  Assignments.rows().restrict_to("worker_id <> {editor}")
 }

@@ -62,5 +62,20 @@ pub Migrations is db.Schema {
           recorded_at timestamptz not null default now())
         """,
     ),
+    db.step(
+      "create_assignment",
+      """
+        create table assignment (
+          id bigserial primary key,
+          worker_id bigint not null references account,
+          place_id bigint not null references place,
+          role text not null,
+          starts_at timestamptz not null,
+          ends_at timestamptz,
+          during tstzrange not null generated always as (tstzrange(starts_at, ends_at)) stored);
+        create index assignment_by_worker on assignment (worker_id, id);
+        create index assignment_by_place on assignment (place_id, id)
+        """,
+    ),
   ]
 }

@@ -12,6 +12,7 @@ import ./access { Access }
 import ./accounts
 import ./api
 import ./database
+import ./assignments
 import ./agreements
 import ./supplies
 import ./places
@@ -21,6 +22,7 @@ fn add_routes(edit router: http.Router<Text>) {
   places.add_routes(edit router)
   supplies.add_routes(edit router)
   agreements.add_routes(edit router)
+  assignments.add_routes(edit router)
   router.health("/healthz", () => true)
 }
 

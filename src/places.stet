@@ -35,7 +35,13 @@ fn add_place(manager: Manager, edit tx: Tx, new: NewPlace) -> Created<Added> {
   Created(added else fail error.conflict("another place has that name", code: "name_taken"))
 }
 
-pub fn kind_of(edit tx: Tx, id: PlaceId) -> Kind? { tx.find<Place>(access.places(), id)?.kind }
+fn kind_of(edit tx: Tx, id: PlaceId) -> Kind? { tx.find<Place>(access.places(), id)?.kind }
+
+pub fn check_exists(edit tx: Tx, id: PlaceId) {
+  if kind_of(edit tx, id) is none {
+    fail error.bad_request("no place has that id", code: "no_such_place")
+  }
+}
 
 pub fn check_stand(edit tx: Tx, id: PlaceId) {
   if kind_of(edit tx, id) != :stand {

@@ -41,6 +41,9 @@ pub data Assignment {
   ends_at: Moment?,
 }
 
+pub Assignment is Json { writes_null = true }
+pub Assignment is Row
+
 pub fn Assignment.span(self) -> Span { Span { starts_at: @starts_at, ends_at: @ends_at } }
 
 pub data Supply {

@@ -8,7 +8,7 @@ import server/test_db
 import ./access { Access }
 import ./database
 import ./main as server
-import ./roster { PlaceId, Weights }
+import ./roster { AccountId, Assignment, PlaceId, Role, Weights }
 import ./samples { fryer, grill, minute, north, south, usual_weights }
 
 const admin_token: Str = "the admin's token for tests"
@@ -64,4 +64,23 @@ pub fn supply(stand_id: PlaceId, kitchen_id: PlaceId, from: Int, to: Int?) -> Re
 pub fn agree(from: Int, weights: Weights = usual_weights) {
   body = json.object().put("starts_at", minute(from)).put("weights", weights).finish()
   expect admin().post("/agreements", body).status() == 201
+}
+
+data NewAssignment is json.Json {
+  worker_id: AccountId,
+  place_id: PlaceId,
+  role: Role,
+  starts_at: Moment,
+  ends_at: Moment?,
+}
+
+pub fn record(supervisor: TestClient, job: Assignment) -> Reply {
+  Assignment { worker_id, place_id, role, starts_at, ends_at, .. } = job
+  new = NewAssignment { worker_id, place_id, role, starts_at, ends_at }
+  supervisor.post("/assignments", json.encode(new))
+}
+
+// Returns the assignment's id.
+pub fn assign(person: Person, place: PlaceId, role: Role, from: Int, to: Int?) -> Int {
+  record(admin(), samples.works(AccountId(person.id), place, role, from, to)).int_at("id")
 }

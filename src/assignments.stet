@@ -1,0 +1,55 @@
+// Supervisors record who works where, in which role, and when.
+import error
+import json { Json }
+import server/db { Page, Tx }
+import server/http { Created }
+import server/row
+import server/verbs { Verbs }
+import ./access { Supervisor, Worker }
+import ./api { Paging, Period, Time }
+import ./places
+import ./roster { AccountId, Assignment, PlaceId, Role }
+
+pub fn add_routes(edit router: http.Router<Text>) {
+  router.read("GET /assignments", list_assignments)
+  router.change("POST /assignments", add_assignment)
+}
+
+data Filter is http.Query { worker_id: AccountId?, place_id: PlaceId? }
+
+fn list_assignments(
+  worker: Worker,
+  filter: Filter,
+  period: Period,
+  paging: Paging,
+) -> Page<Assignment> {
+  span = period.span()
+  var rows = access.assignments_seen_by(worker)
+  rows = rows.where("during && tstzrange({span.starts_at}, {span.ends_at})")
+  if filter.worker_id is some(worker_id) { rows = rows.where("worker_id = {worker_id}") }
+  if filter.place_id is some(place_id) { rows = rows.where("place_id = {place_id}") }
+  db.page<Assignment>(rows, "id", paging.page())
+}
+
+data NewAssignment is Json {
+  worker_id: AccountId,
+  place_id: PlaceId,
+  role: Role,
+  starts_at: Time,
+  ends_at: Time?,
+}
+
+fn add_assignment(supervisor: Supervisor, edit tx: Tx, new: NewAssignment) -> Created<Assignment> {
+  span = api.nonempty_span(new.starts_at, new.ends_at)
+  places.check_exists(edit tx, new.place_id)
+  if not access.is_person(edit tx, new.worker_id) {
+    fail error.bad_request("no person has that id", code: "no_such_worker")
+  }
+
+  editor = access.id_of(supervisor.caller)
+  Created(row.required(tx.execute_one<Assignment>("""
+    insert into {access.assignments_edited_by(editor)} (worker_id, place_id, role, starts_at, ends_at)
+    values ({new.worker_id}, {new.place_id}, {new.role}, {span.starts_at}, {span.ends_at})
+    returning *
+    """)))
+}
