@@ -9,7 +9,7 @@ import server/db { Tx }
 import server/http { SignedIn }
 import server/tables
 import server/verbs
-import ./roster { AccountId }
+import ./roster { AccountId, Assignment }
 
 // ## Callers
 
@@ -122,4 +122,12 @@ pub fn assignments_seen_by(worker: Worker) -> sql.Rows<Assignments> {
 // Nobody records or changes their own hours.
 pub fn assignments_edited_by(editor: AccountId) -> sql.Writable<Assignments, sql.Everyone> {
   Assignments.rows().restrict_to("worker_id <> {editor}")
+}
+
+pub type Versions {}
+Versions is tables.Shared { name = "assignment_version" }
+
+// Whoever can reach an assignment can reach its history.
+pub fn versions_of(job: Assignment) -> sql.Writable<Versions, sql.Everyone> {
+  Versions.rows().restrict_to("assignment_id = {job.id}")
 }

@@ -7,12 +7,16 @@ import server/row
 import server/verbs { Verbs }
 import ./access { Supervisor, Worker }
 import ./api { Paging, Period, Time }
+import ./history
 import ./places
 import ./roster { AccountId, Assignment, PlaceId, Role }
+import ./span { Span }
 
 pub fn add_routes(edit router: http.Router<Text>) {
   router.read("GET /assignments", list_assignments)
   router.change("POST /assignments", add_assignment)
+  router.change("POST /assignments/:id/end", clock_out)
+  router.change("POST /assignments/:id/move", move_worker)
 }
 
 data Filter is http.Query { worker_id: AccountId?, place_id: PlaceId? }
@@ -40,16 +44,77 @@ data NewAssignment is Json {
 }
 
 fn add_assignment(supervisor: Supervisor, edit tx: Tx, new: NewAssignment) -> Created<Assignment> {
+  Created(insert(edit tx, access.id_of(supervisor.caller), new, "assigned"))
+}
+
+data ClockOut is Json { at: Time }
+
+fn clock_out(supervisor: Supervisor, edit tx: Tx, id: Int, request: ClockOut) -> Assignment {
+  editor = access.id_of(supervisor.caller)
+  job = lock(edit tx, editor, id)
+  set_times(edit tx, editor, job, cut_short(job, request.at), "clocked out")
+}
+
+data Move is Json { at: Time, place_id: PlaceId?, role: Role? }
+
+// Ends an assignment, and gives the rest of its time to a new one.
+fn move_worker(supervisor: Supervisor, edit tx: Tx, id: Int, move: Move) -> Created<Assignment> {
+  editor = access.id_of(supervisor.caller)
+  job = lock(edit tx, editor, id)
+  _ = set_times(edit tx, editor, job, cut_short(job, move.at), "moved")
+
+  rest = NewAssignment {
+    worker_id: job.worker_id,
+    place_id: move.place_id else job.place_id,
+    role: move.role else job.role,
+    starts_at: move.at,
+    ends_at: job.ends_at,
+  }
+
+  Created(insert(edit tx, editor, rest, "moved"))
+}
+
+fn cut_short(job: Assignment, at: Moment) -> Span {
+  if not job.span().has(at) {
+    fail error.conflict("the assignment doesn't include that time", code: "not_on_duty")
+  }
+
+  Span { starts_at: job.starts_at, ends_at: at }
+}
+
+fn insert(edit tx: Tx, editor: AccountId, new: NewAssignment, reason: Str) -> Assignment {
   span = api.nonempty_span(new.starts_at, new.ends_at)
   places.check_exists(edit tx, new.place_id)
   if not access.is_person(edit tx, new.worker_id) {
     fail error.bad_request("no person has that id", code: "no_such_worker")
   }
 
-  editor = access.id_of(supervisor.caller)
-  Created(row.required(tx.execute_one<Assignment>("""
-    insert into {access.assignments_edited_by(editor)} (worker_id, place_id, role, starts_at, ends_at)
+  rows = access.assignments_edited_by(editor)
+  job = row.required(tx.execute_one<Assignment>("""
+    insert into {rows} (worker_id, place_id, role, starts_at, ends_at)
     values ({new.worker_id}, {new.place_id}, {new.role}, {span.starts_at}, {span.ends_at})
     returning *
-    """)))
+    """))
+
+  history.record(edit tx, editor, job, reason)
+  job
+}
+
+pub fn lock(edit tx: Tx, editor: AccountId, id: Int) -> Assignment {
+  tx.find_for_update<Assignment>(access.assignments_edited_by(editor), id)
+    else fail error.not_found("that isn't an assignment of someone else's")
+}
+
+// `job` has to come from `lock`, in the same transaction.
+pub fn set_times(
+  edit tx: Tx,
+  editor: AccountId,
+  job: Assignment,
+  span: Span,
+  reason: Str,
+) -> Assignment {
+  changed = job.with_span(span)
+  tx.save(access.assignments_edited_by(editor), job, changed)
+  history.record(edit tx, editor, changed, reason)
+  changed
 }

@@ -1,4 +1,6 @@
+import json
 import keys
+import tasks
 import server/scenarios
 import ./samples { minute, north, south }
 import ./scene { admin, assign, hire, with_stadium }
@@ -41,5 +43,62 @@ test "an assignment needs a person, a place and a start before its end" {
     expect scene.record(admin(), no_worker).text_at("code") == "no_such_worker"
     expect scene.record(admin(), no_place).text_at("code") == "no_such_place"
     expect scene.record(admin(), Assignment { ..job, starts_at: minute(90) }).status() == 400
+  })
+}
+
+fn move_body(at: Int, place: PlaceId) -> Text {
+  json.object().put("at", minute(at)).put("place_id", place).finish()
+}
+
+test "a move gives the rest of an assignment to the new stand" {
+  with_stadium(() => {
+    (ann, sue) = (hire("ann", :worker), hire("sue", :supervisor))
+    id = assign(ann, north, :cashier, 0, 90)
+    expect sue.client.post("/assignments/{id}/move", move_body(30, PlaceId(99))).status() == 400
+    expect sue.client.post("/assignments/{id}/move", move_body(45, south)).status() == 201
+
+    jobs = json.decode<List<Assignment>>(ann.client.get("/assignments").json_at("items"))
+    expect jobs.map(job => (job.place_id, job.role, job.span()))
+      == [(north, :cashier, samples.minutes(0, 45)), (south, :cashier, samples.minutes(45, 90))]
+  })
+}
+
+test "when two supervisors move a worker at once, the worker ends up in one place" {
+  with_stadium(() => {
+    (ann, supervisors) =
+      (hire("ann", :worker), [hire("sue", :supervisor), hire("sam", :supervisor)])
+    path = "/assignments/{assign(ann, north, :cashier, 0, none)}/move"
+    statuses = tasks.map_index(2, i => {
+      supervisors[i].client.post(path, move_body(45, [south, samples.grill][i])).status()
+    })
+
+    expect statuses.sorted() == [201, 409]
+    expect ann.client.get("/assignments?from={minute(45)}").int_at("items.size") == 1
+  })
+}
+
+test "a worker can see who clocked them out, and other workers can't" {
+  with_stadium(() => {
+    (ann, bo, sue) = (hire("ann", :worker), hire("bo", :worker), hire("sue", :supervisor))
+    id = assign(ann, north, :cashier, 0, none)
+    ended = sue.client.post("/assignments/{id}/end", json.object().put("at", minute(90)).finish())
+    expect ended.text_at("ends_at") == "{minute(90)}"
+
+    versions = ann.client.get("/assignments/{id}/history")
+    expect versions.json_at("items.0.ends_at") == "null"
+    expect versions.text_at("items.1.reason") == "clocked out"
+    expect versions.int_at("items.1.recorded_by") == sue.id
+    expect bo.client.get("/assignments/{id}/history").status() == 404
+  })
+}
+
+test "a supervisor can't end their own supervising, or move themselves" {
+  with_stadium(() => {
+    sue = hire("sue", :supervisor)
+    id = assign(sue, north, :supervisor, 0, none)
+    body = json.object().put("at", minute(45)).finish()
+    for action in ["end", "move"] {
+      expect sue.client.post("/assignments/{id}/{action}", body).status() == 404
+    }
   })
 }

@@ -77,5 +77,19 @@ pub Migrations is db.Schema {
         create index assignment_by_place on assignment (place_id, id)
         """,
     ),
+    db.step(
+      "create_assignment_version",
+      """
+        create table assignment_version (
+          id bigserial primary key,
+          assignment_id bigint not null references assignment,
+          starts_at timestamptz not null,
+          ends_at timestamptz,
+          reason text not null,
+          recorded_by bigint not null references account,
+          recorded_at timestamptz not null default now());
+        create index version_by_assignment on assignment_version (assignment_id, id)
+        """,
+    ),
   ]
 }

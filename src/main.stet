@@ -12,6 +12,7 @@ import ./access { Access }
 import ./accounts
 import ./api
 import ./database
+import ./history
 import ./assignments
 import ./agreements
 import ./supplies
@@ -23,6 +24,7 @@ fn add_routes(edit router: http.Router<Text>) {
   supplies.add_routes(edit router)
   agreements.add_routes(edit router)
   assignments.add_routes(edit router)
+  history.add_routes(edit router)
   router.health("/healthz", () => true)
 }
 

@@ -46,6 +46,10 @@ pub Assignment is Row
 
 pub fn Assignment.span(self) -> Span { Span { starts_at: @starts_at, ends_at: @ends_at } }
 
+pub fn Assignment.with_span(self, span: Span) -> Assignment {
+  Assignment { ..self, starts_at: span.starts_at, ends_at: span.ends_at }
+}
+
 pub data Supply {
   id: Int,
   stand_id: PlaceId,

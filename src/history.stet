@@ -1,0 +1,38 @@
+// Every version of an assignment's times, and who recorded it. A worker can see their own.
+import error
+import json { Json }
+import sql { Row }
+import server/db { Page, Tx }
+import server/http
+import server/verbs { Verbs }
+import ./access { Worker }
+import ./api { Paging }
+import ./roster { AccountId, Assignment }
+
+pub fn add_routes(edit router: http.Router<Text>) {
+  router.query("GET /assignments/:id/history", list_versions)
+}
+
+data Version {
+  id: Int,
+  starts_at: Moment,
+  ends_at: Moment?,
+  reason: Text,
+  recorded_by: AccountId,
+  recorded_at: Moment,
+}
+
+Version is Json { writes_null = true }
+Version is Row
+
+fn list_versions(worker: Worker, edit tx: Tx, id: Int, paging: Paging) -> Page<Version> {
+  job = error.found(tx.find<Assignment>(access.assignments_seen_by(worker), id))
+  tx.page<Version>(access.versions_of(job), "id", paging.page())
+}
+
+pub fn record(edit tx: Tx, editor: AccountId, job: Assignment, reason: Str) {
+  tx.execute("""
+    insert into {access.versions_of(job)} (assignment_id, starts_at, ends_at, reason, recorded_by)
+    values ({job.id}, {job.starts_at}, {job.ends_at}, {reason}, {editor})
+    """)
+}
