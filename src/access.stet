@@ -1,6 +1,7 @@
 // Who is calling, and which rows they may reach. A statement can only name a table through one of
 // these functions.
 
+import error
 import json { Json }
 import keys
 import sql { Row }
@@ -9,7 +10,7 @@ import server/db { Tx }
 import server/http { SignedIn }
 import server/tables
 import server/verbs
-import ./roster { AccountId, Assignment }
+import ./roster { AccountId, Assignment, PlaceId }
 
 // ## Callers
 
@@ -30,6 +31,20 @@ const manager_rank = 3
 expect worker_rank == Int(Access.worker)
 expect supervisor_rank == Int(Access.supervisor)
 expect manager_rank == Int(Access.manager)
+
+// A register, which may only submit tips. No other rank may do that.
+pub check Register { pub id: AccountId, pub stand_id: PlaceId }
+
+pub Register is verbs.Caller<Text> {
+  checks = ["register"]
+  fn admit(take by: SignedIn<Text>, _given: (), edit tx: Tx) -> Register {
+    id = id_of(by)
+    stand_id = tx.one<PlaceId>(
+      "select stand_id from {Accounts.rows()} where id = {id} and stand_id is not null"
+    )
+    Register { id, stand_id: stand_id else fail error.forbidden("only a register submits tips") }
+  }
+}
 
 // The first migration adds this account, which is a manager.
 const admin_id = 1
@@ -130,4 +145,13 @@ Versions is tables.Shared { name = "assignment_version" }
 // Whoever can reach an assignment can reach its history.
 pub fn versions_of(job: Assignment) -> sql.Writable<Versions, sql.Everyone> {
   Versions.rows().restrict_to("assignment_id = {job.id}")
+}
+
+// ## Tips
+
+pub type Tips {}
+Tips is tables.Shared { name = "tip" }
+
+pub fn tips_of(register: Register) -> sql.Writable<Tips, sql.Everyone> {
+  Tips.rows().restrict_to("register_id = {register.id}")
 }

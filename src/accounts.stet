@@ -1,4 +1,5 @@
 // Managers add the accounts of people and registers, and hand out their tokens.
+import error
 import json { Json }
 import sql { Row }
 import server/auth
@@ -8,7 +9,8 @@ import server/row
 import server/verbs { Verbs }
 import ./access { Access, Manager, Supervisor }
 import ./api { Added, Name, Paging }
-import ./roster { AccountId }
+import ./places
+import ./roster { AccountId, PlaceId }
 
 pub fn add_routes(edit router: http.Router<Text>) {
   router.read("GET /accounts", list_accounts)
@@ -19,18 +21,23 @@ pub fn add_routes(edit router: http.Router<Text>) {
   router.change("DELETE /accounts/:id/token", revoke_token)
 }
 
-data Account is Json, Row { id: AccountId, name: Text, access: Access }
+data Account is Json, Row { id: AccountId, name: Text, access: Access, stand_id: PlaceId? }
 
 fn list_accounts(supervisor: Supervisor, paging: Paging) -> Page<Account> {
   db.page<Account>(access.accounts(supervisor), "id", paging.page())
 }
 
-data NewAccount is Json { name: Name, access: Access }
+data NewAccount is Json { name: Name, access: Access, stand_id: PlaceId? }
 
 fn add_account(manager: Manager, edit tx: Tx, new: NewAccount) -> Created<Added> {
+  if (new.access == :register) != (new.stand_id is not none) {
+    fail error.bad_request("a register needs a stand_id, and a person can't have one")
+  }
+
+  if new.stand_id is some(stand_id) { places.check_stand(edit tx, stand_id) }
   Created(row.required(tx.execute_one<Added>("""
-    insert into {access.accounts_to_manage(manager)} (name, access)
-    values ({new.name}, {new.access}) returning *
+    insert into {access.accounts_to_manage(manager)} (name, access, stand_id)
+    values ({new.name}, {new.access}, {new.stand_id}) returning *
     """)))
 }
 

@@ -1,5 +1,6 @@
 import keys
 import server/scenarios { anonymous }
+import ./samples
 import ./scene { admin, hire, with_server }
 
 with scenarios, Keys, keys.KeyChecks = scene.fake_keys()
@@ -31,5 +32,21 @@ test "a token works until it's replaced or revoked" {
 test "no manager can get a token for the admin's account" {
   with_server(() => {
     expect hire("max", :manager).client.post("/accounts/1/token", "").status() == 404
+  })
+}
+
+test "a register belongs to a stand, and isn't a person who can be assigned" {
+  scene.with_stadium(() => {
+    for body in [
+      `{"name":"Till","access":"register"}`,
+      `{"name":"Till in a kitchen","access":"register","stand_id":3}`,
+      `{"name":"Ann","access":"worker","stand_id":1}`,
+    ] {
+      expect admin().post("/accounts", body).status() == 400
+    }
+
+    id = admin().post("/accounts", `{"name":"Till","access":"register","stand_id":1}`).int_at("id")
+    job = samples.works(AccountId(id), samples.north, :cashier, 0, 90)
+    expect scene.record(admin(), job).text_at("code") == "no_such_worker"
   })
 }

@@ -91,5 +91,28 @@ pub Migrations is db.Schema {
         create index version_by_assignment on assignment_version (assignment_id, id)
         """,
     ),
+    db.step(
+      "give_registers_a_stand",
+      """
+        alter table account
+          add stand_id bigint references place,
+          add constraint register_has_stand check ((access = 'register') = (stand_id is not null))
+        """,
+    ),
+    db.step(
+      "create_tip",
+      """
+        create table tip (
+          id bigserial primary key,
+          register_id bigint not null references account,
+          order_id text not null,
+          stand_id bigint not null references place,
+          ordered_at timestamptz not null,
+          cents bigint not null check (cents > 0),
+          received_at timestamptz not null default now(),
+          constraint tipped_once unique (register_id, order_id));
+        create index tip_by_stand on tip (stand_id, ordered_at, id) include (cents)
+        """,
+    ),
   ]
 }

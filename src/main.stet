@@ -12,6 +12,7 @@ import ./access { Access }
 import ./accounts
 import ./api
 import ./database
+import ./tips
 import ./history
 import ./assignments
 import ./agreements
@@ -25,6 +26,7 @@ fn add_routes(edit router: http.Router<Text>) {
   agreements.add_routes(edit router)
   assignments.add_routes(edit router)
   history.add_routes(edit router)
+  tips.add_routes(edit router)
   router.health("/healthz", () => true)
 }
 

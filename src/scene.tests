@@ -84,3 +84,14 @@ pub fn record(supervisor: TestClient, job: Assignment) -> Reply {
 pub fn assign(person: Person, place: PlaceId, role: Role, from: Int, to: Int?) -> Int {
   record(admin(), samples.works(AccountId(person.id), place, role, from, to)).int_at("id")
 }
+
+pub fn add_register(stand: PlaceId) -> TestClient {
+  name = "register at {Int(stand)}"
+  body = json.object().put("name", name).put("access", "register").put("stand_id", stand).finish()
+  add_account(name, body).client
+}
+
+pub fn tip(register: TestClient, order_id: Str, at: Int, cents: Int) -> Reply {
+  order = json.object().put("order_id", order_id).put("ordered_at", minute(at))
+  register.post("/tips", order.put("cents", cents).finish())
+}
