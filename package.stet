@@ -8,3 +8,5 @@ limits src/main.stet
   // One file says which rows a statement can reach. Plain SQL can reach any (stet doc POSTGRES).
   only src/access may use server/tables
   nobody may use db.unchecked
+
+  only src/access, src/books may use src/access.supplies_during, src/access.assignments_during, src/access.tips_during

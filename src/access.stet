@@ -11,6 +11,7 @@ import server/http { SignedIn }
 import server/tables
 import server/verbs
 import ./roster { AccountId, Assignment, PlaceId }
+import ./span { Span }
 
 // ## Callers
 
@@ -154,4 +155,22 @@ Tips is tables.Shared { name = "tip" }
 
 pub fn tips_of(register: Register) -> sql.Writable<Tips, sql.Everyone> {
   Tips.rows().restrict_to("register_id = {register.id}")
+}
+
+// ## What shares are worked out from
+// One person's share depends on everyone's rows. package.stet lets only books.stet call these.
+
+pub fn supplies_during(period: Span) -> sql.Rows<Supplies> {
+  Supplies.rows().read_only().where("during && tstzrange({period.starts_at}, {period.ends_at})")
+}
+
+pub fn assignments_during(period: Span) -> sql.Rows<Assignments> {
+  Assignments.rows().read_only().where("during && tstzrange({period.starts_at}, {period.ends_at})")
+}
+
+pub fn tips_during(period: Span) -> sql.Rows<Tips> {
+  Tips.rows().read_only().where("""
+    ordered_at >= {period.starts_at}
+    and ordered_at < coalesce({period.ends_at}::timestamptz, 'infinity')
+    """)
 }

@@ -12,6 +12,7 @@ import ./access { Access }
 import ./accounts
 import ./api
 import ./database
+import ./statements
 import ./tips
 import ./history
 import ./assignments
@@ -27,6 +28,7 @@ fn add_routes(edit router: http.Router<Text>) {
   assignments.add_routes(edit router)
   history.add_routes(edit router)
   tips.add_routes(edit router)
+  statements.add_routes(edit router)
   router.health("/healthz", () => true)
 }
 

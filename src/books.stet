@@ -1,0 +1,86 @@
+// Reads rosters and tips into ledgers. Shares are never stored, so they can't fall behind the
+// roster, and every report gets them from here.
+import error
+import sql { Row }
+import server/db { Tx }
+import server/marks
+import server/slots
+import ./access
+import ./ledger { Ledger }
+import ./roster { AccountId, Agreement, Assignment, PlaceId, Roster, Supply }
+import ./span { Span }
+import ./stretch { Tip }
+
+// The rest of the database's connections are kept for registers and supervisors.
+const reports_at_once = 4
+
+// Runs a report on the data as it is at one moment, once it's the caller's turn.
+pub fn run_report<R>(report: marks.Snapshot<Tx, R, error.Error>) -> R {
+  slots.run_when_free(
+    "reports",
+    () => reports_at_once,
+    20s,
+    max_per_tenant: 1,
+    () => db.snapshot(report),
+  ) else fail error.unavailable("too many reports are waiting")
+}
+
+pub fn ledger(edit tx: Tx, stand: PlaceId, period: Span) -> Ledger {
+  var filled = Ledger(roster(edit tx, stand, period), stand, period)
+  each_tip(edit tx, stand, period, tip => filled.add(tip))
+  filled
+}
+
+// Returns all that decides who shares a stand's tips in a period. That includes any supervising
+// that its people do elsewhere.
+pub fn roster(edit tx: Tx, stand: PlaceId, period: Span) -> Roster {
+  supplies =
+    tx.all<Supply>("select * from {access.supplies_during(period)} where stand_id = {stand}")
+  places = Set.of(supplies.map(supply => supply.kitchen_id) + [stand])
+
+  rows = access.assignments_during(period)
+  here = tx.all<Assignment>("select * from {rows} where place_id = any({places})")
+  workers = Set.of(here.map(job => job.worker_id))
+  elsewhere = tx.all<Assignment>("""
+    select * from {rows}
+    where role = 'supervisor' and worker_id = any({workers}) and place_id <> all({places})
+    """)
+
+  agreements = tx.all<Agreement>("select * from {access.agreements()}")
+  Roster { assignments: here + elsewhere, supplies, agreements }
+}
+
+// Tips are read in batches, so a long period takes little memory and lets other requests run.
+pub fn each_tip(edit tx: Tx, stand: PlaceId, period: Span, visit: fn(Tip)) {
+  rows = access.tips_during(period).where("stand_id = {stand}")
+  var wanted = db.PageRequest { limit: 5000 }
+  loop {
+    batch = tx.page<Tip>(rows, "ordered_at, id", wanted)
+    for tip in batch.items { visit(tip) }
+    wanted.after = batch.next else return
+  }
+}
+
+pub data Posting { stand_id: PlaceId, span: Span }
+Posting is Row
+
+// Returns when a worker served each stand, at its counter or from a kitchen. One stand's postings
+// never overlap, even if the worker's assignments do, so no tip is in two of them.
+pub fn postings(edit tx: Tx, worker: AccountId, period: Span) -> List<Posting> {
+  jobs = access.assignments_during(period).where("worker_id = {worker}")
+  tx.all<Posting>("""
+    with served as (
+      select place.id as stand_id, assignment.during
+      from {jobs} join {access.places()} on place.id = assignment.place_id and place.kind = 'stand'
+      union all
+      select supply.stand_id, supply.during * assignment.during
+      from {jobs} join {access.supplies_during(period)}
+        on supply.kitchen_id = assignment.place_id and supply.during && assignment.during
+    ), merged as (
+      select stand_id,
+        unnest(range_agg(during * tstzrange({period.starts_at}, {period.ends_at}))) as during
+      from served group by stand_id
+    )
+    select stand_id, lower(during) as starts_at, upper(during) as ends_at from merged
+    """)
+}

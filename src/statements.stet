@@ -1,0 +1,71 @@
+// What one worker has earned, stretch by stretch.
+import error
+import json { Json }
+import server/db { Tx }
+import server/http
+import server/verbs { Verbs }
+import ./access { Manager, Worker }
+import ./api { Period }
+import ./books
+import ./roster { AccountId, PlaceId, Role }
+import ./span { Span }
+import ./stretch { Stretch }
+
+pub fn add_routes(edit router: http.Router<Text>) {
+  router.read("GET /statement", show_own)
+  router.read("GET /accounts/:id/statement", show_to_manager)
+}
+
+data Statement is Json { worker_id: AccountId, earned_cents: Int, stretches: List<Line> }
+
+// The worker has `weight` parts in `crew_weight` of each tip in the stretch.
+data Line {
+  starts_at: Moment,
+  ends_at: Moment?,
+  stand_id: PlaceId,
+  role: Role,
+  weight: Int,
+  crew_weight: Int,
+  tip_count: Int,
+  tipped_cents: Int,
+  earned_cents: Int,
+}
+
+Line is Json { writes_null = true }
+
+fn show_own(worker: Worker, period: Period) -> Statement {
+  books.run_report(tx => statement(edit tx, access.id_of(worker.caller), period.span()))
+}
+
+fn show_to_manager(_: Manager, id: AccountId, period: Period) -> Statement {
+  books.run_report(tx => {
+    if not access.is_person(edit tx, id) { fail error.not_found() }
+    statement(edit tx, id, period.span())
+  })
+}
+
+fn statement(edit tx: Tx, worker_id: AccountId, period: Span) -> Statement {
+  var lines = List<Line>()
+  for posting in books.postings(edit tx, worker_id, period) {
+    ledger = books.ledger(edit tx, posting.stand_id, posting.span)
+    lines.append(ledger.stretches.filter_map(stretch => line_for(worker_id, ledger.stand, stretch)))
+  }
+
+  lines.sort_by(line => (line.starts_at, line.stand_id))
+  Statement { worker_id, earned_cents: lines.sum(line => line.earned_cents), stretches: lines }
+}
+
+fn line_for(worker: AccountId, stand_id: PlaceId, stretch: Stretch) -> Line? {
+  at = try stretch.crew.find_where(member => member.worker_id == worker)
+  Line {
+    starts_at: stretch.span.starts_at,
+    ends_at: stretch.span.ends_at,
+    stand_id,
+    role: stretch.crew[at].role,
+    weight: stretch.crew[at].weight,
+    crew_weight: stretch.crew.sum(member => Int(member.weight)),
+    tip_count: stretch.tip_count,
+    tipped_cents: stretch.tipped_cents,
+    earned_cents: stretch.shares[at],
+  }
+}

@@ -1,0 +1,70 @@
+import keys
+import server/scenarios
+import ./samples { grill, minute, north, south }
+import ./scene { Person, add_register, admin, agree, assign, hire, supply, tip, with_stadium }
+
+with scenarios, Keys, keys.KeyChecks = scene.fake_keys()
+
+fn statement_of(person: Person, query: Str = "") -> Statement {
+  json.decode<Statement>(person.client.get("/statement{query}").body)
+}
+
+fn Statement.summary(self) -> List<(Moment, PlaceId, Int)> {
+  @stretches.map(line => (line.starts_at, line.stand_id, line.earned_cents))
+}
+
+test "a cook has a share from each stand, and a cashier from the one that they're at" {
+  with_stadium(() => {
+    // The tips arrive before the roster is recorded.
+    for register in [add_register(north), add_register(south)] {
+      for at in [44, 45] { _ = tip(register, "order {at}", at, 500) }
+    }
+
+    (ann, bo) = (hire("ann", :worker), hire("bo", :worker))
+    agree(0)
+    for stand in [north, south] { _ = supply(stand, grill, 0, none) }
+    _ = assign(ann, north, :cashier, 0, 45)
+    _ = assign(ann, south, :cashier, 45, 90)
+    _ = assign(bo, grill, :cook, 0, 90)
+
+    expect statement_of(ann).summary() == [(minute(0), north, 300), (minute(45), south, 300)]
+    expect statement_of(bo).summary() == [
+      (minute(0), north, 200),
+      (minute(0), south, 500),
+      (minute(45), north, 500),
+      (minute(45), south, 200),
+    ]
+
+    expect admin().get("/accounts/{bo.id}/statement").int_at("earned_cents") == 1400
+    expect ann.client.get("/accounts/{bo.id}/statement").status() == 403
+    expect admin().get("/accounts/99/statement").status() == 404
+
+    expect statement_of(ann, "?from={minute(44)}&to={minute(45)}").stretches == [
+      Line {
+        starts_at: minute(44),
+        ends_at: minute(45),
+        stand_id: north,
+        role: :cashier,
+        weight: 3,
+        crew_weight: 5,
+        tip_count: 1,
+        tipped_cents: 500,
+        earned_cents: 300,
+      },
+    ]
+  })
+}
+
+test "overlapping assignments show a tip once, and supervising elsewhere leaves a gap" {
+  with_stadium(() => {
+    (bo, register) = (hire("bo", :worker), add_register(north))
+    agree(0)
+    _ = supply(north, grill, 0, none)
+    _ = assign(bo, grill, :cook, 0, 90)
+    _ = assign(bo, north, :runner, 10, 60)
+    _ = assign(bo, south, :supervisor, 30, 40)
+    for at in [20, 30, 40] { _ = tip(register, "order {at}", at, 100) }
+
+    expect statement_of(bo).summary() == [(minute(0), north, 100), (minute(40), north, 100)]
+  })
+}
