@@ -25,6 +25,10 @@ pub fn run_report<R>(report: marks.Snapshot<Tx, R, error.Error>) -> R {
   ) else fail error.unavailable("too many reports are waiting")
 }
 
+pub fn stands(edit tx: Tx) -> List<PlaceId> {
+  tx.all<PlaceId>("select id from {access.places()} where kind = 'stand' order by id")
+}
+
 pub fn ledger(edit tx: Tx, stand: PlaceId, period: Span) -> Ledger {
   var filled = Ledger(roster(edit tx, stand, period), stand, period)
   each_tip(edit tx, stand, period, tip => filled.add(tip))

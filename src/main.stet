@@ -12,6 +12,7 @@ import ./access { Access }
 import ./accounts
 import ./api
 import ./database
+import ./payouts
 import ./statements
 import ./tips
 import ./history
@@ -29,6 +30,7 @@ fn add_routes(edit router: http.Router<Text>) {
   history.add_routes(edit router)
   tips.add_routes(edit router)
   statements.add_routes(edit router)
+  payouts.add_routes(edit router)
   router.health("/healthz", () => true)
 }
 

@@ -2,12 +2,14 @@
 // and clock.
 import json
 import keys { FakeKeys }
+import tasks
 import server/db { Schema }
 import server/scenarios { Reply, TestClient, as_user }
 import server/test_db
 import ./access { Access }
 import ./database
 import ./main as server
+import ./model { Match }
 import ./roster { AccountId, Assignment, PlaceId, Role, Weights }
 import ./samples { fryer, grill, minute, north, south, usual_weights }
 
@@ -95,3 +97,26 @@ pub fn tip(register: TestClient, order_id: Str, at: Int, cents: Int) -> Reply {
   order = json.object().put("order_id", order_id).put("ordered_at", minute(at))
   register.post("/tips", order.put("cents", cents).finish())
 }
+
+// Records a match's roster, and submits its tips. They go one at a time, so each gets the id that
+// it has in the model.
+pub fn play(played: Match) {
+  for agreement in played.roster.agreements {
+    agree(to_minute(agreement.starts_at), agreement.weights)
+  }
+
+  for job in played.roster.assignments { expect record(admin(), job).status() == 201 }
+  for each in played.roster.supplies {
+    (from, to) = (to_minute(each.starts_at), each.ends_at.map(to_minute))
+    expect supply(each.stand_id, each.kitchen_id, from, to).status() == 201
+  }
+
+  (at_north, at_south) = (add_register(north), add_register(south))
+  for (stand, each) in played.tips {
+    register = if stand == north { at_north } else { at_south }
+    expect tip(register, "{each.id}", to_minute(each.ordered_at), each.cents).int_at("id")
+      == each.id
+  }
+}
+
+fn to_minute(at: Moment) -> Int { (at - minute(0)).seconds() / 60 }

@@ -1,0 +1,62 @@
+import keys
+import tasks
+import server/scenarios
+import ./model
+import ./roster { Weights }
+import ./samples { minute, minutes, north, south }
+import ./scene { add_register, admin, agree, assign, hire, tip, with_stadium }
+
+with scenarios, Keys, keys.KeyChecks = scene.fake_keys()
+
+test "workers see why tips are in the pool, until the roster is put right" {
+  with_stadium(() => {
+    (ann, sue, register) = (hire("ann", :worker), hire("sue", :supervisor), add_register(north))
+    agree(10)
+    _ = assign(ann, north, :cashier, 0, 20)
+    _ = assign(sue, north, :supervisor, 0, 90)
+    for at in [5, 15, 25] { _ = tip(register, "order {at}", at, at * 10) }
+
+    pool = json.decode<Pool>(ann.client.get("/pool").body)
+    expect pool.pooled_cents == 300
+    expect pool.stretches.map(line => (line.reason, line.pooled_cents))
+      == [(:no_agreement, 50), (:nobody_eligible, 250)]
+    expect json.decode<Payouts>(admin().get("/payouts").body) == Payouts {
+      tipped_cents: 450,
+      pooled_cents: 300,
+      workers: [Payout { worker_id: AccountId(ann.id), earned_cents: 150 }],
+    }
+
+    agree(0)
+    _ = assign(ann, north, :cashier, 20, 30)
+    expect ann.client.get("/pool").body == `{"pooled_cents":0,"stretches":[]}`
+    expect admin().get("/payouts").int_at("workers.0.earned_cents") == 450
+  })
+}
+
+test "payouts, statements and the pool agree with sharing each tip by itself" {
+  set_time_limit(5m)
+  seed = each(0..12)
+  with_stadium(() => {
+    people = ["ann", "bo", "cy", "di"].map(name => hire(name, :worker))
+    ids = people.map(person => AccountId(person.id))
+    played = model.random_match(seed, ids)
+    scene.play(played)
+
+    for (from, to) in [(0, 20), (4, 9)] {
+      query = "?from={minute(from)}&to={minute(to)}"
+      expected = played.earnings(ids, minutes(from, to))
+      in_period = played.tips.filter(((_, each)) => minute(from) <= each.ordered_at < minute(to))
+      pooled = in_period.sum(((_, each)) => Int(each.cents)) - expected.sum()
+
+      payouts = json.decode<Payouts>(admin().get("/payouts{query}").body)
+      for i, person in people {
+        expect person.client.get("/statement{query}").int_at("earned_cents") == expected[i]
+        expect payouts.workers.filter(row => row.worker_id == ids[i]).sum(row => row.earned_cents)
+          == expected[i]
+      }
+
+      expect payouts.pooled_cents == pooled
+      expect admin().get("/pool{query}").int_at("pooled_cents") == pooled
+    }
+  })
+}

@@ -1,0 +1,31 @@
+// Adds up what each worker and the pool have, over any number of stands.
+import ./ledger { Ledger }
+import ./roster { AccountId }
+import ./stretch { Stretch }
+
+pub type Totals {
+  pub readonly tipped_cents: Int = 0,
+  pub readonly pooled_cents: Int = 0,
+  pub readonly earned: Map<AccountId, Int> = Map(),
+}
+  // Every tipped cent goes to a worker or to the pool.
+  claim @earned.values().sum() + @pooled_cents == @tipped_cents
+
+pub fn Totals.new() -> Totals { Totals {} }
+
+pub fn Totals.add(edit self, ledger: Ledger) {
+  for stretch in ledger.stretches { @add_stretch(stretch) }
+}
+
+fn Totals.add_stretch(edit self, stretch: Stretch) {
+  claim @tipped_cents == old @tipped_cents + stretch.tipped_cents
+
+  for at, member in stretch.crew {
+    invariant @earned.values().sum() == (old @earned).values().sum() + stretch.shares[..at].sum()
+
+    @earned.get_or_insert(member.worker_id, 0) += stretch.shares[at]
+  }
+
+  @tipped_cents += stretch.tipped_cents
+  @pooled_cents += stretch.pooled_cents
+}
