@@ -35,6 +35,8 @@ pub fn nonempty_span(starts_at: Moment, ends_at: Moment?) -> Span {
 // A time that's left out stays as it was, and an end that's null is removed. The result may be
 // empty, which is how a record that was made by mistake is canceled.
 pub fn revised_span(span: Span, new_start: Moment?, new_end: Moment??) -> Span {
+  if new_start is none and new_end is none { fail error.bad_request("give starts_at or ends_at") }
+
   revised = Span { starts_at: new_start else span.starts_at, ends_at: new_end else span.ends_at }
   if revised.ends_at is some(end) and end < revised.starts_at {
     fail error.bad_request("the end can't be before the start")

@@ -12,6 +12,7 @@ import ./access { Access }
 import ./accounts
 import ./api
 import ./database
+import ./corrections
 import ./payouts
 import ./statements
 import ./tips
@@ -31,6 +32,7 @@ fn add_routes(edit router: http.Router<Text>) {
   tips.add_routes(edit router)
   statements.add_routes(edit router)
   payouts.add_routes(edit router)
+  corrections.add_routes(edit router)
   router.health("/healthz", () => true)
 }
 

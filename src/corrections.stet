@@ -1,0 +1,25 @@
+// Managers correct the times of an assignment.
+import json { Json }
+import server/db { Tx }
+import server/http
+import server/verbs { Verbs }
+import ./access { Manager }
+import ./api { Time }
+import ./assignments
+import ./roster { Assignment }
+
+pub fn add_routes(edit router: http.Router<Text>) {
+  router.change("POST /assignments/:id/corrections", correct)
+}
+
+type Reason = Text
+  where not it.is_blank() and it.char_count() <= 1000, "must have 1 to 1000 characters"
+
+data Correction is Json { starts_at: Time?, ends_at: Time??, reason: Reason }
+
+fn correct(manager: Manager, edit tx: Tx, id: Int, correction: Correction) -> Assignment {
+  editor = access.id_of(manager.caller)
+  job = assignments.lock(edit tx, editor, id)
+  span = api.revised_span(job.span(), correction.starts_at, correction.ends_at)
+  assignments.set_times(edit tx, editor, job, span, "corrected: {correction.reason}")
+}
