@@ -135,6 +135,8 @@ pub fn assignments_seen_by(worker: Worker) -> sql.Rows<Assignments> {
   rows.where("worker_id = {id_of(worker.caller)}")
 }
 
+pub fn all_assignments(_: Manager) -> sql.Rows<Assignments> { Assignments.rows().read_only() }
+
 // Nobody records or changes their own hours.
 pub fn assignments_edited_by(editor: AccountId) -> sql.Writable<Assignments, sql.Everyone> {
   Assignments.rows().restrict_to("worker_id <> {editor}")

@@ -29,6 +29,23 @@ pub fn stands(edit tx: Tx) -> List<PlaceId> {
   tx.all<PlaceId>("select id from {access.places()} where kind = 'stand' order by id")
 }
 
+// Returns the stands among the places, and those that the kitchens among them supply.
+pub fn stands_served_from(edit tx: Tx, places: [PlaceId], period: Span) -> List<PlaceId> {
+  tx.all<PlaceId>("""
+    select id from {access.places()} where id = any({places}) and kind = 'stand'
+    union
+    select stand_id from {access.supplies_during(period)} where kitchen_id = any({places})
+    """)
+}
+
+// Returns the assignments that `job`'s worker has besides that one.
+pub fn other_assignments(edit tx: Tx, job: Assignment, period: Span) -> List<Assignment> {
+  tx.all<Assignment>("""
+    select * from {access.assignments_during(period)}
+    where worker_id = {job.worker_id} and id <> {job.id} order by id
+    """)
+}
+
 pub fn ledger(edit tx: Tx, stand: PlaceId, period: Span) -> Ledger {
   var filled = Ledger(roster(edit tx, stand, period), stand, period)
   each_tip(edit tx, stand, period, tip => filled.add(tip))

@@ -12,6 +12,7 @@ import ./access { Access }
 import ./accounts
 import ./api
 import ./database
+import ./previews
 import ./corrections
 import ./payouts
 import ./statements
@@ -33,6 +34,7 @@ fn add_routes(edit router: http.Router<Text>) {
   statements.add_routes(edit router)
   payouts.add_routes(edit router)
   corrections.add_routes(edit router)
+  previews.add_routes(edit router)
   router.health("/healthz", () => true)
 }
 

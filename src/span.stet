@@ -9,3 +9,9 @@ pub Span is Row
 pub fn Span.has(self, at: Moment) -> Bool { @starts_at <= at and not @is_over_by(at) }
 
 pub fn Span.is_over_by(self, at: Moment) -> Bool { @ends_at is some(end) and end <= at }
+
+// Returns the shortest span that includes both.
+pub fn Span.extended_to(self, other: Span) -> Span {
+  ends_at = if @ends_at is some(a) and other.ends_at is some(b) { some(max(a, b)) } else { none }
+  Span { starts_at: min(@starts_at, other.starts_at), ends_at }
+}

@@ -13,6 +13,8 @@ pub type Totals {
 
 pub fn Totals.new() -> Totals { Totals {} }
 
+pub fn Totals.earned_by(self, worker: AccountId) -> Int { @earned.get(worker) else 0 }
+
 pub fn Totals.add(edit self, ledger: Ledger) {
   for stretch in ledger.stretches { @add_stretch(stretch) }
 }

@@ -1,0 +1,90 @@
+// Shows a manager how a correction would change the shares, before it's made.
+import error
+import format
+import json { Json }
+import server/db { Tx }
+import server/http
+import server/verbs { Verbs }
+import ./access { Manager }
+import ./api { Time }
+import ./books
+import ./ledger { Ledger }
+import ./roster { AccountId, Assignment, PlaceId }
+import ./totals { Totals }
+
+pub fn add_routes(edit router: http.Router<Text>) {
+  router.read("GET /assignments/:id/preview", show_preview)
+}
+
+data Proposal is http.Query { starts_at: Time?, ends_at: Time?? }
+
+// The amounts are of the tips at the stands that the worker serves, from the earlier of the
+// assignment's two starts to the later of its two ends.
+data Preview is Json {
+  corrected: Assignment,
+  // The worker's other assignments at the same time as the corrected one.
+  overlaps: List<Assignment>,
+  workers: List<WorkerChange>,
+  pool: Change,
+}
+
+data Change { before_cents: Int, after_cents: Int, change_cents: Int }
+data WorkerChange { worker_id: AccountId, change: format.Flat<Change> }
+
+fn Change.new(before_cents: Int, after_cents: Int) -> Change {
+  Change { before_cents, after_cents, change_cents: after_cents - before_cents }
+}
+
+fn show_preview(manager: Manager, id: Int, proposal: Proposal) -> Preview {
+  books.run_report(tx => {
+    job = error.found(tx.find<Assignment>(access.all_assignments(manager), id))
+    corrected = job.with_span(api.revised_span(job.span(), proposal.starts_at, proposal.ends_at))
+    (before, after) = compare(edit tx, job, corrected)
+    Preview {
+      corrected,
+      overlaps: books.other_assignments(edit tx, job, corrected.span()),
+      workers: worker_changes(before, after),
+      pool: Change(before.pooled_cents, after.pooled_cents),
+    }
+  })
+}
+
+// Shares the same tips by the roster as it is, and as it would be.
+fn compare(edit tx: Tx, job: Assignment, corrected: Assignment) -> (Totals, Totals) {
+  period = job.span().extended_to(corrected.span())
+  own_jobs = books.other_assignments(edit tx, job, period) + [corrected]
+
+  // A change to when someone supervises one place changes their shares wherever else they work.
+  places = own_jobs.map(each => each.place_id)
+
+  var before = Totals(), after = Totals()
+  for stand in books.stands_served_from(edit tx, places, period) {
+    var stand_roster = books.roster(edit tx, stand, period)
+    var as_is = Ledger(stand_roster, stand, period)
+
+    // All of the worker's assignments are replaced. If this one was canceled, the roster doesn't
+    // have the worker at all, and so wouldn't know that they were supervising elsewhere.
+    stand_roster.assignments.retain(each => each.worker_id != job.worker_id)
+    stand_roster.assignments.extend(own_jobs)
+    var as_corrected = Ledger(stand_roster, stand, period)
+
+    books.each_tip(edit tx, stand, period, tip => {
+      as_is.add(tip)
+      as_corrected.add(tip)
+    })
+
+    before.add(as_is)
+    after.add(as_corrected)
+  }
+
+  (before, after)
+}
+
+fn worker_changes(before: Totals, after: Totals) -> List<WorkerChange> {
+  workers = Set.of(before.earned.keys() + after.earned.keys())
+  workers.keys().sorted().filter_map(worker_id => {
+    change = Change(before.earned_by(worker_id), after.earned_by(worker_id))
+    if change.change_cents == 0 { return none }
+    WorkerChange { worker_id, change: format.Flat(change) }
+  })
+}
