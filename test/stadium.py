@@ -1,0 +1,58 @@
+"""Helpers for the scripts that run the built program."""
+import contextlib
+import http.client
+import json
+import os
+import subprocess
+import time
+from datetime import datetime, timedelta, timezone
+
+ADMIN = "the-admin-token-for-scripts"
+PORT = int(os.environ["PORT"])
+KICKOFF = datetime(2024, 8, 17, 15, tzinfo=timezone.utc)
+WEIGHTS = {"cashier": 4, "runner": 2, "cook": 3, "prep": 1}
+
+
+def minute(n):
+    return (KICKOFF + timedelta(minutes=n)).strftime("%Y-%m-%dT%H:%M:%S.%fZ")
+
+
+def call(path, body=None, token=ADMIN, port=PORT):
+    """Sends a GET, or a POST if there's a body, and expects it to succeed."""
+    with contextlib.closing(http.client.HTTPConnection("127.0.0.1", port, timeout=60)) as link:
+        headers = {"authorization": f"Bearer {token}", "content-type": "application/json"}
+        if body is None:
+            link.request("GET", path, headers=headers)
+        else:
+            link.request("POST", path, json.dumps(body), headers)
+        reply = link.getresponse()
+        text = reply.read()
+    assert reply.status in (200, 201), (path, reply.status, text)
+    return json.loads(text)
+
+
+@contextlib.contextmanager
+def server(port=PORT):
+    settings = {**os.environ, "PORT": str(port), "ADMIN_TOKEN": ADMIN}
+    with open(f"{port}.log", "w") as log:
+        process = subprocess.Popen([os.environ["PROGRAM"]], env=settings, stdout=log, stderr=log)
+    try:
+        for _ in range(300):
+            with contextlib.suppress(ConnectionRefusedError):
+                call("/places", port=port)
+                break
+            time.sleep(0.1)
+        yield
+    except BaseException:
+        subprocess.run(["tail", f"{port}.log"])
+        raise
+    finally:
+        process.terminate()
+        process.wait()
+
+
+@contextlib.contextmanager
+def timed(what):
+    began = time.monotonic()
+    yield
+    print(f"{what}: {time.monotonic() - began:.2f} s")
