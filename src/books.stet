@@ -61,18 +61,18 @@ pub fn roster(edit tx: Tx, stand: PlaceId, period: Span) -> Roster {
 
   rows = access.assignments_during(period)
   here = tx.all<Assignment>("select * from {rows} where place_id = any({places})")
-  workers = Set.of(here.map(job => job.worker_id))
+  sharers = Set.of(here.filter(job => job.role != :supervisor).map(job => job.worker_id))
   elsewhere = tx.all<Assignment>("""
     select * from {rows}
-    where role = 'supervisor' and worker_id = any({workers}) and place_id <> all({places})
+    where role = 'supervisor' and worker_id = any({sharers}) and place_id <> all({places})
     """)
 
   agreements = tx.all<Agreement>("select * from {access.agreements()}")
   Roster { assignments: here + elsewhere, supplies, agreements }
 }
 
-// Tips are read in batches, so a long period takes little memory and lets other requests run.
-pub fn each_tip(edit tx: Tx, stand: PlaceId, period: Span, visit: fn(Tip)) {
+// Tips are read in batches, so a long period takes little memory.
+pub fn each_tip(edit tx: Tx, stand: PlaceId, period: Span, visit: fn(Tip) fails error.Error) {
   rows = access.tips_during(period).where("stand_id = {stand}")
   var wanted = db.PageRequest { limit: 5000 }
   loop {

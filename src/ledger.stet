@@ -1,4 +1,6 @@
 // Shares out one stand's tips for a period, stretch by stretch.
+import error
+import tasks
 import ./roster { PlaceId, Roster }
 import ./span { Span }
 import ./stretch { Stretch, Tip }
@@ -15,6 +17,7 @@ pub fn Ledger.new(roster: Roster, stand: PlaceId, period: Span) -> Ledger {
   var started = 0, stretches = List<Stretch>()
 
   for at in possible_starts(roster, period) {
+    give_way()
     while by_start.get(started) is some(job) and job.span().starts_at <= at {
       current.assignments.push(job)
       started += 1
@@ -52,6 +55,14 @@ fn possible_starts(roster: Roster, period: Span) -> List<Moment> {
 
 // The tip's order has to be in the ledger's period.
 pub fn Ledger.add(edit self, tip: Tip) {
+  give_way()
   begun = @stretches.partition_point(stretch => stretch.span.starts_at <= tip.ordered_at)
   @stretches[begun - 1].add(tip)
+}
+
+// A long report mustn't hold up the registers whose requests share its core.
+fn give_way() {
+  if not tasks.yield_now() {
+    fail error.stopped("the report was canceled or ran out of time")
+  }
 }

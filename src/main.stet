@@ -31,11 +31,15 @@ fn add_routes(edit router: http.Router<Text>) {
   assignments.add_routes(edit router)
   history.add_routes(edit router)
   tips.add_routes(edit router)
-  statements.add_routes(edit router)
-  payouts.add_routes(edit router)
   corrections.add_routes(edit router)
-  previews.add_routes(edit router)
   router.health("/healthz", () => true)
+
+  // A report may cover several seasons.
+  router.with(http.Options { time_limit: 2m }, reports => {
+    statements.add_routes(edit reports)
+    payouts.add_routes(edit reports)
+    previews.add_routes(edit reports)
+  })
 }
 
 // HOSTS lists the names that the server answers to, and DATABASE_URL names the database.
