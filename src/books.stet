@@ -11,15 +11,20 @@ import ./roster { AccountId, Agreement, Assignment, PlaceId, Roster, Supply }
 import ./span { Span }
 import ./stretch { Tip }
 
-// The rest of the database's connections are kept for registers and supervisors.
-const reports_at_once = 4
+// Each kind of report has its own queue, so a crowd that's waiting for one doesn't hold up the
+// others. Together they leave half of the database's 16 connections for registers and supervisors.
+pub table Queue | at_once: Int {
+  statements    | 4
+  pool          | 2
+  managers      | 2
+}
 
 // Runs a report on the data as it is at one moment, once it's the caller's turn.
-pub fn run_report<R>(report: marks.Snapshot<Tx, R, error.Error>) -> R {
+pub fn run_report<R>(queue: Queue, report: marks.Snapshot<Tx, R, error.Error>) -> R {
   slots.run_when_free(
-    "reports",
-    () => reports_at_once,
-    20s,
+    queue.name,
+    () => queue.at_once,
+    30s,
     max_per_tenant: 1,
     () => db.snapshot(report),
   ) else fail error.unavailable("too many reports are waiting")

@@ -19,7 +19,7 @@ data Payout { worker_id: AccountId, earned_cents: Int }
 
 fn show_payouts(_: Manager, period: Period) -> Payouts {
   span = period.span()
-  books.run_report(tx => {
+  books.run_report(:managers, tx => {
     var sums = Totals()
     for stand in books.stands(edit tx) { sums.add(books.ledger(edit tx, stand, span)) }
 
@@ -47,7 +47,7 @@ PoolLine is Json { writes_null = true }
 
 fn show_pool(_: Worker, period: Period) -> Pool {
   span = period.span()
-  books.run_report(tx => {
+  books.run_report(:pool, tx => {
     var lines = List<PoolLine>()
     for stand in books.stands(edit tx) {
       ledger = books.ledger(edit tx, stand, span)

@@ -36,7 +36,7 @@ fn Change.new(before_cents: Int, after_cents: Int) -> Change {
 }
 
 fn show_preview(manager: Manager, id: Int, proposal: Proposal) -> Preview {
-  books.run_report(tx => {
+  books.run_report(:managers, tx => {
     job = error.found(tx.find<Assignment>(access.all_assignments(manager), id))
     corrected = job.with_span(api.revised_span(job.span(), proposal.starts_at, proposal.ends_at))
     (before, after) = compare(edit tx, job, corrected)

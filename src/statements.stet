@@ -34,11 +34,14 @@ data Line {
 Line is Json { writes_null = true }
 
 fn show_own(worker: Worker, period: Period) -> Statement {
-  books.run_report(tx => statement(edit tx, access.id_of(worker.caller), period.span()))
+  books.run_report(
+    :statements,
+    tx => statement(edit tx, access.id_of(worker.caller), period.span()),
+  )
 }
 
 fn show_to_manager(_: Manager, id: AccountId, period: Period) -> Statement {
-  books.run_report(tx => {
+  books.run_report(:statements, tx => {
     if not access.is_person(edit tx, id) { fail error.not_found() }
     statement(edit tx, id, period.span())
   })

@@ -3,6 +3,7 @@
 workers who each move once a match, and a million tips."""
 import os
 import subprocess
+from concurrent.futures import ThreadPoolExecutor
 
 from stadium import WEIGHTS, call, minute, server, timed
 
@@ -55,3 +56,12 @@ with server():
         preview = call("/assignments/100/preview?starts_at=1970-01-01T00:00:00Z&ends_at=")
     changes = [row["change_cents"] for row in preview["workers"]]
     assert changes and sum(changes) + preview["pool"]["change_cents"] == 0
+
+    # Two workers fill the pool's queue, while a crowd asks for the last match's statements.
+    tokens = [call(f"/accounts/{worker}/token", {})["token"] for worker in range(2, 202)]
+    last_match = f"/statement?from={minute(24 * 7 * 24 * 60)}"
+    with ThreadPoolExecutor(50) as crowd:
+        slow = [crowd.submit(call, "/pool", token=token) for token in tokens[:2]]
+        with timed(f"{len(tokens)} statements"):
+            list(crowd.map(lambda token: call(last_match, token=token), tokens))
+        assert all(report.result()["pooled_cents"] == pooled for report in slow)

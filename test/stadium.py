@@ -19,7 +19,7 @@ def minute(n):
 
 def call(path, body=None, token=ADMIN, port=PORT):
     """Sends a GET, or a POST if there's a body, and expects it to succeed."""
-    with contextlib.closing(http.client.HTTPConnection("127.0.0.1", port, timeout=60)) as link:
+    with contextlib.closing(http.client.HTTPConnection("127.0.0.1", port, timeout=150)) as link:
         headers = {"authorization": f"Bearer {token}", "content-type": "application/json"}
         if body is None:
             link.request("GET", path, headers=headers)
