@@ -16,6 +16,8 @@ pub fn Totals.new() -> Totals { Totals {} }
 pub fn Totals.earned_by(self, worker: AccountId) -> Int { @earned.get(worker) else 0 }
 
 pub fn Totals.add(edit self, ledger: Ledger) {
+  claim @tipped_cents == old @tipped_cents + ledger.stretches.sum(each => each.tipped_cents)
+
   for stretch in ledger.stretches { @add_stretch(stretch) }
 }
 
