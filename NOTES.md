@@ -1,10 +1,11 @@
 # Notes
 
 ## Open questions
-- **When is a period closed?** The spec has no payout. So shares always follow the roster as it's now recorded, and a late tip, a late assignment, a correction or a backdated agreement changes a statement that was read earlier.
-- **Does each role get a weight, or each side a percentage?** Here each person has their role's weight, so a larger kitchen crew takes a larger part of a tip.
+- **When is a period closed?** The spec doesn't say when workers are paid. So shares always follow the roster as it's now recorded, and a late tip, a late assignment, a correction or a backdated agreement changes a statement that was read earlier.
+- **Does each role get a weight, or each side a percentage?** Here each person has their role's weight, so a larger kitchen crew takes a larger part of a tip. The spec names no roles, so they're cashier, runner, cook, prep and supervisor.
 - **What is "acting as a supervisor"?** Here it's having an assignment in the supervisor role, at any place. An account's right to keep the roster doesn't by itself stop a share.
-- **What happens to the pool, and to a refunded tip?** The spec doesn't say. Money leaves the pool only when the missing assignment or agreement is recorded, and a tip can't be taken back.
+- **Should a second person approve changes to the roster?** Here nobody does. A supervisor who also works a counter can't touch their own hours, but could gain by shortening a colleague's, which shows in its history, or by changing a supply, which has none.
+- **What happens to the pool, and to a refunded tip?** The spec doesn't say. Money leaves the pool only when the missing assignment, supply or agreement is recorded, and a tip can't be taken back.
 
 ## Rules that must always hold
 1. Every tipped cent goes to a worker or to the unassigned pool, where staff can see it.
@@ -13,4 +14,20 @@
 4. A tip goes to just the people who served its stand when the order was made, by the weights that were agreed for that time.
 5. A tip counts once, however often its register sends it.
 6. A preview of a correction changes nothing, and shows what the correction would do.
-7. Workers see only their own shares, and nobody edits the roster in their own favor.
+7. Only managers are shown other people's shares, and nobody records or changes their own hours.
+
+## Other rules
+- A person's assignments may overlap. If two of them serve one stand, the one with the larger weight counts.
+- Any role can be worked at a stand or in a kitchen. A role whose weight is 0 has no share.
+- A tip's odd cents go by a draw that its id fixes, in proportion to the fractions owed. So they even out, and never move between readings.
+- A tip is pooled if no agreement has started (`no_agreement`), or if nobody can share it (`nobody_eligible`). If only the counter or only the kitchen is staffed, those people share all of it.
+- Of two agreements with the same start, the one that was recorded later applies.
+- A stand has one kitchen at a time, so end one supply before adding the next.
+- An assignment with no end goes on earning, even at later matches, until someone ends it.
+- An assignment or a supply is canceled by making it end at its start. An `ends_at` that's null, or empty in a preview, reopens it.
+- A correction changes one assignment, and not the one before or after a move. A preview lists any that it would then overlap.
+- A preview lists only the workers whose cents would change. Its amounts are for the stands that the worker serves, during the assignment's old and new times and any between.
+- Adding an assignment for oneself gets 403, and changing one's own gets 404.
+- A register belongs to one stand, and may never reuse an order_id. The same id with another amount or time gets 409.
+- A tip is from 1 cent to $1,000,000. One whose order is over five minutes in the future is refused, but there's no limit on how late it may arrive.
+- A report that waits 30 seconds for its turn gets 503, and one that takes two minutes is stopped.

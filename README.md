@@ -1,3 +1,83 @@
 # Stadium tips
 
 An HTTP service on Postgres that shares each tip among the counter and kitchen staff who were working when its order was made.
+
+It stores the tips and the roster, and works out shares whenever they're read. So a register never waits for the roster, and a move that's recorded after the rush still counts from when it happened.
+
+## Running it
+With Postgres 14 or later installed, this serves http://127.0.0.1:8080 on a development database:
+
+    export ADMIN_TOKEN=$(openssl rand -hex 16)
+    stet run
+
+`stet release` builds it for production. There it also needs DATABASE_URL, and reads HOST, PORT and HOSTS (the names that it answers to). Any number of copies can share a database.
+
+ADMIN_TOKEN signs in the first manager. With the same token in another shell, try this on an empty database:
+
+```sh
+get() { curl -s "127.0.0.1:8080$1" -H "Authorization: Bearer ${2:-$ADMIN_TOKEN}"; echo; }
+post() { curl -s "127.0.0.1:8080$1" --json "$2" -H "Authorization: Bearer ${3:-$ADMIN_TOKEN}"; echo; }
+
+post /places '{"name": "North", "kind": "stand"}'
+post /places '{"name": "Grill", "kind": "kitchen"}'
+post /accounts '{"name": "Ann", "access": "worker"}'
+post /accounts '{"name": "Bo", "access": "worker"}'
+post /accounts '{"name": "North 1", "access": "register", "stand_id": 1}'
+ann=$(post /accounts/2/token '{}' | jq -r .token)
+register=$(post /accounts/4/token '{}' | jq -r .token)
+
+post /agreements '{"starts_at": "2026-08-01T00:00:00Z", "weights": {"cashier": 3, "runner": 1, "cook": 2, "prep": 1}}'
+post /supplies '{"stand_id": 1, "kitchen_id": 2, "starts_at": "2026-12-26T14:00:00Z"}'
+post /assignments '{"worker_id": 2, "place_id": 1, "role": "cashier", "starts_at": "2026-12-26T14:00:00Z"}'
+post /assignments '{"worker_id": 3, "place_id": 2, "role": "cook", "starts_at": "2026-12-26T16:00:00Z"}'
+post /tips '{"order_id": "1226-17", "ordered_at": "2026-12-26T15:50:00Z", "cents": 500}' "$register"
+
+get /statement "$ann"                                        # Ann has all 500 cents.
+get '/assignments/2/preview?starts_at=2026-12-26T15:30:00Z'  # Bo would get 200 of them.
+post /assignments/2/corrections '{"starts_at": "2026-12-26T15:30:00Z", "reason": "badge reader was down"}'
+get /payouts                                                 # Ann has 300, and Bo 200.
+```
+
+## Routes
+Each account is a `register`, a `worker`, a `supervisor` or a `manager`, and sends a bearer token. A supervisor may also do what a worker may, and a manager what a supervisor may. `?` marks an optional field.
+
+| Who | Route | Takes | Does |
+|-|-|-|-|
+| register | `POST /tips` | order_id, ordered_at, cents | Saves a tip for the register's stand. It's safe to send again |
+| worker | `GET /statement` | from?, to? | Their shares, for each stand and stretch of time with the same crew |
+| | `GET /pool` | from?, to? | The tips that nobody shares, and why |
+| | `GET /assignments` | from?, to?, worker_id?, place_id? | Their own. Supervisors see everyone's |
+| | `GET /assignments/:id/history` | | Who changed its times, and why |
+| | `GET /places`, `GET /agreements` | | Lists them |
+| supervisor | `POST /assignments` | worker_id, place_id, role, starts_at, ends_at? | Assigns a `cashier`, `runner`, `cook`, `prep` or `supervisor` |
+| | `POST /assignments/:id/move` | at, place_id?, role? | Ends it, and starts another for the rest of its time |
+| | `POST /assignments/:id/end` | at | Clocks the worker out |
+| | `POST /supplies` | stand_id, kitchen_id, starts_at, ends_at? | Says which kitchen supplies a stand |
+| | `PATCH /supplies/:id` | starts_at?, ends_at? | Ends a supply, or changes its times |
+| | `GET /supplies` | from?, to?, stand_id? | Lists them |
+| | `GET /accounts` | | Lists them |
+| manager | `GET /assignments/:id/preview` | starts_at?, ends_at? | How those times would change each worker's cents and the pool's |
+| | `POST /assignments/:id/corrections` | starts_at?, ends_at?, reason | Makes that correction |
+| | `GET /payouts` | from?, to? | Each worker's total, and the pool's |
+| | `GET /accounts/:id/statement` | from?, to? | Anyone's statement |
+| | `POST /agreements` | starts_at, weights | Sets each role's weight, from 0 to 10,000, until the next agreement starts |
+| | `POST /places` | name, kind | Adds a `stand` or a `kitchen` |
+| | `POST /accounts` | name, access, stand_id? | Adds a person, or a register at a stand |
+| | `POST`, `DELETE /accounts/:id/token` | | Replaces or revokes its token |
+| anyone | `GET /healthz` | | Says whether the server is up |
+
+Times are RFC 3339. A span includes its start but not its end, and without `from` and `to` a report covers all time. A list has up to 200 `items`, and a `next` to pass as `after`.
+
+## What's proved, and what's tested
+Proved, for every input:
+- A tip's shares add up to the tip. None is negative, and each is less than a cent from its exact part by weight.
+- The workers' cents and the pool's add up to the cents that were tipped, in each stretch and in the totals behind payouts and previews. A stretch pools nothing if it has a crew.
+- The crew that's chosen from a roster, for a stand and a moment, has nobody who is supervising then, and nobody twice. It has just the others whose role has a weight, and who work at that stand or in the kitchen that supplies it.
+
+Only tested:
+- Reading the right roster and tips from the database, looking up the agreed weights, cutting time into stretches, and crediting each share to its worker in a reply. These are compared with a plain model, on random matches.
+- That a preview saves nothing, and matches what its correction then does.
+- That a tip counts once, through repeats, races and crashes. A unique key enforces it.
+- Who may call each route and see each row.
+
+test/rush.py sends a half-time rush to two copies of the server. test/season.py reports on a million tips and 1,500 workers. On four cores, a match's payouts took 0.4 s and the season's 4 s, in under 30 MB.

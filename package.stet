@@ -9,4 +9,5 @@ limits src/main.stet
   only src/access may use server/tables
   nobody may use db.unchecked
 
+  // These reach everyone's rows with no caller, in order to work out shares.
   only src/access, src/books may use src/access.supplies_during, src/access.assignments_during, src/access.tips_during

@@ -10,18 +10,18 @@ import server/db { Db }
 import server/http
 import ./access { Access }
 import ./accounts
-import ./api
-import ./database
-import ./previews
-import ./corrections
-import ./payouts
-import ./statements
-import ./tips
-import ./history
-import ./assignments
 import ./agreements
-import ./supplies
+import ./api
+import ./assignments
+import ./corrections
+import ./database
+import ./history
+import ./payouts
 import ./places
+import ./previews
+import ./statements
+import ./supplies
+import ./tips
 
 fn add_routes(edit router: http.Router<Text>) {
   accounts.add_routes(edit router)
