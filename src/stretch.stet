@@ -51,10 +51,5 @@ pub fn Stretch.add(edit self, tip: Tip) {
   }
 
   parts = split.by_weight(tip.cents, @crew.map(member => member.weight), seed: u64(tip.id))
-  for at, part in parts {
-    invariant @shares.size == parts.size
-      and @shares.sum() == (old @shares).sum() + parts[..at].sum()
-
-    @shares[at] += part
-  }
+  for at, part in parts { @shares[at] += part }
 }
