@@ -20,10 +20,13 @@ pub type Access = register | worker | supervisor | manager
 pub Access is Json
 pub Access is Row
 
+// Who a request is from. Only `sign_in` makes one, so no handler can act in another's name.
+pub type Identity { pub readonly account: AccountId }
+
 // Each of these also admits the ranks above it.
-pub type Worker = verbs.HasRole<Text, worker_rank>
-pub type Supervisor = verbs.HasRole<Text, supervisor_rank>
-pub type Manager = verbs.HasRole<Text, manager_rank>
+pub type Worker = verbs.HasRole<Identity, worker_rank>
+pub type Supervisor = verbs.HasRole<Identity, supervisor_rank>
+pub type Manager = verbs.HasRole<Identity, manager_rank>
 
 const worker_rank = 1
 const supervisor_rank = 2
@@ -36,10 +39,10 @@ expect manager_rank == Int(Access.manager)
 // A register, which may only submit tips. No other rank may do that.
 pub check Register { pub id: AccountId, pub stand_id: PlaceId }
 
-pub Register is verbs.Caller<Text> {
+pub Register is verbs.Caller<Identity> {
   checks = ["register"]
-  fn admit(take by: SignedIn<Text>, _given: (), edit tx: Tx) -> Register {
-    id = id_of(by)
+  fn admit(take by: SignedIn<Identity>, _given: (), edit tx: Tx) -> Register {
+    id = by.id.account
     stand_id = tx.one<PlaceId>(
       "select stand_id from {Accounts.rows()} where id = {id} and stand_id is not null"
     )
@@ -50,27 +53,29 @@ pub Register is verbs.Caller<Text> {
 // The first migration adds this account, which is a manager.
 const admin_id = 1
 
-data TokenOwner is Row { id: Int, access: Access }
+data TokenOwner is Row { id: AccountId, access: Access }
 
 // The admin's token is a setting. Every other is stored, as its hash.
-pub fn sign_in(request: http.SignInRequest, admin_token: keys.Key) -> auth.SignIn<Text> {
+pub fn sign_in(request: http.SignInRequest, admin_token: keys.Key) -> auth.SignIn<Identity> {
   proof = auth.verify_key("ADMIN_TOKEN", request.bearer(), admin_token) catch e {
     return auth.key_unavailable(e)
   }
 
   if proof is not none {
-    return auth.by_proof_lookup(proof, _ => :found("{admin_id}", Int(Access.manager)))
+    admin = Identity { account: AccountId(admin_id) }
+    return auth.by_proof_lookup_with_id(proof, _ => :found(admin, manager_rank), Identity.name)
   }
 
-  auth.by_hash(request.bearer(), hash => {
-    owner = Accounts.whole().find_by_token<TokenOwner>("token_hash", hash) else return :unknown
-    :found("{owner.id}", Int(owner.access))
-  })
+  auth.by_hash_with_id(request.bearer(), hash => find_token_owner(hash), Identity.name)
 }
 
-pub fn id_of(caller: SignedIn<Text>) -> AccountId {
-  AccountId(caller.id.to_int() else panic("sign_in names each caller by their account's id"))
+fn find_token_owner(hash: [u8; 32]) -> auth.LookupResult<Identity> {
+  owner = Accounts.whole().find_by_token<TokenOwner>("token_hash", hash) else return :unknown
+  :found(Identity { account: owner.id }, Int(owner.access))
 }
+
+// The library keeps each caller's limits and idempotency keys under this name.
+fn Identity.name(self) -> Text { "{Int(@account)}" }
 
 // ## Accounts
 
@@ -132,14 +137,14 @@ Assignments is tables.Shared {
 pub fn assignments_seen_by(worker: Worker) -> sql.Rows<Assignments> {
   rows = Assignments.rows().read_only()
   if worker.caller.role >= supervisor_rank { return rows }
-  rows.where("worker_id = {id_of(worker.caller)}")
+  rows.where("worker_id = {worker.caller.id.account}")
 }
 
 pub fn all_assignments(_: Manager) -> sql.Rows<Assignments> { Assignments.rows().read_only() }
 
 // Nobody records or changes their own hours.
-pub fn assignments_edited_by(editor: AccountId) -> sql.Writable<Assignments, sql.Everyone> {
-  Assignments.rows().restrict_to("worker_id <> {editor}")
+pub fn assignments_edited_by(editor: Identity) -> sql.Writable<Assignments, sql.Everyone> {
+  Assignments.rows().restrict_to("worker_id <> {editor.account}")
 }
 
 pub type Versions {}

@@ -7,12 +7,12 @@ import server/db { Page, Tx }
 import server/http { Created }
 import server/row
 import server/verbs { Verbs }
-import ./access { Access, Manager, Supervisor }
+import ./access { Access, Identity, Manager, Supervisor }
 import ./api { Added, Name, Paging }
 import ./places
 import ./roster { AccountId, PlaceId }
 
-pub fn add_routes(edit router: http.Router<Text>) {
+pub fn add_routes(edit router: http.Router<Identity>) {
   router.read("GET /accounts", list_accounts)
   router.change("POST /accounts", add_account)
 

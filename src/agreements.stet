@@ -4,11 +4,11 @@ import server/db { Page, Tx }
 import server/http { Created }
 import server/row
 import server/verbs { Verbs }
-import ./access { Manager, Worker }
+import ./access { Identity, Manager, Worker }
 import ./api { Paging, Time }
 import ./roster { Agreement, Weights }
 
-pub fn add_routes(edit router: http.Router<Text>) {
+pub fn add_routes(edit router: http.Router<Identity>) {
   router.read("GET /agreements", list_agreements)
   router.change("POST /agreements", add_agreement)
 }
@@ -21,7 +21,7 @@ data NewAgreement is Json { starts_at: Time, weights: Weights }
 
 fn add_agreement(manager: Manager, edit tx: Tx, new: NewAgreement) -> Created<Agreement> {
   Weights { cashier, runner, cook, prep } = new.weights
-  recorded_by = access.id_of(manager.caller)
+  recorded_by = manager.caller.id.account
   Created(row.required(tx.execute_one<Agreement>("""
     insert into {access.agreements_to_manage(manager)}
       (starts_at, cashier, runner, cook, prep, recorded_by)

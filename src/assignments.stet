@@ -5,14 +5,14 @@ import server/db { Page, Tx }
 import server/http { Created }
 import server/row
 import server/verbs { Verbs }
-import ./access { Supervisor, Worker }
+import ./access { Identity, Supervisor, Worker }
 import ./api { Paging, Period, Time }
 import ./history
 import ./places
 import ./roster { AccountId, Assignment, PlaceId, Role }
 import ./span { Span }
 
-pub fn add_routes(edit router: http.Router<Text>) {
+pub fn add_routes(edit router: http.Router<Identity>) {
   router.read("GET /assignments", list_assignments)
   router.change("POST /assignments", add_assignment)
   router.change("POST /assignments/:id/end", clock_out)
@@ -50,13 +50,13 @@ data NewAssignment is Json {
 }
 
 fn add_assignment(supervisor: Supervisor, edit tx: Tx, new: NewAssignment) -> Created<Assignment> {
-  Created(insert(edit tx, access.id_of(supervisor.caller), new, "assigned"))
+  Created(insert(edit tx, supervisor.caller.id, new, "assigned"))
 }
 
 data ClockOut is Json { at: Time }
 
 fn clock_out(supervisor: Supervisor, edit tx: Tx, id: Int, request: ClockOut) -> Assignment {
-  editor = access.id_of(supervisor.caller)
+  editor = supervisor.caller.id
   job = lock(edit tx, editor, id)
   set_times(edit tx, editor, job, cut_short(job, request.at), "clocked out")
 }
@@ -65,7 +65,7 @@ data Move is Json { at: Time, place_id: PlaceId?, role: Role? }
 
 // Ends an assignment, and gives the rest of its time to a new one.
 fn move_worker(supervisor: Supervisor, edit tx: Tx, id: Int, move: Move) -> Created<Assignment> {
-  editor = access.id_of(supervisor.caller)
+  editor = supervisor.caller.id
   job = lock(edit tx, editor, id)
   _ = set_times(edit tx, editor, job, cut_short(job, move.at), "moved")
 
@@ -88,7 +88,7 @@ fn cut_short(job: Assignment, at: Moment) -> Span {
   Span { starts_at: job.starts_at, ends_at: at }
 }
 
-fn insert(edit tx: Tx, editor: AccountId, new: NewAssignment, reason: Str) -> Assignment {
+fn insert(edit tx: Tx, editor: Identity, new: NewAssignment, reason: Str) -> Assignment {
   span = api.nonempty_span(new.starts_at, new.ends_at)
   places.check_exists(edit tx, new.place_id)
   if not access.is_person(edit tx, new.worker_id) {
@@ -106,7 +106,7 @@ fn insert(edit tx: Tx, editor: AccountId, new: NewAssignment, reason: Str) -> As
   job
 }
 
-pub fn lock(edit tx: Tx, editor: AccountId, id: Int) -> Assignment {
+pub fn lock(edit tx: Tx, editor: Identity, id: Int) -> Assignment {
   tx.find_for_update<Assignment>(access.assignments_edited_by(editor), id)
     else fail error.not_found("that isn't an assignment of someone else's")
 }
@@ -114,7 +114,7 @@ pub fn lock(edit tx: Tx, editor: AccountId, id: Int) -> Assignment {
 // `job` has to come from `lock`, in the same transaction.
 pub fn set_times(
   edit tx: Tx,
-  editor: AccountId,
+  editor: Identity,
   job: Assignment,
   span: Span,
   reason: Str,

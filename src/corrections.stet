@@ -3,12 +3,12 @@ import json { Json }
 import server/db { Tx }
 import server/http
 import server/verbs { Verbs }
-import ./access { Manager }
+import ./access { Identity, Manager }
 import ./api { Time }
 import ./assignments
 import ./roster { Assignment }
 
-pub fn add_routes(edit router: http.Router<Text>) {
+pub fn add_routes(edit router: http.Router<Identity>) {
   router.change("POST /assignments/:id/corrections", correct)
 }
 
@@ -18,7 +18,7 @@ type Reason = Text
 data Correction is Json { starts_at: Time?, ends_at: Time??, reason: Reason }
 
 fn correct(manager: Manager, edit tx: Tx, id: Int, correction: Correction) -> Assignment {
-  editor = access.id_of(manager.caller)
+  editor = manager.caller.id
   job = assignments.lock(edit tx, editor, id)
   span = api.revised_span(job.span(), correction.starts_at, correction.ends_at)
   assignments.set_times(edit tx, editor, job, span, "corrected: {correction.reason}")

@@ -5,11 +5,11 @@ import sql { Row }
 import server/db { Page, Tx }
 import server/http
 import server/verbs { Verbs }
-import ./access { Worker }
+import ./access { Identity, Worker }
 import ./api { Paging }
 import ./roster { AccountId, Assignment }
 
-pub fn add_routes(edit router: http.Router<Text>) {
+pub fn add_routes(edit router: http.Router<Identity>) {
   router.query("GET /assignments/:id/history", list_versions)
 }
 
@@ -30,9 +30,9 @@ fn list_versions(worker: Worker, edit tx: Tx, id: Int, paging: Paging) -> Page<V
   tx.page<Version>(access.versions_of(job), "id", paging.page())
 }
 
-pub fn record(edit tx: Tx, editor: AccountId, job: Assignment, reason: Str) {
+pub fn record(edit tx: Tx, editor: Identity, job: Assignment, reason: Str) {
   tx.execute("""
     insert into {access.versions_of(job)} (assignment_id, starts_at, ends_at, reason, recorded_by)
-    values ({job.id}, {job.starts_at}, {job.ends_at}, {reason}, {editor})
+    values ({job.id}, {job.starts_at}, {job.ends_at}, {reason}, {editor.account})
     """)
 }

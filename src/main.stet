@@ -8,7 +8,7 @@ import system
 import server/config
 import server/db { Db }
 import server/http
-import ./access { Access }
+import ./access { Access, Identity }
 import ./accounts
 import ./agreements
 import ./api
@@ -23,7 +23,7 @@ import ./statements
 import ./supplies
 import ./tips
 
-fn add_routes(edit router: http.Router<Text>) {
+fn add_routes(edit router: http.Router<Identity>) {
   accounts.add_routes(edit router)
   places.add_routes(edit router)
   supplies.add_routes(edit router)

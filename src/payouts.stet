@@ -2,14 +2,14 @@
 import json { Json }
 import server/http
 import server/verbs { Verbs }
-import ./access { Manager, Worker }
+import ./access { Identity, Manager, Worker }
 import ./api { Period }
 import ./books
 import ./roster { AccountId, PlaceId }
 import ./stretch { PoolReason, Stretch }
 import ./totals { Totals }
 
-pub fn add_routes(edit router: http.Router<Text>) {
+pub fn add_routes(edit router: http.Router<Identity>) {
   router.read("GET /payouts", show_payouts)
   router.read("GET /pool", show_pool)
 }

@@ -5,11 +5,11 @@ import sql { Row }
 import server/db { Page, Tx }
 import server/http { Created }
 import server/verbs { Verbs }
-import ./access { Manager, Worker }
+import ./access { Identity, Manager, Worker }
 import ./api { Added, Name, Paging }
 import ./roster { PlaceId }
 
-pub fn add_routes(edit router: http.Router<Text>) {
+pub fn add_routes(edit router: http.Router<Identity>) {
   router.read("GET /places", list_places)
   router.change("POST /places", add_place)
 }

@@ -5,14 +5,14 @@ import json { Json }
 import server/db { Tx }
 import server/http
 import server/verbs { Verbs }
-import ./access { Manager }
+import ./access { Identity, Manager }
 import ./api { Time }
 import ./books
 import ./ledger { Ledger }
 import ./roster { AccountId, Assignment, PlaceId }
 import ./totals { Totals }
 
-pub fn add_routes(edit router: http.Router<Text>) {
+pub fn add_routes(edit router: http.Router<Identity>) {
   router.read("GET /assignments/:id/preview", show_preview)
 }
 

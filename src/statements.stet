@@ -4,14 +4,14 @@ import json { Json }
 import server/db { Tx }
 import server/http
 import server/verbs { Verbs }
-import ./access { Manager, Worker }
+import ./access { Identity, Manager, Worker }
 import ./api { Period }
 import ./books
 import ./roster { AccountId, PlaceId, Role }
 import ./span { Span }
 import ./stretch { Stretch }
 
-pub fn add_routes(edit router: http.Router<Text>) {
+pub fn add_routes(edit router: http.Router<Identity>) {
   router.read("GET /statement", show_own)
   router.read("GET /accounts/:id/statement", show_to_manager)
 }
@@ -34,10 +34,7 @@ data Line {
 Line is Json { writes_null = true }
 
 fn show_own(worker: Worker, period: Period) -> Statement {
-  books.run_report(
-    :statements,
-    tx => statement(edit tx, access.id_of(worker.caller), period.span()),
-  )
+  books.run_report(:statements, tx => statement(edit tx, worker.caller.id.account, period.span()))
 }
 
 fn show_to_manager(_: Manager, id: AccountId, period: Period) -> Statement {

@@ -5,12 +5,12 @@ import server/db { Page, Tx }
 import server/http { Created }
 import server/row
 import server/verbs { Verbs }
-import ./access { Supervisor }
+import ./access { Identity, Supervisor }
 import ./api { Paging, Period, Time }
 import ./places
 import ./roster { PlaceId, Supply }
 
-pub fn add_routes(edit router: http.Router<Text>) {
+pub fn add_routes(edit router: http.Router<Identity>) {
   router.read("GET /supplies", list_supplies)
   router.change("POST /supplies", add_supply)
   router.change("PATCH /supplies/:id", change_times)

@@ -7,12 +7,12 @@ import server/db { Tx }
 import server/http { Created }
 import server/row
 import server/verbs { Verbs }
-import ./access { Register }
+import ./access { Identity, Register }
 import ./api { Name, Time }
 import ./roster { PlaceId }
 import ./split { TipCents }
 
-pub fn add_routes(edit router: http.Router<Text>) {
+pub fn add_routes(edit router: http.Router<Identity>) {
   // A tip's order_id already makes it safe to send again, and that never expires.
   router.change("POST /tips", submit, key: :ignored)
 }
