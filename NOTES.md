@@ -27,7 +27,8 @@
 - An assignment or a supply is canceled by making it end at its start. An `ends_at` that's null, or empty in a preview, reopens it.
 - A correction changes one assignment, and not the one before or after a move. A preview lists any that it would then overlap.
 - A preview lists only the workers whose cents would change. Its amounts are for the stands that the worker serves, during the assignment's old and new times and any between.
-- Adding an assignment for oneself gets 403, and changing one's own gets 404.
+- Adding an assignment for oneself gets 403, and changing one's own gets 404. So does editing the hours of one of a token's issuers: the manager who handed it out, whoever handed out theirs, and so on. So a manager's hours need the admin, or a token that didn't come through them, and the admin's can't be recorded or changed at all.
+- Each line of a history lists the `token_issuers` of its editor. A token from before they were recorded counts every manager of that time, and a line from before then lists none.
 - A register belongs to one stand, and may never reuse an order_id. The same id with another amount or time gets 409.
 - A tip is from 1 cent to $1,000,000. One whose order is over five minutes in the future is refused, but there's no limit on how late it may arrive.
 - A report that waits 30 seconds for its turn gets 503, and one that takes two minutes is stopped.

@@ -21,7 +21,19 @@ pub Access is Json
 pub Access is Row
 
 // Who a request is from. Only `sign_in` makes one, so no handler can act in another's name.
-pub type Identity { pub readonly account: AccountId }
+pub type Identity {
+  pub readonly account: AccountId,
+  // The manager who handed out the token, after whoever handed out theirs, back to the admin.
+  pub readonly token_issuers: List<AccountId>,
+}
+
+// Everyone who could be sending the request. A manager sees each token that they hand out, and can
+// use another manager's to get more.
+pub fn Identity.possible_senders(self) -> List<AccountId> {
+  claim every id: AccountId { result.has(id) == (id == @account or @token_issuers.has(id)) }
+
+  if @token_issuers.has(@account) { @token_issuers } else { @token_issuers + [@account] }
+}
 
 // Each of these also admits the ranks above it.
 pub type Worker = verbs.HasRole<Identity, worker_rank>
@@ -53,7 +65,7 @@ pub Register is verbs.Caller<Identity> {
 // The first migration adds this account, which is a manager.
 const admin_id = 1
 
-data TokenOwner is Row { id: AccountId, access: Access }
+data TokenOwner is Row { id: AccountId, access: Access, token_issuers: List<AccountId> }
 
 // The admin's token is a setting. Every other is stored, as its hash.
 pub fn sign_in(request: http.SignInRequest, admin_token: keys.Key) -> auth.SignIn<Identity> {
@@ -62,7 +74,7 @@ pub fn sign_in(request: http.SignInRequest, admin_token: keys.Key) -> auth.SignI
   }
 
   if proof is not none {
-    admin = Identity { account: AccountId(admin_id) }
+    admin = Identity { account: AccountId(admin_id), token_issuers: [] }
     return auth.by_proof_lookup_with_id(proof, _ => :found(admin, manager_rank), Identity.name)
   }
 
@@ -71,7 +83,7 @@ pub fn sign_in(request: http.SignInRequest, admin_token: keys.Key) -> auth.SignI
 
 fn find_token_owner(hash: [u8; 32]) -> auth.LookupResult<Identity> {
   owner = Accounts.whole().find_by_token<TokenOwner>("token_hash", hash) else return :unknown
-  :found(Identity { account: owner.id }, Int(owner.access))
+  :found(Identity { account: owner.id, token_issuers: owner.token_issuers }, Int(owner.access))
 }
 
 // The library keeps each caller's limits and idempotency keys under this name.
@@ -84,9 +96,14 @@ Accounts is tables.Shared { name = "account" }
 
 pub fn accounts(_: Supervisor) -> sql.Rows<Accounts> { Accounts.rows().read_only() }
 
-// The admin's account is left out, since ADMIN_TOKEN is the only way into it.
-pub fn accounts_to_manage(_: Manager) -> sql.Writable<Accounts, sql.Everyone> {
-  Accounts.rows().where("id <> {admin_id}")
+// The admin's account is left out, since ADMIN_TOKEN is the only way into it. A token can't be
+// saved without naming all who may have seen it.
+pub fn accounts_to_manage(manager: Manager) -> sql.Writable<Accounts, sql.Everyone> {
+  issuers = manager.caller.id.possible_senders()
+  Accounts.rows().restrict_to(
+    "id <> {admin_id}",
+    after_write: "token_hash is null or token_issuers = {issuers}::bigint[]",
+  )
 }
 
 pub fn is_person(edit tx: Tx, id: AccountId) -> Bool {
@@ -142,9 +159,9 @@ pub fn assignments_seen_by(worker: Worker) -> sql.Rows<Assignments> {
 
 pub fn all_assignments(_: Manager) -> sql.Rows<Assignments> { Assignments.rows().read_only() }
 
-// Nobody records or changes their own hours.
+// Nobody records or changes their own hours, even with a token that they got for someone else.
 pub fn assignments_edited_by(editor: Identity) -> sql.Writable<Assignments, sql.Everyone> {
-  Assignments.rows().restrict_to("worker_id <> {editor.account}")
+  Assignments.rows().restrict_to("worker_id <> all({editor.possible_senders()})")
 }
 
 pub type Versions {}

@@ -45,7 +45,12 @@ fn add_account(manager: Manager, edit tx: Tx, new: NewAccount) -> Created<Added>
 fn replace_token(manager: Manager, edit tx: Tx, id: AccountId) -> http.Response {
   token = auth.new_token()
   accounts = access.accounts_to_manage(manager)
-  tx.must_change("update {accounts} set token_hash = {token.hash} where id = {id}")
+  issuers = manager.caller.id.possible_senders()
+  tx.must_change("""
+    update {accounts} set token_hash = {token.hash}, token_issuers = {issuers}::bigint[]
+    where id = {id}
+    """)
+
   http.json_with_token(201, "token", token)
 }
 

@@ -1,7 +1,10 @@
 import keys
-import server/scenarios { anonymous }
-import ./samples
-import ./scene { admin, hire, with_server }
+import server/scenarios { TestClient, anonymous }
+import server/test_db
+import ./database
+import ./main as server
+import ./samples { minute, north }
+import ./scene { Person, admin, hire, with_new_token, with_server, with_stadium }
 
 with scenarios, Keys, keys.KeyChecks = scene.fake_keys()
 
@@ -36,7 +39,7 @@ test "no manager can get a token for the admin's account" {
 }
 
 test "a register belongs to a stand, and isn't a person who can be assigned" {
-  scene.with_stadium(() => {
+  with_stadium(() => {
     for body in [
       `{"name":"Till","access":"register"}`,
       `{"name":"Till in a kitchen","access":"register","stand_id":3}`,
@@ -46,7 +49,87 @@ test "a register belongs to a stand, and isn't a person who can be assigned" {
     }
 
     id = admin().post("/accounts", `{"name":"Till","access":"register","stand_id":1}`).int_at("id")
-    job = samples.works(AccountId(id), samples.north, :cashier, 0, 90)
+    job = samples.works(AccountId(id), north, :cashier, 0, 90)
     expect scene.record(admin(), job).text_at("code") == "no_such_worker"
+  })
+}
+
+// Returns the statuses of a new assignment for `person`, a correction, a move and a clock-out.
+fn edit_hours(editor: TestClient, person: Person) -> List<Int> {
+  path = "/assignments/{scene.assign(person, north, :cashier, 10, 90)}"
+  correction = json.object().put("starts_at", minute(0)).put("reason", "came early").finish()
+  [
+    scene.record(editor, samples.works(AccountId(person.id), north, :cashier, 0, 90)),
+    editor.post("{path}/corrections", correction),
+    editor.post("{path}/move", json.object().put("at", minute(60)).finish()),
+    editor.post("{path}/end", json.object().put("at", minute(30)).finish()),
+  ].map(reply => Int(reply.status()))
+}
+
+const accepted: List<Int> = [201, 200, 201, 200]
+const refused: List<Int> = [403, 404, 404, 404]
+
+test "a manager can't record their own hours with a token that they took for a supervisor" {
+  with_stadium(() => {
+    (meg, sue) = (hire("meg", :manager), hire("sue", :supervisor))
+    as_sue = with_new_token("meg as sue", meg.client, sue.id)
+    expect edit_hours(as_sue, meg) == [403, 403, 404, 404]
+
+    // Meg has never seen a token that Sue gets from the admin.
+    expect edit_hours(with_new_token("sue", admin(), sue.id), meg) == [201, 403, 201, 200]
+  })
+}
+
+test "nor can they by way of other managers' tokens, or an account that they made up" {
+  with_stadium(() => {
+    (meg, max, ann) = (hire("meg", :manager), hire("max", :manager), hire("ann", :worker))
+    made_up = meg.client.post("/accounts", `{"name":"Mo","access":"manager"}`).int_at("id")
+
+    var borrowed = meg.client
+    for account in [max.id, made_up, made_up, max.id] {
+      borrowed = with_new_token("meg as {account}", borrowed, account)
+      expect edit_hours(borrowed, meg) == refused
+      expect edit_hours(borrowed, ann) == accepted
+    }
+  })
+}
+
+test "the history names whoever handed out the editor's token, even once that's replaced" {
+  with_stadium(() => {
+    (meg, sue, ann) = (hire("meg", :manager), hire("sue", :supervisor), hire("ann", :worker))
+    job = samples.works(AccountId(ann.id), north, :cashier, 0, 90)
+    id = scene.record(with_new_token("meg as sue", meg.client, sue.id), job).int_at("id")
+    _ = with_new_token("sue", admin(), sue.id)
+
+    versions = ann.client.get("/assignments/{id}/history")
+    expect versions.int_at("items.0.recorded_by") == sue.id
+    expect versions.json_at("items.0.token_issuers") == "[1,{meg.id}]"
+  })
+}
+
+test "the admin can have no hours, since every token comes from them" {
+  with_stadium(() => {
+    job = samples.works(AccountId(1), north, :cashier, 0, 90)
+    for editor in [admin(), hire("sue", :supervisor).client] {
+      expect scene.record(editor, job).status() == 403
+    }
+  })
+}
+
+test "a token from before issuers were recorded counts as handed out by every manager" {
+  first_release = database.Migrations.steps[..10]
+  rows: Sql = """
+    insert into place (name, kind) values ('North', 'stand');
+    insert into account (name, access, token_hash)
+    values ('Meg', 'manager', null), ('Ann', 'worker', null), ('Sue', 'supervisor', sha256('old'))
+    """
+
+  test_db.run(server.main, first_release, inserts: [rows], () => {
+    statuses = [2, 3].map(worker => {
+      job = samples.works(AccountId(worker), north, :cashier, 0, 90)
+      scene.record(scene.with_token("sue", "old"), job).status()
+    })
+
+    expect statuses == [403, 201]
   })
 }

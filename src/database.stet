@@ -114,5 +114,19 @@ pub Migrations is db.Schema {
         create index tip_by_stand on tip (stand_id, ordered_at, id) include (cents)
         """,
     ),
+    // Any manager may have handed out an older token. An older build would ignore the issuers.
+    db.step(
+      "record_token_issuers",
+      """
+        alter table account add token_issuers bigint[] not null default array[]::bigint[];
+        update account
+          set token_issuers = array(select id from account where access = 'manager' order by id)
+          where token_hash is not null
+        """,
+    ).block_rollback(),
+    db.step(
+      "name_token_issuers_in_history",
+      "alter table assignment_version add token_issuers bigint[] not null default array[]::bigint[]",
+    ),
   ]
 }

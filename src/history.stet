@@ -19,6 +19,7 @@ data Version {
   ends_at: Moment?,
   reason: Text,
   recorded_by: AccountId,
+  token_issuers: List<AccountId>,  // Any of these could have acted in that account's name.
   recorded_at: Moment,
 }
 
@@ -32,7 +33,9 @@ fn list_versions(worker: Worker, edit tx: Tx, id: Int, paging: Paging) -> Page<V
 
 pub fn record(edit tx: Tx, editor: Identity, job: Assignment, reason: Str) {
   tx.execute("""
-    insert into {access.versions_of(job)} (assignment_id, starts_at, ends_at, reason, recorded_by)
-    values ({job.id}, {job.starts_at}, {job.ends_at}, {reason}, {editor.account})
+    insert into {access.versions_of(job)}
+      (assignment_id, starts_at, ends_at, reason, recorded_by, token_issuers)
+    values ({job.id}, {job.starts_at}, {job.ends_at}, {reason},
+      {editor.account}, {editor.token_issuers}::bigint[])
     """)
 }

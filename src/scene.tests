@@ -36,7 +36,11 @@ pub fn hire(name: Str, rank: Access) -> Person {
 
 fn add_account(name: Str, body: Str) -> Person {
   id = admin().post("/accounts", body).int_at("id")
-  Person { id, client: with_token(name, admin().post("/accounts/{id}/token", "").text_at("token")) }
+  Person { id, client: with_new_token(name, admin(), id) }
+}
+
+pub fn with_new_token(name: Str, issuer: TestClient, account: Int) -> TestClient {
+  with_token(name, issuer.post("/accounts/{account}/token", "").text_at("token"))
 }
 
 // Starts the server with the stands and kitchens of samples.tests.
