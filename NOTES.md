@@ -15,6 +15,8 @@
 5. A tip counts once, however often its register sends it.
 6. A preview of a correction changes nothing, and shows what the correction would do.
 7. Only managers are shown other people's shares, and nobody records or changes their own hours.
+8. A saved tip, an agreement or a line of an assignment's history is never changed or removed.
+9. An assignment is never removed, only its times change, and each change adds to its history.
 
 ## Other rules
 - A person's assignments may overlap. If two of them serve one stand, the one with the larger weight counts.

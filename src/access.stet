@@ -167,9 +167,16 @@ pub fn assignments_edited_by(editor: Identity) -> sql.Writable<Assignments, sql.
 pub type Versions {}
 Versions is tables.Shared { name = "assignment_version" }
 
-// Whoever can reach an assignment can reach its history.
-pub fn versions_of(job: Assignment) -> sql.Writable<Versions, sql.Everyone> {
-  Versions.rows().restrict_to("assignment_id = {job.id}")
+// Whoever can see an assignment can see its history.
+pub fn versions_of(job: Assignment) -> sql.Rows<Versions> {
+  Versions.rows().read_only().where("assignment_id = {job.id}")
+}
+
+// No line can be added in another's name, or without its token's issuers.
+pub fn versions_recorded_by(editor: Identity) -> sql.Writable<Versions, sql.Everyone> {
+  Versions.rows().restrict_to(
+    "recorded_by = {editor.account} and token_issuers = {editor.token_issuers}::bigint[]"
+  )
 }
 
 // ## Tips

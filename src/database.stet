@@ -1,5 +1,7 @@
-// The tables. Every statement in the program is checked against them.
+// The tables, and the rules about their rows. Every statement in the program is checked against the
+// tables, and the database checks the rules at each commit, whichever route or program makes it.
 import server/db
+import server/db_rules
 import server/idempotency_sql
 
 pub type Migrations {}
@@ -127,6 +129,37 @@ pub Migrations is db.Schema {
     db.step(
       "name_token_issuers_in_history",
       "alter table assignment_version add token_issuers bigint[] not null default array[]::bigint[]",
+    ),
+    db_rules.on_update("tip_is_never_changed", "tip", "false"),
+    db_rules.on_delete("tip_is_never_removed", "tip", "false"),
+    db_rules.on_update("agreement_is_never_changed", "agreement", "false"),
+    db_rules.on_delete("agreement_is_never_removed", "agreement", "false"),
+    db_rules.on_update("history_is_never_changed", "assignment_version", "false"),
+    db_rules.on_delete("history_is_never_removed", "assignment_version", "false"),
+    // A history records only times, so nothing else may change.
+    db_rules.on_update(
+      "assignment_changes_only_in_times",
+      "assignment",
+      "new.worker_id = old.worker_id and new.place_id = old.place_id and new.role = old.role",
+    ),
+    // So every assignment has a history, whose foreign key keeps it from being removed.
+    db_rules.always(
+      "history_ends_with_current_times",
+      "assignment",
+      """
+        (select line.starts_at = assignment.starts_at
+            and line.ends_at is not distinct from assignment.ends_at
+          from assignment_version line where line.assignment_id = assignment.id
+          order by line.id desc limit 1)
+        """,
+    ),
+    db_rules.on_insert(
+      "nobody_records_their_own_hours",
+      "assignment_version",
+      """
+        (select worker_id <> all(new.token_issuers || new.recorded_by)
+          from assignment where id = new.assignment_id)
+        """,
     ),
   ]
 }

@@ -33,7 +33,7 @@ fn list_versions(worker: Worker, edit tx: Tx, id: Int, paging: Paging) -> Page<V
 
 pub fn record(edit tx: Tx, editor: Identity, job: Assignment, reason: Str) {
   tx.execute("""
-    insert into {access.versions_of(job)}
+    insert into {access.versions_recorded_by(editor)}
       (assignment_id, starts_at, ends_at, reason, recorded_by, token_issuers)
     values ({job.id}, {job.starts_at}, {job.ends_at}, {reason},
       {editor.account}, {editor.token_issuers}::bigint[])

@@ -28,6 +28,8 @@ insert into assignment (worker_id, place_id, role, starts_at, ends_at)
     kickoff + worker * interval '1 second' + half * interval '50 minutes',
     kickoff + worker * interval '1 second' + (half + 1) * interval '50 minutes'
   from match, generate_series(2, 1501) worker, generate_series(0, 1) half order by n, worker, half;
+insert into assignment_version (assignment_id, starts_at, ends_at, reason, recorded_by)
+  select id, starts_at, ends_at, 'assigned', 1 from assignment;
 
 insert into tip (register_id, order_id, stand_id, ordered_at, cents)
   select 1501 + stand, n * 400 + sale, stand, kickoff + sale * interval '15 seconds', 100

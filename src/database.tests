@@ -1,0 +1,88 @@
+// No route tries to break a rule, so these tests write to the database as a faulty one might.
+import json
+import keys
+import sql
+import server/scenarios
+import server/test_db
+import ./samples { north }
+import ./scene { add_register, hire, with_stadium }
+
+with scenarios, Keys, keys.KeyChecks = scene.fake_keys()
+
+// Account 2 is a worker, with one assignment that has no end.
+fn with_saved_rows(check: fn()) {
+  with_stadium(() => {
+    _ = scene.assign(hire("ann", :worker), north, :cashier, 0, none)
+    scene.agree(0)
+    expect scene.tip(add_register(north), "a", 45, 500).status() == 201
+    check()
+  })
+}
+
+// Returns why the database refused the statement, or "saved".
+fn outcome(statement: sql.Statement) -> Text {
+  with db.Pool = db.new_pool(), db.Db = test_db.of_scene() {
+    db.transaction(tx => tx.execute(statement)) catch refusal { return "{refusal}" }
+  }
+
+  "saved"
+}
+
+fn expect_refusal(reason: Str, statement: sql.Statement) {
+  saved = test_db.read_rows()
+  expect outcome(statement).contains(reason)
+  expect test_db.read_rows() == saved
+}
+
+test "a tip, an agreement and a line of history can't be changed or removed" {
+  with_saved_rows(() => {
+    expect_refusal("tip_is_never_changed", "update tip set cents = 1")
+    expect_refusal("tip_is_never_removed", "delete from tip")
+    expect_refusal("agreement_is_never_changed", "update agreement set cook = 9")
+    expect_refusal("agreement_is_never_removed", "delete from agreement")
+    expect_refusal("history_is_never_changed", "update assignment_version set reason = 'none'")
+    expect_refusal("history_is_never_removed", "delete from assignment_version")
+  })
+}
+
+test "an assignment can't be added, changed or removed without a trace in its history" {
+  with_saved_rows(() => {
+    rule = "history_ends_with_current_times"
+    expect_refusal(rule, "update assignment set ends_at = starts_at")
+    expect_refusal(rule, "update assignment set starts_at = starts_at - interval '1 microsecond'")
+    expect_refusal(
+      rule,
+      "insert into assignment (worker_id, place_id, role, starts_at) values (2, 1, 'cook', now())",
+    )
+
+    expect_refusal("assignment_changes_only_in_times", "update assignment set worker_id = 1")
+    expect_refusal("assignment_changes_only_in_times", "update assignment set place_id = 2")
+    expect_refusal("assignment_changes_only_in_times", "update assignment set role = 'cook'")
+    expect_refusal("a link to another record", "delete from assignment")
+  })
+}
+
+test "going back to earlier times takes a new line, and a new line has to be true" {
+  with_saved_rows(() => {
+    clock_out = json.object().put("at", samples.minute(90)).finish()
+    expect scene.admin().post("/assignments/1/end", clock_out).status() == 200
+    expect_refusal("history_ends_with_current_times", "update assignment set ends_at = null")
+    expect_refusal("history_ends_with_current_times", open_ended_line(recorded_by: 1, issuers: []))
+  })
+}
+
+fn open_ended_line(recorded_by: Int, issuers: [Int]) -> sql.Statement {
+  """
+    insert into assignment_version (assignment_id, starts_at, reason, recorded_by, token_issuers)
+    values (1, {samples.minute(0)}, 'checked', {recorded_by}, {issuers}::bigint[])
+    """
+}
+
+test "a line of history can't come from its worker, or from a token that they handed out" {
+  with_saved_rows(() => {
+    rule = "nobody_records_their_own_hours"
+    expect_refusal(rule, open_ended_line(recorded_by: 2, issuers: [1]))
+    expect_refusal(rule, open_ended_line(recorded_by: 3, issuers: [1, 2]))
+    expect outcome(open_ended_line(recorded_by: 3, issuers: [1])) == "saved"
+  })
+}
