@@ -1,8 +1,10 @@
 import server/access_test { Customer }
 import server/request_search
 import server/scenarios { anonymous }
-import ./samples { grill, north }
-import ./scene { add_register, hire, with_stadium }
+import server/test_db
+import server/two_worlds
+import ./samples { grill, minute, north, south }
+import ./scene { add_register, admin, hire, with_stadium }
 
 with scenarios, Keys, keys.KeyChecks = scene.fake_keys()
 
@@ -10,24 +12,24 @@ const least_ranks: List<(Text, Access)> = [
   ("GET /places", :worker),
   ("GET /agreements", :worker),
   ("GET /assignments", :worker),
-  ("GET /assignments/9/history", :worker),
+  ("GET /assignments/:id/history", :worker),
   ("GET /statement", :worker),
   ("GET /pool", :worker),
   ("GET /accounts", :supervisor),
   ("GET /supplies", :supervisor),
   ("POST /supplies", :supervisor),
-  ("PATCH /supplies/9", :supervisor),
+  ("PATCH /supplies/:id", :supervisor),
   ("POST /assignments", :supervisor),
-  ("POST /assignments/9/end", :supervisor),
-  ("POST /assignments/9/move", :supervisor),
+  ("POST /assignments/:id/end", :supervisor),
+  ("POST /assignments/:id/move", :supervisor),
   ("POST /accounts", :manager),
-  ("POST /accounts/9/token", :manager),
-  ("DELETE /accounts/9/token", :manager),
-  ("GET /accounts/9/statement", :manager),
+  ("POST /accounts/:id/token", :manager),
+  ("DELETE /accounts/:id/token", :manager),
+  ("GET /accounts/:id/statement", :manager),
   ("POST /places", :manager),
   ("POST /agreements", :manager),
-  ("GET /assignments/9/preview", :manager),
-  ("POST /assignments/9/corrections", :manager),
+  ("GET /assignments/:id/preview", :manager),
+  ("POST /assignments/:id/corrections", :manager),
   ("GET /payouts", :manager),
 ]
 
@@ -37,8 +39,14 @@ test "each route admits the ranks that it should, and no others" {
       if rank == :register { add_register(north) } else { hire(rank.name, rank).client }
     })
 
+    // A new route fails here until it's listed.
+    listed = least_ranks.map(((route, _)) => route) + ["POST /tips", "GET /healthz"]
+    served = scenarios.served_routes().map(((method, pattern)) => "{method} {pattern}")
+    expect served.sorted() == listed.sorted()
+
     for (route, least) in least_ranks {
-      [method, path] = route.words().list() else panic("a route is a method and a path")
+      request = route.replace(":id", "9")
+      [method, path] = request.words().list() else panic("a route is a method and a path")
       expect anonymous().call(method, path, "").status() == 401
       for i, client in clients {
         expect (client.call(method, path, "").status() == 403) == (i < Int(least))
@@ -56,11 +64,82 @@ fn set_up_match(name: Str) -> Customer {
   _ = scene.supply(north, grill, 0, 90)
   id = scene.assign(worker, grill, :cook, 0, none)
   _ = scene.tip(register, name, 45, 500)
-  _ = manager.client.get("/assignments/{id}/preview?starts_at={samples.minute(50)}")
+  _ = manager.client.get("/assignments/{id}/preview?starts_at={minute(50)}")
   Customer { people: [manager.client, worker.client, register] }
 }
 
 test "no request makes the server fail" (seed: request_search.Seed) {
   set_time_limit(10m)
   request_search.run(with_stadium, seed, set_up_match, requests: 300)
+}
+
+// Everyone works a counter, whatever their rank. The manager also has another manager's token.
+fn set_up_ranks(name: Str) -> Customer {
+  (manager, other_manager) = (hire("{name} manager", :manager), hire("{name} deputy", :manager))
+  (supervisor, worker) = (hire("{name} supervisor", :supervisor), hire(name, :worker))
+  borrowed = scene.with_new_token("{name} borrowed", manager.client, other_manager.id)
+  register = add_register(north)
+
+  stand = admin().post("/places", json.object().put("name", name).put("kind", "stand").finish())
+  for from in [0, 45] {
+    id = scene.supply(PlaceId(stand.int_at("id")), grill, from, from + 40).int_at("id")
+    _ = admin().patch("/supplies/{id}", json.object().put("ends_at", minute(from + 45)).finish())
+  }
+
+  scene.agree(0)
+  for person in [manager, supervisor, worker] {
+    path = "/assignments/{scene.assign(person, north, :cashier, 10, 90)}"
+    correction = json.object().put("starts_at", minute(0)).put("reason", name).finish()
+    _ = admin().post("{path}/corrections", correction)
+    _ = admin().post("{path}/move", json.object().put("at", minute(80)).finish())
+    _ = admin().post("{path}/end", json.object().put("at", minute(70)).finish())
+  }
+
+  _ = scene.tip(register, name, 45, 500)
+  Customer {
+    people: [manager.client, borrowed, supervisor.client, worker.client, register],
+    never_changes: [
+      ([manager.client, borrowed], "select * from assignment where worker_id = {manager.id}"),
+      ([supervisor.client], "select * from assignment where worker_id = {supervisor.id}"),
+      ([worker.client, register], "select * from assignment"),
+    ],
+  }
+}
+
+test "no route lets anyone record or change their own hours" {
+  set_time_limit(10m)
+  access_test.run(with_stadium, set_up_ranks, [:shared("/*")], read_rows: test_db.rows)
+}
+
+test "no reply to a worker or a supervisor depends on a tip that only others share" {
+  set_time_limit(10m)
+  two_worlds.run(with_stadium, worlds => {
+    (ann, bo, sue) = (hire("ann", :worker), hire("bo", :worker), hire("sue", :supervisor))
+    (register, other_register) = (add_register(north), add_register(south))
+    scene.agree(0)
+    _ = scene.supply(north, grill, 0, 90)
+    anns_job = scene.assign(ann, north, :cashier, 0, 90)
+
+    // Bo and Sue work beside Ann until minute 40, when Bo leaves and Sue starts to supervise.
+    _ = scene.assign(bo, grill, :cook, 0, 40)
+    _ = scene.assign(sue, north, :runner, 0, 90)
+    _ = scene.assign(sue, north, :supervisor, 40, 90)
+    for at in [20, 95] { _ = scene.tip(register, "order {at}", at, 600) }
+
+    outsiders = [bo.client, sue.client, other_register, anonymous()]
+    _ = worlds.secretly_either(
+      owner: ann.client,
+      outsiders,
+      () => scene.tip(register, "a", 40, 500),
+      () => scene.tip(register, "a", 40, 77_700),
+    )
+
+    // The search can't find a time that these two routes accept.
+    for outsider in outsiders {
+      for (action, at) in [("move", 60), ("end", 50)] {
+        body = json.object().put("at", minute(at)).finish()
+        _ = outsider.post("/assignments/{anns_job}/{action}", body)
+      }
+    }
+  })
 }

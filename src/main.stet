@@ -23,6 +23,16 @@ import ./statements
 import ./supplies
 import ./tips
 
+// Only these handlers work out shares. The first shows the caller's own, the second shows only the
+// pool, and the rest take a Manager.
+claim never uses access.tips_during except [
+  statements.show_own,
+  payouts.show_pool,
+  statements.show_to_manager,
+  payouts.show_payouts,
+  previews.show_preview,
+]
+
 fn add_routes(edit router: http.Router<Identity>) {
   accounts.add_routes(edit router)
   places.add_routes(edit router)

@@ -34,6 +34,10 @@ data Line {
 Line is Json { writes_null = true }
 
 fn show_own(worker: Worker, period: Period) -> Statement {
+  // A worker's statement is worked out for nobody but them.
+  claim before statement(_, worker_id, _) { worker_id == worker.caller.id.account }
+  claim never uses access.tips_during except [statement]
+
   books.run_report(:statements, tx => statement(edit tx, worker.caller.id.account, period.span()))
 }
 
