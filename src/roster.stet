@@ -77,8 +77,12 @@ pub data Roster {
 // Someone who shares a tip, and the role that they share it in.
 pub data Member { worker_id: AccountId, role: Role, weight: Weight }
 
-// Of two agreements that start together, the one that was recorded later replaces the other.
 pub fn Roster.weights_at(self, at: Moment) -> Weights? {
+  claim (result is not none) == @has_agreement(at)
+  claim if result is some(weights) {
+    any agreement in @agreements { @is_in_force(agreement, at) and agreement.weights == weights }
+  }
+
   started = @agreements.filter(agreement => agreement.starts_at <= at)
   started.max_by(agreement => (agreement.starts_at, agreement.id))?.weights
 }
@@ -134,6 +138,52 @@ fn add_once(edit members: List<Member>, new: Member) {
 fn Member.rank(self) -> (Int, Int) { (@weight, -Int(@role)) }
 
 // ## The terms of the claims
+
+// These are the people who share a tip that's left at `stand` for an order made at that moment,
+// each with the weight that was agreed for that moment.
+pub spec fn Roster.is_crew(self, crew: [Member], stand: PlaceId, at: Moment) -> Bool {
+  if not @has_agreement(at) { return crew.is_empty() }
+  any agreement in @agreements {
+    @is_in_force(agreement, at) and @is_crew_by(agreement.weights, crew, stand, at)
+  }
+}
+
+pub spec fn Roster.has_agreement(self, at: Moment) -> Bool {
+  any agreement in @agreements { agreement.starts_at <= at }
+}
+
+// Of two agreements that start together, the one that was recorded later replaces the other.
+spec fn Roster.is_in_force(self, agreement: Agreement, at: Moment) -> Bool {
+  agreement.starts_at <= at and not any other in @agreements {
+    agreement.starts_at < other.starts_at <= at
+      or (other.starts_at == agreement.starts_at and other.id > agreement.id)
+  }
+}
+
+// All that `Roster.crew` claims of its result.
+spec fn Roster.is_crew_by(
+  self,
+  weights: Weights,
+  crew: [Member],
+  stand: PlaceId,
+  at: Moment,
+) -> Bool {
+  all_belong = every member in crew {
+    not @supervises(member.worker_id, at)
+      and crew.count(other => other.worker_id == member.worker_id) == 1
+      and @is_earned(member, stand, at, weights)
+  }
+
+  all_belong and every job in @assignments {
+    if @serves(job, stand, at)
+        and not @supervises(job.worker_id, at)
+        and weights.for_role(job.role) > 0 {
+      any member in crew {
+        member.worker_id == job.worker_id and member.weight >= weights.for_role(job.role)
+      }
+    }
+  }
+}
 
 spec fn is_during(span: Span, at: Moment) -> Bool {
   span.starts_at <= at and (span.ends_at is none or (span.ends_at is some(end) and at < end))

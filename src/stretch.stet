@@ -31,6 +31,10 @@ pub type Stretch {
 
 // Returns a stretch with no tips yet, and with the crew that the roster has at its start.
 pub fn Stretch.new(roster: Roster, stand: PlaceId, span: Span) -> Stretch {
+  claim result.span == span and result.follows(roster, stand, span.starts_at)
+  claim result.tipped_cents == 0 and result.pooled_cents == 0
+  claim every share in result.shares { share == 0 }
+
   weights = roster.weights_at(span.starts_at)
     else return Stretch { span, crew: [], pool_reason: :no_agreement, shares: [] }
 
@@ -52,4 +56,11 @@ pub fn Stretch.add(edit self, tip: Tip) {
 
   parts = split.by_weight(tip.cents, @crew.map(member => member.weight), seed: u64(tip.id))
   for at, part in parts { @shares[at] += part }
+}
+
+// ## The terms of the claims
+
+// It has the crew that the roster calls for at that moment, or the true reason why there's none.
+pub spec fn Stretch.follows(self, roster: Roster, stand: PlaceId, at: Moment) -> Bool {
+  roster.is_crew(@crew, stand, at) and (@pool_reason != :no_agreement) == roster.has_agreement(at)
 }
