@@ -1,7 +1,7 @@
 // Who works where and when, and so who shares a tip.
 import json { Json }
 import sql { Row }
-import ./span { Span }
+import ./span { Span, is_during }
 import ./split { Weight }
 
 pub type AccountId = distinct Int
@@ -137,6 +137,34 @@ fn add_once(edit members: List<Member>, new: Member) {
 
 fn Member.rank(self) -> (Int, Int) { (@weight, -Int(@role)) }
 
+// Returns each moment when anything on the roster starts or ends, in no order.
+pub fn Roster.changes(self) -> List<Moment> {
+  claim every from: Moment {
+    every to: Moment {
+      if from <= to and not @is_steady(from, to) {
+        any at in result { from < at <= to }
+      }
+    }
+  }
+
+  var moments = @agreements.map(agreement => agreement.starts_at)
+  spans = @assignments.map(job => job.span()) + @supplies.map(supply => supply.span())
+  for done, span in spans {
+    invariant every agreement in @agreements { moments.has(agreement.starts_at) }
+    invariant every i in 0..done { has_ends_of(moments, spans[i]) }
+
+    moments.push(span.starts_at)
+    if span.ends_at is some(end) { moments.push(end) }
+  }
+
+  prove every i, job in @assignments { spans[i] == job.span() and has_ends_of(moments, job.span()) }
+  prove every i, supply in @supplies {
+    spans[@assignments.size + i] == supply.span() and has_ends_of(moments, supply.span())
+  }
+
+  moments
+}
+
 // ## The terms of the claims
 
 // These are the people who share a tip that's left at `stand` for an order made at that moment,
@@ -185,10 +213,6 @@ spec fn Roster.is_crew_by(
   }
 }
 
-spec fn is_during(span: Span, at: Moment) -> Bool {
-  span.starts_at <= at and (span.ends_at is none or (span.ends_at is some(end) and at < end))
-}
-
 spec fn Roster.supervises(self, worker: AccountId, at: Moment) -> Bool {
   any job in @assignments {
     job.worker_id == worker and job.role == :supervisor and is_during(job.span(), at)
@@ -214,4 +238,47 @@ spec fn Roster.is_earned(
   member.weight > 0 and member.weight == weights.for_role(member.role) and any job in @assignments {
     job.worker_id == member.worker_id and job.role == member.role and @serves(job, stand, at)
   }
+}
+
+// ## When a crew can be used again
+
+// Whatever has started or is under way at one of the two moments is so at the other.
+pub spec fn Roster.is_steady(self, from: Moment, to: Moment) -> Bool {
+  every job in @assignments { is_during(job.span(), from) == is_during(job.span(), to) }
+    and every supply in @supplies {
+      is_during(supply.span(), from) == is_during(supply.span(), to)
+    }
+    and every each in @agreements { (each.starts_at <= from) == (each.starts_at <= to) }
+}
+
+pub proof fn crew_lasts(roster: Roster, crew: [Member], stand: PlaceId, from: Moment, to: Moment) {
+  require roster.is_steady(from, to), roster.is_crew(crew, stand, from)
+  claim roster.has_agreement(to) == roster.has_agreement(from)
+  claim roster.is_crew(crew, stand, to)
+}
+
+// It differs from `whole` only in assignments that aren't under way at that moment.
+pub spec fn Roster.is_trimmed_from(self, whole: Roster, at: Moment) -> Bool {
+  @supplies == whole.supplies
+    and @agreements == whole.agreements
+    and every job in @assignments { whole.assignments.has(job) }
+    and every job in whole.assignments {
+      if is_during(job.span(), at) { @assignments.has(job) }
+    }
+}
+
+pub proof fn trimming_keeps_crew(
+  trimmed: Roster,
+  whole: Roster,
+  crew: [Member],
+  stand: PlaceId,
+  at: Moment,
+) {
+  require trimmed.is_trimmed_from(whole, at), trimmed.is_crew(crew, stand, at)
+  claim whole.has_agreement(at) == trimmed.has_agreement(at)
+  claim whole.is_crew(crew, stand, at)
+}
+
+spec fn has_ends_of(moments: [Moment], span: Span) -> Bool {
+  moments.has(span.starts_at) and if span.ends_at is some(end) { moments.has(end) } else { true }
 }

@@ -15,3 +15,8 @@ pub fn Span.extended_to(self, other: Span) -> Span {
   ends_at = if @ends_at is some(a) and other.ends_at is some(b) { some(max(a, b)) } else { none }
   Span { starts_at: min(@starts_at, other.starts_at), ends_at }
 }
+
+// Claims use this in place of `has`, so that they don't share its mistakes.
+pub spec fn is_during(span: Span, at: Moment) -> Bool {
+  span.starts_at <= at and (span.ends_at is none or (span.ends_at is some(end) and at < end))
+}
