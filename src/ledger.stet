@@ -1,9 +1,9 @@
 // Shares out one stand's tips for a period, stretch by stretch.
 import error
 import tasks
-import ./roster { PlaceId, Roster, crew_lasts, trimming_keeps_crew }
+import ./roster { AccountId, PlaceId, Roster, crew_lasts, trimming_keeps_crew }
 import ./span { Span, is_during }
-import ./stretch { Stretch, Tip }
+import ./stretch { Stretch, Tip, is_share, pooled_part }
 
 pub type Ledger {
   pub readonly stand: PlaceId,
@@ -25,6 +25,11 @@ pub type Ledger {
 pub fn Ledger.new(roster: Roster, stand: PlaceId, period: Span) -> Ledger {
   claim if succeeds {
     result.roster == roster and result.stand == stand and result.period == period
+  }
+
+  claim if succeeds { result.tipped_cents() == 0 and result.pooled_cents() == 0 }
+  claim if succeeds {
+    every worker: AccountId { result.earned_by(worker) == 0 }
   }
 
   // `current` has only the assignments that are under way, so that a season's ledger doesn't search
@@ -51,6 +56,7 @@ pub fn Ledger.new(roster: Roster, stand: PlaceId, period: Span) -> Ledger {
         and stretches[stretches.size - 1].span.starts_at <= starts[done - 1]
     }
 
+    invariant every stretch in stretches { stretch.is_blank() }
     invariant every stretch in stretches {
       every moment: Moment {
         if is_during(stretch.span, moment) and (done == starts.size or moment < starts[done]) {
@@ -118,9 +124,52 @@ fn possible_starts(roster: Roster, period: Span) -> List<Moment> {
 
 // The tip's order has to be in the ledger's period.
 pub fn Ledger.add(edit self, tip: Tip) {
+  claim @roster == old @roster and @stand == old @stand and @period == old @period
+  claim if succeeds { @tipped_cents() == (old self).tipped_cents() + tip.cents }
+
+  // The tip goes to the crew of its order's time, by weight, or to the pool if there's none.
+  claim if succeeds {
+    any stretch in @stretches {
+      @roster.is_crew(stretch.crew, @stand, tip.ordered_at)
+        and @pooled_cents() == (old self).pooled_cents() + pooled_part(tip, stretch.crew)
+        and every worker: AccountId {
+          is_share(@earned_by(worker) - (old self).earned_by(worker), worker, tip, stretch.crew)
+        }
+    }
+  }
+
+  // It's shown in no stretch but the one that has its order.
+  claim @stretches.size == old @stretches.size and every i, stretch in old @stretches {
+    is_during(stretch.span, tip.ordered_at) or @stretches[i] == stretch
+  }
+
+  // Nobody loses by a tip, and nobody gains who was supervising then, or wasn't serving the stand.
+  claim every worker: AccountId { @earned_by(worker) >= (old self).earned_by(worker) }
+  claim every worker: AccountId {
+    if @earned_by(worker) > (old self).earned_by(worker) {
+      not @roster.supervises(worker, tip.ordered_at) and any job in @roster.assignments {
+        job.worker_id == worker and @roster.serves(job, @stand, tip.ordered_at)
+      }
+    }
+  }
+
   give_way()
-  begun = @stretches.partition_point(stretch => stretch.span.starts_at <= tip.ordered_at)
-  @stretches[begun - 1].add(tip)
+  at = @position_of(tip.ordered_at)
+  @stretches[at].add(tip)
+  prove @roster.is_crew(@stretches[at].crew, @stand, tip.ordered_at)
+  prove every worker: AccountId {
+    @earned_by(worker) - (old self).earned_by(worker)
+      == @stretches[at].earned_by(worker) - (old @stretches)[at].earned_by(worker)
+  }
+}
+
+fn Ledger.position_of(self, at: Moment) -> Int {
+  // Every moment of the period has a stretch, so no tip is turned away.
+  claim if is_during(@period, at) {
+    @stretches.get(result) is some(found) and is_during(found.span, at)
+  }
+
+  @stretches.partition_point(stretch => stretch.span.starts_at <= at) - 1
 }
 
 // A long report mustn't hold up the registers whose requests share its core.
@@ -131,6 +180,13 @@ fn give_way() {
 }
 
 // ## The terms of the claims
+
+pub spec fn Ledger.tipped_cents(self) -> Int { @stretches.sum(stretch => stretch.tipped_cents) }
+pub spec fn Ledger.pooled_cents(self) -> Int { @stretches.sum(stretch => stretch.pooled_cents) }
+
+pub spec fn Ledger.earned_by(self, worker: AccountId) -> Int {
+  @stretches.sum(stretch => stretch.earned_by(worker))
+}
 
 spec fn covers(stretches: [Stretch], period: Span) -> Bool {
   if stretches.is_empty() { return not is_during(period, period.starts_at) }

@@ -213,14 +213,14 @@ spec fn Roster.is_crew_by(
   }
 }
 
-spec fn Roster.supervises(self, worker: AccountId, at: Moment) -> Bool {
+pub spec fn Roster.supervises(self, worker: AccountId, at: Moment) -> Bool {
   any job in @assignments {
     job.worker_id == worker and job.role == :supervisor and is_during(job.span(), at)
   }
 }
 
 // The job is at the stand's counter, or in a kitchen that supplies the stand at that moment.
-spec fn Roster.serves(self, job: Assignment, stand: PlaceId, at: Moment) -> Bool {
+pub spec fn Roster.serves(self, job: Assignment, stand: PlaceId, at: Moment) -> Bool {
   is_supplier = any supply in @supplies {
     supply.stand_id == stand and supply.kitchen_id == job.place_id and is_during(supply.span(), at)
   }

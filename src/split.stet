@@ -41,6 +41,6 @@ pub fn by_weight(cents: TipCents, weights: [Weight], seed: u64) -> List<Int> {
   shares
 }
 
-spec fn is_rounded(share: Int, numerator: Int, denominator: Int) -> Bool {
+pub spec fn is_rounded(share: Int, numerator: Int, denominator: Int) -> Bool {
   numerator - denominator < share * denominator < numerator + denominator
 }

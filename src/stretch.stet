@@ -1,9 +1,9 @@
 // A stretch is a time in which the same people share a stand's tips, by the same weights.
 import json { Json }
 import sql { Row }
-import ./roster { Member, PlaceId, Roster }
+import ./roster { AccountId, Member, PlaceId, Roster }
 import ./span { Span }
-import ./split { TipCents }
+import ./split { TipCents, is_rounded }
 
 pub data Tip { id: Int, ordered_at: Moment, cents: TipCents }
 pub Tip is Row
@@ -25,6 +25,11 @@ pub type Stretch {
   claim @shares.size == @crew.size and @shares.sum() + @pooled_cents == @tipped_cents
   claim every share in @shares { share >= 0 }
 
+  // Nobody has two shares.
+  claim every member in @crew {
+    @crew.count(other => other.worker_id == member.worker_id) == 1
+  }
+
   // Nothing is pooled while there's someone to share it, and whatever is pooled has a reason.
   claim @crew.is_empty() or @pooled_cents == 0
   claim @crew.is_empty() == (@pool_reason is not none)
@@ -32,8 +37,7 @@ pub type Stretch {
 // Returns a stretch with no tips yet, and with the crew that the roster has at its start.
 pub fn Stretch.new(roster: Roster, stand: PlaceId, span: Span) -> Stretch {
   claim result.span == span and result.follows(roster, stand, span.starts_at)
-  claim result.tipped_cents == 0 and result.pooled_cents == 0
-  claim every share in result.shares { share == 0 }
+  claim result.is_blank()
 
   weights = roster.weights_at(span.starts_at)
     else return Stretch { span, crew: [], pool_reason: :no_agreement, shares: [] }
@@ -45,7 +49,12 @@ pub fn Stretch.new(roster: Roster, stand: PlaceId, span: Span) -> Stretch {
 
 pub fn Stretch.add(edit self, tip: Tip) {
   require @span.has(tip.ordered_at)
+  claim @span == old @span and @crew == old @crew and @pool_reason == old @pool_reason
   claim @tipped_cents == old @tipped_cents + tip.cents
+  claim @pooled_cents == old @pooled_cents + pooled_part(tip, @crew)
+  claim every worker: AccountId {
+    is_share(@earned_by(worker) - (old self).earned_by(worker), worker, tip, @crew)
+  }
 
   @tip_count += 1
   @tipped_cents += tip.cents
@@ -56,6 +65,7 @@ pub fn Stretch.add(edit self, tip: Tip) {
 
   parts = split.by_weight(tip.cents, @crew.map(member => member.weight), seed: u64(tip.id))
   for at, part in parts { @shares[at] += part }
+  prove every i in 0..@crew.size { @shares[i] == (old @shares)[i] + parts[i] }
 }
 
 // ## The terms of the claims
@@ -63,4 +73,24 @@ pub fn Stretch.add(edit self, tip: Tip) {
 // It has the crew that the roster calls for at that moment, or the true reason why there's none.
 pub spec fn Stretch.follows(self, roster: Roster, stand: PlaceId, at: Moment) -> Bool {
   roster.is_crew(@crew, stand, at) and (@pool_reason != :no_agreement) == roster.has_agreement(at)
+}
+
+pub spec fn Stretch.is_blank(self) -> Bool {
+  @tipped_cents == 0 and @pooled_cents == 0 and every share in @shares { share == 0 }
+}
+
+pub spec fn Stretch.earned_by(self, worker: AccountId) -> Int {
+  at = @crew.find_where(member => member.worker_id == worker) else return 0
+  @shares.get(at) else 0
+}
+
+// A member of the crew gets their part of a tip by weight, to within a cent. Others get nothing.
+pub spec fn is_share(cents: Int, worker: AccountId, tip: Tip, crew: [Member]) -> Bool {
+  at = crew.find_where(member => member.worker_id == worker) else return cents == 0
+  cents >= 0
+    and is_rounded(cents, tip.cents * crew[at].weight, crew.map(member => member.weight).sum())
+}
+
+pub spec fn pooled_part(tip: Tip, crew: [Member]) -> Int {
+  if crew.is_empty() { tip.cents } else { 0 }
 }
