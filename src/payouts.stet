@@ -5,6 +5,7 @@ import server/verbs { Verbs }
 import ./access { Identity, Manager, Worker }
 import ./api { Period }
 import ./books
+import ./ledger { Ledger }
 import ./roster { AccountId, PlaceId }
 import ./stretch { PoolReason, Stretch }
 import ./totals { Totals }
@@ -22,14 +23,24 @@ fn show_payouts(_: Manager, period: Period) -> Payouts {
   books.run_report(:managers, tx => {
     var sums = Totals()
     for stand in books.stands(edit tx) { sums.add(books.ledger(edit tx, stand, span)) }
-
-    workers = sums.earned.map((worker_id, earned_cents) => Payout { worker_id, earned_cents })
-    Payouts {
-      tipped_cents: sums.tipped_cents,
-      pooled_cents: sums.pooled_cents,
-      workers: workers.sorted_by(payout => payout.worker_id),
-    }
+    Payouts(sums)
   })
+}
+
+fn Payouts.new(sums: Totals) -> Payouts {
+  claim result.tipped_cents == sums.tipped_cents and result.pooled_cents == sums.pooled_cents
+  claim result.workers.sum(row => row.earned_cents) + result.pooled_cents == result.tipped_cents
+
+  // Everyone who has earned anything has one row, with their own total.
+  claim every row in result.workers { row.earned_cents == sums.earned_by(row.worker_id) }
+  claim every worker, _ in sums.earned { result.workers.count(row => row.worker_id == worker) == 1 }
+
+  workers = sums.earned.map((worker_id, earned_cents) => Payout { worker_id, earned_cents })
+  Payouts {
+    tipped_cents: sums.tipped_cents,
+    pooled_cents: sums.pooled_cents,
+    workers: workers.sorted_by(payout => payout.worker_id),
+  }
 }
 
 data Pool is Json { pooled_cents: Int, stretches: List<PoolLine> }
@@ -50,13 +61,18 @@ fn show_pool(_: Worker, period: Period) -> Pool {
   books.run_report(:pool, tx => {
     var lines = List<PoolLine>()
     for stand in books.stands(edit tx) {
-      ledger = books.ledger(edit tx, stand, span)
-      lines.append(ledger.stretches.filter_map(stretch => pool_line(stand, stretch)))
+      lines.append(pool_lines(books.ledger(edit tx, stand, span)))
     }
 
     lines.sort_by(line => (line.starts_at, line.stand_id))
     Pool { pooled_cents: lines.sum(line => line.pooled_cents), stretches: lines }
   })
+}
+
+fn pool_lines(ledger: Ledger) -> List<PoolLine> {
+  claim result.sum(line => line.pooled_cents) == ledger.pooled_cents()
+
+  ledger.stretches.filter_map(stretch => pool_line(ledger.stand, stretch))
 }
 
 fn pool_line(stand_id: PlaceId, stretch: Stretch) -> PoolLine? {

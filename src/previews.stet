@@ -81,6 +81,18 @@ fn compare(edit tx: Tx, job: Assignment, corrected: Assignment) -> (Totals, Tota
 }
 
 fn worker_changes(before: Totals, after: Totals) -> List<WorkerChange> {
+  // It lists just the workers whose cents would change, each with their own amounts.
+  claim every worker: AccountId {
+    result.any(row => row.worker_id == worker)
+      == (before.earned_by(worker) != after.earned_by(worker))
+  }
+
+  claim every row in result {
+    (was, would_be) = (before.earned_by(row.worker_id), after.earned_by(row.worker_id))
+    Change { before_cents, after_cents, change_cents } = row.change.value
+    before_cents == was and after_cents == would_be and was + change_cents == would_be
+  }
+
   workers = Set.of(before.earned.keys() + after.earned.keys())
   workers.keys().sorted().filter_map(worker_id => {
     change = Change(before.earned_by(worker_id), after.earned_by(worker_id))

@@ -12,6 +12,10 @@ pub fn Span.is_over_by(self, at: Moment) -> Bool { @ends_at is some(end) and end
 
 // Returns the shortest span that includes both.
 pub fn Span.extended_to(self, other: Span) -> Span {
+  claim every at: Moment {
+    if is_during(self, at) or is_during(other, at) { is_during(result, at) }
+  }
+
   ends_at = if @ends_at is some(a) and other.ends_at is some(b) { some(max(a, b)) } else { none }
   Span { starts_at: min(@starts_at, other.starts_at), ends_at }
 }

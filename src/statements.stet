@@ -7,6 +7,7 @@ import server/verbs { Verbs }
 import ./access { Identity, Manager, Worker }
 import ./api { Period }
 import ./books
+import ./ledger { Ledger }
 import ./roster { AccountId, PlaceId, Role }
 import ./span { Span }
 import ./stretch { Stretch }
@@ -52,14 +53,24 @@ fn statement(edit tx: Tx, worker_id: AccountId, period: Span) -> Statement {
   var lines = List<Line>()
   for posting in books.postings(edit tx, worker_id, period) {
     ledger = books.ledger(edit tx, posting.stand_id, posting.span)
-    lines.append(ledger.stretches.filter_map(stretch => line_for(worker_id, ledger.stand, stretch)))
+    lines.append(lines_for(worker_id, ledger))
   }
 
   lines.sort_by(line => (line.starts_at, line.stand_id))
   Statement { worker_id, earned_cents: lines.sum(line => line.earned_cents), stretches: lines }
 }
 
+fn lines_for(worker: AccountId, ledger: Ledger) -> List<Line> {
+  claim result.sum(line => line.earned_cents) == ledger.earned_by(worker)
+
+  ledger.stretches.filter_map(stretch => line_for(worker, ledger.stand, stretch))
+}
+
 fn line_for(worker: AccountId, stand_id: PlaceId, stretch: Stretch) -> Line? {
+  // A worker is shown just the stretches that they share in, each with their own cents.
+  claim (result is not none) == any member in stretch.crew { member.worker_id == worker }
+  claim (result?.earned_cents else 0) == stretch.earned_by(worker)
+
   at = try stretch.crew.find_where(member => member.worker_id == worker)
   Line {
     starts_at: stretch.span.starts_at,
