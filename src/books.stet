@@ -52,6 +52,15 @@ pub fn other_assignments(edit tx: Tx, job: Assignment, period: Span) -> List<Ass
 }
 
 pub fn ledger(edit tx: Tx, stand: PlaceId, period: Span) -> Ledger {
+  // The roster and the tips are read for the same stand and period as the ledger's.
+  claim if succeeds {
+    result.stand == stand
+      and result.period == period
+      and last roster(stand: stand, period: period) returned found
+      and result.roster == found
+      and each_tip(stand: stand, period: period) returned _
+  }
+
   var filled = Ledger(roster(edit tx, stand, period), stand, period)
   each_tip(edit tx, stand, period, tip => filled.add(tip))
   filled
@@ -76,10 +85,12 @@ pub fn roster(edit tx: Tx, stand: PlaceId, period: Span) -> Roster {
   Roster { assignments: here + elsewhere, supplies, agreements }
 }
 
+const batch_size = 5000
+
 // Tips are read in batches, so a long period takes little memory.
 pub fn each_tip(edit tx: Tx, stand: PlaceId, period: Span, visit: fn(Tip) fails error.Error) {
   rows = access.tips_during(period).where("stand_id = {stand}")
-  var wanted = db.PageRequest { limit: 5000 }
+  var wanted = db.PageRequest { limit: batch_size }
   loop {
     batch = tx.page<Tip>(rows, "ordered_at, id", wanted)
     for tip in batch.items { visit(tip) }

@@ -29,6 +29,15 @@ test "a tip counts once when it's sent again after a fault" {
   })
 }
 
+test "a tip can be sent again though its time is finer than the database keeps" {
+  with_stadium(() => {
+    register = add_register(north)
+    body = `{"order_id":"a","ordered_at":"2027-02-28T16:45:00.999999999+01:00","cents":200}`
+    for _ in 0..2 { expect register.post("/tips", body).status() == 201 }
+    expect saved_count() == 1
+  })
+}
+
 test "an order has one tip, though another register may use its id" {
   with_stadium(() => {
     register = add_register(north)
