@@ -1,4 +1,5 @@
 import keys
+import tasks
 import server/scenarios { TestClient, anonymous }
 import server/test_db
 import ./database
@@ -91,6 +92,21 @@ test "nor can they by way of other managers' tokens, or an account that they mad
       expect edit_hours(borrowed, meg) == refused
       expect edit_hours(borrowed, ann) == accepted
     }
+  })
+}
+
+test "a borrowed token doesn't lose its issuer while the admin is replacing it" {
+  with_stadium(() => {
+    (meg, sue) = (hire("meg", :manager), hire("sue", :supervisor))
+    as_sue = with_new_token("meg as sue", meg.client, sue.id)
+    job = samples.works(AccountId(meg.id), north, :cashier, 0, 90)
+    replies = simulate(only: [], () => tasks.map_index(2, i => {
+      if i == 0 { scene.record(as_sue, job) } else { admin().post("/accounts/{sue.id}/token", "") }
+    }))
+
+    // Meg's token is either refused for her own hours, or already replaced.
+    expect replies[0].status() is 403 | 401 and replies[1].status() == 201
+    expect test_db.rows("select id from assignment").is_empty()
   })
 }
 

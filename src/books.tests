@@ -19,12 +19,13 @@ fn earned(person: Person, query: Str = "") -> Int {
 }
 
 test "a microsecond decides which side of a change a tip is on" {
+  (shift, supply) = each(((0, 90), (20, 30)), ((20, 30), (0, 90)))
   with_stadium(() => {
     (ann, bo, register) = (hire("ann", :worker), hire("bo", :worker), add_register(north))
     agree(10)
     _ = assign(ann, north, :cashier, 0, 20)
-    _ = assign(bo, grill, :cook, 0, none)
-    _ = scene.supply(north, grill, 20, 30)
+    _ = assign(bo, grill, :cook, shift.0, shift.1)
+    _ = scene.supply(north, grill, supply.0, supply.1)
 
     // Each tip has its own digit, so a total shows which tips are in it.
     var cents = 1

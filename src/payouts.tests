@@ -20,6 +20,8 @@ test "workers see why tips are in the pool, until the roster is put right" {
     expect pool.pooled_cents == 300
     expect pool.stretches.map(line => (line.reason, line.pooled_cents))
       == [(:no_agreement, 50), (:nobody_eligible, 250)]
+    expect pool.stretches.map(line => (line.stand_id, line.starts_at, line.ends_at, line.tip_count))
+      == [(north, Moment.epoch(), some(minute(10)), 1), (north, minute(20), none, 1)]
     expect json.decode<Payouts>(admin().get("/payouts").body) == Payouts {
       tipped_cents: 450,
       pooled_cents: 300,

@@ -68,3 +68,32 @@ test "overlapping assignments show a tip once, and supervising elsewhere leaves 
     expect statement_of(bo).summary() == [(minute(0), north, 100), (minute(40), north, 100)]
   })
 }
+
+test "a cashier who is moved into the supervisor's role shares nothing until they're moved back" {
+  with_stadium(() => {
+    (ann, register) = (hire("ann", :worker), add_register(north))
+    agree(0)
+    var id = assign(ann, north, :cashier, 0, 90)
+    for (at, role) in [(30, Role.supervisor), (60, :cashier)] {
+      move = json.object().put("at", minute(at)).put("role", role).finish()
+      id = admin().post("/assignments/{id}/move", move).int_at("id")
+    }
+
+    for at in [29, 30, 59, 60] { _ = tip(register, "order {at}", at, at) }
+    expect statement_of(ann).summary() == [(minute(0), north, 29), (minute(60), north, 60)]
+  })
+}
+
+test "a supply's new times decide which tips its cook shares" {
+  with_stadium(() => {
+    (bo, register) = (hire("bo", :worker), add_register(north))
+    agree(0)
+    _ = assign(bo, grill, :cook, 0, 90)
+    id = supply(north, grill, 30, 60).int_at("id")
+    for at in [20, 50] { _ = tip(register, "order {at}", at, at) }
+
+    times = json.object().put("starts_at", minute(10)).put("ends_at", minute(40)).finish()
+    expect admin().patch("/supplies/{id}", times).status() == 200
+    expect statement_of(bo).summary() == [(minute(10), north, 20)]
+  })
+}
