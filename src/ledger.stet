@@ -40,6 +40,7 @@ pub fn Ledger.new(roster: Roster, stand: PlaceId, period: Span) -> Ledger {
 
   starts = possible_starts(roster, period)
   for done, at in starts {
+    // `current` has lost only assignments that are over.
     invariant current.supplies == roster.supplies and current.agreements == roster.agreements
     invariant 0 <= started <= by_start.size
     invariant every job in current.assignments { roster.assignments.has(job) }
@@ -48,21 +49,11 @@ pub fn Ledger.new(roster: Roster, stand: PlaceId, period: Span) -> Ledger {
         or (done > 0 and by_start[i].span().is_over_by(starts[done - 1]))
     }
 
-    invariant if done == 0 {
-      stretches.is_empty()
-    } else {
-      stretches.size > 0
-        and covers(stretches, period)
-        and stretches[stretches.size - 1].span.starts_at <= starts[done - 1]
-    }
-
-    invariant every stretch in stretches { stretch.is_blank() }
+    // The last stretch runs to the end of the period, and is right until the next possible start.
+    invariant stretches.is_empty() == (done == 0) and (done == 0 or covers(stretches, period))
+    invariant if stretches.last() is some(last) { last.span.starts_at <= starts[done - 1] }
     invariant every stretch in stretches {
-      every moment: Moment {
-        if is_during(stretch.span, moment) and (done == starts.size or moment < starts[done]) {
-          stretch.follows(roster, stand, moment)
-        }
-      }
+      stretch.is_blank() and is_right_until(starts.get(done), stretch, roster, stand)
     }
 
     give_way()
@@ -74,7 +65,8 @@ pub fn Ledger.new(roster: Roster, stand: PlaceId, period: Span) -> Ledger {
     current.assignments.retain(job => not job.span().is_over_by(at))
 
     next = Stretch(current, stand, Span { starts_at: at, ends_at: period.ends_at })
-    prove current.is_trimmed_from(roster, at)
+
+    // That crew is the whole roster's too, for as long as nothing starts or ends.
     proof trimming_keeps_crew(current, roster, next.crew, stand, at)
     prove every moment: Moment {
       if roster.is_steady(at, moment) { next.follows(roster, stand, moment) }
@@ -156,11 +148,6 @@ pub fn Ledger.add(edit self, tip: Tip) {
   give_way()
   at = @position_of(tip.ordered_at)
   @stretches[at].add(tip)
-  prove @roster.is_crew(@stretches[at].crew, @stand, tip.ordered_at)
-  prove every worker: AccountId {
-    @earned_by(worker) - (old self).earned_by(worker)
-      == @stretches[at].earned_by(worker) - (old @stretches)[at].earned_by(worker)
-  }
 }
 
 fn Ledger.position_of(self, at: Moment) -> Int {
@@ -203,4 +190,12 @@ spec fn covers(stretches: [Stretch], period: Span) -> Bool {
     and each_meets_the_next
     and stretches[0].span.starts_at == period.starts_at
     and stretches[stretches.size - 1].span.ends_at == period.ends_at
+}
+
+spec fn is_right_until(limit: Moment?, stretch: Stretch, roster: Roster, stand: PlaceId) -> Bool {
+  every at: Moment {
+    if is_during(stretch.span, at) and not (limit is some(end) and end <= at) {
+      stretch.follows(roster, stand, at)
+    }
+  }
 }

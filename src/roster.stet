@@ -150,16 +150,10 @@ pub fn Roster.changes(self) -> List<Moment> {
   var moments = @agreements.map(agreement => agreement.starts_at)
   spans = @assignments.map(job => job.span()) + @supplies.map(supply => supply.span())
   for done, span in spans {
-    invariant every agreement in @agreements { moments.has(agreement.starts_at) }
     invariant every i in 0..done { has_ends_of(moments, spans[i]) }
 
     moments.push(span.starts_at)
     if span.ends_at is some(end) { moments.push(end) }
-  }
-
-  prove every i, job in @assignments { spans[i] == job.span() and has_ends_of(moments, job.span()) }
-  prove every i, supply in @supplies {
-    spans[@assignments.size + i] == supply.span() and has_ends_of(moments, supply.span())
   }
 
   moments
