@@ -5,6 +5,8 @@
 - **Does each role get a weight, or each side a percentage?** Here each person has their role's weight, so a larger kitchen crew takes a larger part of a tip. The spec names no roles, so they're cashier, runner, cook, prep and supervisor.
 - **What is "acting as a supervisor"?** Here it's having an assignment in the supervisor role, at any place. An account's right to keep the roster doesn't by itself stop a share.
 - **Should a second person approve changes to the roster?** Here nobody does. A supervisor who also works a counter can't touch their own hours, but could gain by shortening a colleague's, which shows in its history, or by changing a supply, which has none.
+- **Should managers see other people's tokens?** Here they hand them out, so a manager can act in another's name, though not on their own hours, and the history names both. Nothing can tell that two accounts are one person, so a manager could still add a second account for themselves and give it hours, as could whoever holds ADMIN_TOKEN.
+- **Does it matter that a share can be worked out?** A statement has each stretch's tips and its crew's weight, so a worker can work out what those beside them got. A supervisor can learn a stand's tips by ending its assignments or its supply and reading the pool.
 - **What happens to the pool, and to a refunded tip?** The spec doesn't say. Money leaves the pool only when the missing assignment, supply or agreement is recorded, and a tip can't be taken back.
 
 ## Rules that must always hold
@@ -14,7 +16,7 @@
 4. A tip goes to just the people who served its stand when the order was made, by the weights that were agreed for that time.
 5. A tip counts once, however often its register sends it.
 6. A preview of a correction changes nothing, and shows what the correction would do.
-7. Only managers are shown other people's shares, and nobody records or changes their own hours.
+7. Only managers are shown other people's shares, and nobody records or changes their own hours, even with a token that they got for someone else.
 8. A saved tip, an agreement or a line of an assignment's history is never changed or removed.
 9. An assignment is never removed, only its times change, and each change adds to its history.
 

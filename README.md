@@ -12,6 +12,8 @@ With Postgres 14 or later installed, this serves http://127.0.0.1:8080 on a deve
 
 `stet release` builds it for production. There it also needs DATABASE_URL, and reads HOST, PORT and HOSTS (the names that it answers to). Any number of copies can share a database.
 
+To upgrade from a build that didn't record who hands out tokens, first end any assignment of the admin's own, and stop the old copies. Afterward an old token can't edit the hours of anyone who was a manager then, so have the admin replace those that need to.
+
 ADMIN_TOKEN signs in the first manager. With the same token in another shell, try this on an empty database:
 
 ```sh
@@ -47,7 +49,7 @@ Each account is a `register`, a `worker`, a `supervisor` or a `manager`, and sen
 | worker | `GET /statement` | from?, to? | Their shares, for each stand and stretch of time with the same crew |
 | | `GET /pool` | from?, to? | The tips that nobody shares, and why |
 | | `GET /assignments` | from?, to?, worker_id?, place_id? | Their own. Supervisors see everyone's |
-| | `GET /assignments/:id/history` | | Who changed its times, and why |
+| | `GET /assignments/:id/history` | | Who changed its times, why, and who had handed out their token |
 | | `GET /places`, `GET /agreements` | | Lists them |
 | supervisor | `POST /assignments` | worker_id, place_id, role, starts_at, ends_at? | Assigns a `cashier`, `runner`, `cook`, `prep` or `supervisor` |
 | | `POST /assignments/:id/move` | at, place_id?, role? | Ends it, and starts another for the rest of its time |
@@ -63,21 +65,37 @@ Each account is a `register`, a `worker`, a `supervisor` or a `manager`, and sen
 | | `POST /agreements` | starts_at, weights | Sets each role's weight, from 0 to 10,000, until the next agreement starts |
 | | `POST /places` | name, kind | Adds a `stand` or a `kitchen` |
 | | `POST /accounts` | name, access, stand_id? | Adds a person, or a register at a stand |
-| | `POST`, `DELETE /accounts/:id/token` | | Replaces or revokes its token |
+| | `POST`, `DELETE /accounts/:id/token` | | Replaces or revokes its token. The new one can't edit the hours of whoever handed it out |
 | anyone | `GET /healthz` | | Says whether the server is up |
 
 Times are RFC 3339. A span includes its start but not its end, and without `from` and `to` a report covers all time. A list has up to 200 `items`, and a `next` to pass as `after`.
 
 ## What's proved, and what's tested
-Proved, for every input:
-- A tip's shares add up to the tip. None is negative, and each is less than a cent from its exact part by weight.
-- The workers' cents and the pool's add up to the cents that were tipped, in each stretch and in the totals behind payouts and previews. A stretch pools nothing if it has a crew.
-- The crew that's chosen from a roster, for a stand and a moment, has nobody who is supervising then, and nobody twice. It has just the others whose role has a weight, and who work at that stand or in the kitchen that supplies it.
+Proved, for any roster and tips that a report has read:
+- A tip goes to the crew of its stand at the time of its order, or to the pool if there's no crew. That covers trimming the roster, cutting time into stretches and finding the tip's stretch.
+- That crew has nobody who is supervising then, and nobody twice. It has just the others who work at that stand or in the kitchen that supplies it, and whose role has a weight in the agreement that's then in force.
+- Each member gains their part by weight, to within a cent. Nobody else gains anything, and nobody loses.
+- The workers' cents and the pool's add up to the cents that were tipped, in each stretch, in the totals and in the payouts.
+- Those cents stay with the same worker in the totals, and in the rows of payouts, previews and statements. The pool's lines for a stand add up to all that it pooled.
+- `GET /statement` works out a statement for nobody but its caller.
+
+The proofs stop at the SQL and at the JSON. They don't cover a handler's loop over stands, and they say nothing of a report that's stopped. They share one lookup with the code, of a role's weight within an agreement.
+
+Checked by the compiler:
+- Only the five report handlers read the tips that shares come from, and none of them saves anything.
+
+Checked by the database at each commit, whichever route makes it, and not proved:
+- A tip, an agreement or a line of history is never changed or removed. A register has one tip for each order.
+- An assignment is never removed, only its times change, and the last line of its history has its current times.
+- No new line of history comes from the assignment's worker, or from a token that they're an issuer of.
 
 Only tested:
-- Reading the right roster and tips from the database, looking up the agreed weights, cutting time into stretches, and crediting each share to its worker in a reply. These are compared with a plain model, on random matches.
-- That a preview saves nothing, and matches what its correction then does.
-- That a tip counts once, through repeats, races and crashes. A unique key enforces it.
-- Who may call each route and see each row.
+- Reading the right roster and tips from the database, looking up a role's weight, and putting the stands together in a reply. These are compared with a plain model on random matches, and tried on microseconds, ties and far dates.
+- That odd cents even out, and never move between readings.
+- That a preview matches what its correction then does.
+- That a tip counts once, through repeats, races and crashes.
+- Who may call each route. The test fails until a new route is listed with its rank.
+- That a token names all of its issuers, and that no route changes the hours of its sender, even with a borrowed token. The search takes its routes from the server.
+- That no reply to a worker or a supervisor depends on the size of a tip that only someone else shares. Every route is compared, on one match. NOTES.md says what they can still work out.
 
 test/rush.py sends a half-time rush to two copies of the server. test/season.py reports on a million tips and 1,500 workers. On four cores, a match's payouts took 0.4 s and the season's 4 s, in under 30 MB.
