@@ -82,7 +82,7 @@ Proved, for any roster and tips that a report has read:
 The proofs stop at the SQL and at the JSON. They don't cover a handler's loop over stands, and they say nothing of a report that's stopped. They share one lookup with the code, of a role's weight within an agreement.
 
 Checked by the compiler:
-- Only the five report handlers read the tips that shares come from, and none of them saves anything.
+- Only the five report handlers reach the function that reads every register's tips, and none of them saves anything.
 
 Checked by the database at each commit, whichever route makes it, and not proved:
 - A tip, an agreement or a line of history is never changed or removed. A register has one tip for each order.
