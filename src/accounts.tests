@@ -33,6 +33,23 @@ test "a token works until it's replaced or revoked" {
   })
 }
 
+test "a manager can't undo a revocation with a request that was already on its way" {
+  with_server(() => {
+    meg = hire("meg", :manager)
+    path = "/accounts/{meg.id}/token"
+    (renewal, revocation) = tasks.all(
+      () => meg.client.with_slow_body(400ms).post(path, "\{}"),
+      () => {
+        scenarios.wait(200ms)
+        admin().delete(path)
+      },
+    )
+
+    expect (revocation.status(), renewal.status()) == (204, 401)
+    expect test_db.rows("select id from account where token_hash is not null").is_empty()
+  })
+}
+
 test "no manager can get a token for the admin's account" {
   with_server(() => {
     expect hire("max", :manager).client.post("/accounts/1/token", "").status() == 404
