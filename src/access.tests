@@ -1,3 +1,4 @@
+import tasks
 import server/access_test { Customer }
 import server/request_search
 import server/scenarios { anonymous }
@@ -54,6 +55,27 @@ test "each route admits the ranks that it should, and no others" {
     }
 
     expect clients.map(client => scene.tip(client, "a", 0, 100).status()) == [201, 403, 403, 403]
+  })
+}
+
+test "no route that writes admits a token that ended while the request was on its way" {
+  ending = each("DELETE", "POST")
+  with_stadium(() => {
+    (meg, till) = (hire("meg", :manager), scene.add_register_account(north))
+    writes = scenarios.served_routes().filter(((method, _)) => method != "GET")
+    for (method, pattern) in writes {
+      id = if pattern == "/tips" { till.id } else { meg.id }
+      sender = scene.with_new_token("sender", admin(), id).with_slow_body(400ms)
+      (reply, _) = tasks.all(
+        () => sender.call(method, pattern.replace(":id", "9"), "\{}"),
+        () => {
+          scenarios.wait(200ms)
+          admin().call(ending, "/accounts/{id}/token", "")
+        },
+      )
+
+      expect (method, pattern, reply.status()) == (method, pattern, 401)
+    }
   })
 }
 

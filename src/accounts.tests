@@ -50,6 +50,31 @@ test "a manager can't undo a revocation with a request that was already on its w
   })
 }
 
+test "a revocation lasts, in whatever order it meets a renewal" {
+  with_server(() => {
+    meg = hire("meg", :manager)
+    path = "/accounts/{meg.id}/token"
+    (renewal, revocation) = simulate(
+      only: [],
+      () => tasks.all(() => meg.client.post(path, ""), () => admin().delete(path)),
+    )
+
+    expect renewal.status() is 201 | 401 and revocation.status() == 204
+    expect test_db.rows("select id from account where token_hash is not null").is_empty()
+  })
+}
+
+test "of two managers who revoke each other at once, one keeps their token" {
+  with_server(() => {
+    managers = [hire("meg", :manager), hire("max", :manager)]
+    statuses = simulate(only: [], () => tasks.map_index(2, i => {
+      managers[i].client.delete("/accounts/{managers[1 - i].id}/token").status()
+    }))
+
+    expect statuses.sorted() == [204, 401]
+  })
+}
+
 test "no manager can get a token for the admin's account" {
   with_server(() => {
     expect hire("max", :manager).client.post("/accounts/1/token", "").status() == 404

@@ -91,10 +91,12 @@ pub fn assign(person: Person, place: PlaceId, role: Role, from: Int, to: Int?) -
   record(admin(), samples.works(AccountId(person.id), place, role, from, to)).int_at("id")
 }
 
-pub fn add_register(stand: PlaceId) -> TestClient {
+pub fn add_register(stand: PlaceId) -> TestClient { add_register_account(stand).client }
+
+pub fn add_register_account(stand: PlaceId) -> Person {
   name = "register at {Int(stand)}"
   body = json.object().put("name", name).put("access", "register").put("stand_id", stand).finish()
-  add_account(name, body).client
+  add_account(name, body)
 }
 
 pub fn tip(register: TestClient, order_id: Str, at: Int, cents: Int) -> Reply {
