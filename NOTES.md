@@ -19,6 +19,7 @@
 7. Only managers are shown other people's shares, and nobody records or changes their own hours, even with a token that they got for someone else.
 8. A saved tip, an agreement or a line of an assignment's history is never changed or removed.
 9. An assignment is never removed, only its times change, and each change adds to its history.
+10. Once a token is revoked or replaced, it changes nothing more, even by a request that was on its way. Only a tip that's already being saved still counts.
 
 ## Other rules
 - A person's assignments may overlap. If two of them serve one stand, the one with the larger weight counts.
@@ -33,6 +34,7 @@
 - A preview lists only the workers whose cents would change. Its amounts are for the stands that the worker serves, during the assignment's old and new times and any between.
 - Adding an assignment for oneself gets 403, and changing one's own gets 404. So does editing the hours of one of a token's issuers: the manager who handed it out, whoever handed out theirs, and so on. So a manager's hours need the admin, or a token that didn't come through them, and the admin's can't be recorded or changed at all.
 - Each line of a history lists the `token_issuers` of its editor. A token from before they were recorded counts every manager of that time, and a line from before then lists none.
+- A read that has signed in is still answered if its token is then revoked.
 - A register belongs to one stand, and may never reuse an order_id. The same id with another amount or time gets 409.
 - A tip is from 1 cent to $1,000,000. One whose order is over five minutes in the future is refused, but there's no limit on how late it may arrive.
 - A report that waits 30 seconds for its turn gets 503, and one that takes two minutes is stopped.

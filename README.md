@@ -95,6 +95,7 @@ Only tested:
 - That a preview matches what its correction then does.
 - That a tip counts once, through repeats, races and crashes.
 - Who may call each route. The test fails until a new route is listed with its rank.
+- That a revoked or replaced token can't write, on any route, and that no race undoes a revocation.
 - That a token names all of its issuers, and that no route changes the hours of its sender, even with a borrowed token. The search takes its routes from the server.
 - That no reply to a worker or a supervisor depends on the size of a tip that only someone else shares. Every route is compared, on one match. NOTES.md says what they can still work out.
 

@@ -25,6 +25,7 @@ pub type Identity {
   pub readonly account: AccountId,
   // The manager who handed out the token, after whoever handed out theirs, back to the admin.
   pub readonly token_issuers: List<AccountId>,
+  token_hash: [u8; 32]?,  // The admin's token isn't stored, so it has none.
 }
 
 // Everyone who could be sending the request. A manager sees each token that they hand out, and can
@@ -35,10 +36,13 @@ pub fn Identity.possible_senders(self) -> List<AccountId> {
   if @token_issuers.has(@account) { @token_issuers } else { @token_issuers + [@account] }
 }
 
-// Each of these also admits the ranks above it.
+// Each of these also admits the ranks above it. They're for routes that only read.
 pub type Worker = verbs.HasRole<Identity, worker_rank>
 pub type Supervisor = verbs.HasRole<Identity, supervisor_rank>
 pub type Manager = verbs.HasRole<Identity, manager_rank>
+
+pub type WritingSupervisor = Writer<supervisor_rank>
+pub type WritingManager = Writer<manager_rank>
 
 const worker_rank = 1
 const supervisor_rank = 2
@@ -48,19 +52,44 @@ expect worker_rank == Int(Access.worker)
 expect supervisor_rank == Int(Access.supervisor)
 expect manager_rank == Int(Access.manager)
 
+// Someone who may change things. Their token may have been revoked or replaced since it signed them
+// in, so it's looked up again, and its row stays locked until their change is saved.
+pub check Writer<least> { pub caller: SignedIn<Identity> }
+
+pub Writer<least> is verbs.Caller<Identity> {
+  checks = ["current token"]
+  role = least
+  fn admit(take by: SignedIn<Identity>, _given: (), edit tx: Tx) -> Writer<least> {
+    // With a shared lock, overlapping writes could put off their own revocation.
+    if by.id.token_hash is some(hash) {
+      _ = tx.one<AccountId>(
+        "select id from {Accounts.rows()} where token_hash = {hash} for no key update"
+      ) else fail token_ended()
+    }
+
+    Writer { caller: by }
+  }
+}
+
 // A register, which may only submit tips. No other rank may do that.
 pub check Register { pub id: AccountId, pub stand_id: PlaceId }
 
 pub Register is verbs.Caller<Identity> {
-  checks = ["register"]
+  checks = ["register", "current token"]
   fn admit(take by: SignedIn<Identity>, _given: (), edit tx: Tx) -> Register {
-    id = by.id.account
-    stand_id = tx.one<PlaceId>(
-      "select stand_id from {Accounts.rows()} where id = {id} and stand_id is not null"
-    )
-    Register { id, stand_id: stand_id else fail error.forbidden("only a register submits tips") }
+    if by.role != Int(Access.register) { fail error.forbidden("only a register submits tips") }
+
+    // A tip can't undo a revocation, so this takes no lock, and tips don't wait for each other.
+    stand_id = tx.one<PlaceId>("""
+      select stand_id from {Accounts.rows()}
+      where token_hash = {by.id.token_hash} and stand_id is not null
+      """)
+
+    Register { id: by.id.account, stand_id: stand_id else fail token_ended() }
   }
 }
+
+fn token_ended() -> error.Error { error.new(401, "the token has been revoked or replaced") }
 
 // The first migration adds this account, which is a manager.
 const admin_id = 1
@@ -74,7 +103,7 @@ pub fn sign_in(request: http.SignInRequest, admin_token: keys.Key) -> auth.SignI
   }
 
   if proof is not none {
-    admin = Identity { account: AccountId(admin_id), token_issuers: [] }
+    admin = Identity { account: AccountId(admin_id), token_issuers: [], token_hash: none }
     return auth.by_proof_lookup_with_id(proof, _ => :found(admin, manager_rank), Identity.name)
   }
 
@@ -83,7 +112,8 @@ pub fn sign_in(request: http.SignInRequest, admin_token: keys.Key) -> auth.SignI
 
 fn find_token_owner(hash: [u8; 32]) -> auth.LookupResult<Identity> {
   owner = Accounts.whole().find_by_token<TokenOwner>("token_hash", hash) else return :unknown
-  :found(Identity { account: owner.id, token_issuers: owner.token_issuers }, Int(owner.access))
+  identity = Identity { account: owner.id, token_issuers: owner.token_issuers, token_hash: hash }
+  :found(identity, Int(owner.access))
 }
 
 // The library keeps each caller's limits and idempotency keys under this name.
@@ -98,7 +128,7 @@ pub fn accounts(_: Supervisor) -> sql.Rows<Accounts> { Accounts.rows().read_only
 
 // The admin's account is left out, since ADMIN_TOKEN is the only way into it. A token can't be
 // saved without naming all who may have seen it.
-pub fn accounts_to_manage(manager: Manager) -> sql.Writable<Accounts, sql.Everyone> {
+pub fn accounts_to_manage(manager: WritingManager) -> sql.Writable<Accounts, sql.Everyone> {
   issuers = manager.caller.id.possible_senders()
   Accounts.rows().restrict_to(
     "id <> {admin_id}",
@@ -121,7 +151,7 @@ Places is tables.Shared {
 }
 
 pub fn places() -> sql.Rows<Places> { Places.rows().read_only() }
-pub fn places_to_manage(_: Manager) -> sql.Writable<Places, sql.Everyone> { Places.rows() }
+pub fn places_to_manage(_: WritingManager) -> sql.Writable<Places, sql.Everyone> { Places.rows() }
 
 // ## The roster
 
@@ -132,14 +162,18 @@ Supplies is tables.Shared {
   fixed = ["stand_id", "kitchen_id"]
 }
 
-pub fn supplies(_: Supervisor) -> sql.Writable<Supplies, sql.Everyone> { Supplies.rows() }
+pub fn supplies(_: Supervisor) -> sql.Rows<Supplies> { Supplies.rows().read_only() }
+
+pub fn supplies_to_manage(_: WritingSupervisor) -> sql.Writable<Supplies, sql.Everyone> {
+  Supplies.rows()
+}
 
 pub type Agreements {}
 Agreements is tables.Shared { name = "agreement" }
 
 pub fn agreements() -> sql.Rows<Agreements> { Agreements.rows().read_only() }
 
-pub fn agreements_to_manage(_: Manager) -> sql.Writable<Agreements, sql.Everyone> {
+pub fn agreements_to_manage(_: WritingManager) -> sql.Writable<Agreements, sql.Everyone> {
   Agreements.rows()
 }
 

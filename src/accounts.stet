@@ -7,7 +7,7 @@ import server/db { Page, Tx }
 import server/http { Created }
 import server/row
 import server/verbs { Verbs }
-import ./access { Access, Identity, Manager, Supervisor }
+import ./access { Access, Identity, Supervisor, WritingManager }
 import ./api { Added, Name, Paging }
 import ./places
 import ./roster { AccountId, PlaceId }
@@ -29,7 +29,7 @@ fn list_accounts(supervisor: Supervisor, paging: Paging) -> Page<Account> {
 
 data NewAccount is Json { name: Name, access: Access, stand_id: PlaceId? }
 
-fn add_account(manager: Manager, edit tx: Tx, new: NewAccount) -> Created<Added> {
+fn add_account(manager: WritingManager, edit tx: Tx, new: NewAccount) -> Created<Added> {
   if (new.access == :register) != (new.stand_id is not none) {
     fail error.bad_request("a register needs a stand_id, and a person can't have one")
   }
@@ -42,7 +42,7 @@ fn add_account(manager: Manager, edit tx: Tx, new: NewAccount) -> Created<Added>
 }
 
 // The account's last token stops working.
-fn replace_token(manager: Manager, edit tx: Tx, id: AccountId) -> http.Response {
+fn replace_token(manager: WritingManager, edit tx: Tx, id: AccountId) -> http.Response {
   token = auth.new_token()
   accounts = access.accounts_to_manage(manager)
   issuers = manager.caller.id.possible_senders()
@@ -55,7 +55,7 @@ fn replace_token(manager: Manager, edit tx: Tx, id: AccountId) -> http.Response 
 }
 
 // The account stays, since someone who has left may still be owed their shares.
-fn revoke_token(manager: Manager, edit tx: Tx, id: AccountId) {
+fn revoke_token(manager: WritingManager, edit tx: Tx, id: AccountId) {
   accounts = access.accounts_to_manage(manager)
   tx.must_change("update {accounts} set token_hash = null where id = {id}")
 }

@@ -4,7 +4,7 @@ import server/db { Page, Tx }
 import server/http { Created }
 import server/row
 import server/verbs { Verbs }
-import ./access { Identity, Manager, Worker }
+import ./access { Identity, Worker, WritingManager }
 import ./api { Paging, Time }
 import ./roster { Agreement, Weights }
 
@@ -19,7 +19,7 @@ fn list_agreements(_: Worker, paging: Paging) -> Page<Agreement> {
 
 data NewAgreement is Json { starts_at: Time, weights: Weights }
 
-fn add_agreement(manager: Manager, edit tx: Tx, new: NewAgreement) -> Created<Agreement> {
+fn add_agreement(manager: WritingManager, edit tx: Tx, new: NewAgreement) -> Created<Agreement> {
   Weights { cashier, runner, cook, prep } = new.weights
   recorded_by = manager.caller.id.account
   Created(row.required(tx.execute_one<Agreement>("""

@@ -5,7 +5,7 @@ import server/db { Page, Tx }
 import server/http { Created }
 import server/row
 import server/verbs { Verbs }
-import ./access { Identity, Supervisor, Worker }
+import ./access { Identity, Worker, WritingSupervisor }
 import ./api { Paging, Period, Time }
 import ./history
 import ./places
@@ -49,13 +49,17 @@ data NewAssignment is Json {
   ends_at: Time?,
 }
 
-fn add_assignment(supervisor: Supervisor, edit tx: Tx, new: NewAssignment) -> Created<Assignment> {
+fn add_assignment(
+  supervisor: WritingSupervisor,
+  edit tx: Tx,
+  new: NewAssignment,
+) -> Created<Assignment> {
   Created(insert(edit tx, supervisor.caller.id, new, "assigned"))
 }
 
 data ClockOut is Json { at: Time }
 
-fn clock_out(supervisor: Supervisor, edit tx: Tx, id: Int, request: ClockOut) -> Assignment {
+fn clock_out(supervisor: WritingSupervisor, edit tx: Tx, id: Int, request: ClockOut) -> Assignment {
   editor = supervisor.caller.id
   job = lock(edit tx, editor, id)
   set_times(edit tx, editor, job, cut_short(job, request.at), "clocked out")
@@ -64,7 +68,12 @@ fn clock_out(supervisor: Supervisor, edit tx: Tx, id: Int, request: ClockOut) ->
 data Move is Json { at: Time, place_id: PlaceId?, role: Role? }
 
 // Ends an assignment, and gives the rest of its time to a new one.
-fn move_worker(supervisor: Supervisor, edit tx: Tx, id: Int, move: Move) -> Created<Assignment> {
+fn move_worker(
+  supervisor: WritingSupervisor,
+  edit tx: Tx,
+  id: Int,
+  move: Move,
+) -> Created<Assignment> {
   editor = supervisor.caller.id
   job = lock(edit tx, editor, id)
   _ = set_times(edit tx, editor, job, cut_short(job, move.at), "moved")

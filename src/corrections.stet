@@ -3,7 +3,7 @@ import json { Json }
 import server/db { Tx }
 import server/http
 import server/verbs { Verbs }
-import ./access { Identity, Manager }
+import ./access { Identity, WritingManager }
 import ./api { Time }
 import ./assignments
 import ./roster { Assignment }
@@ -17,7 +17,7 @@ type Reason = Text
 
 data Correction is Json { starts_at: Time?, ends_at: Time??, reason: Reason }
 
-fn correct(manager: Manager, edit tx: Tx, id: Int, correction: Correction) -> Assignment {
+fn correct(manager: WritingManager, edit tx: Tx, id: Int, correction: Correction) -> Assignment {
   editor = manager.caller.id
   job = assignments.lock(edit tx, editor, id)
   span = api.revised_span(job.span(), correction.starts_at, correction.ends_at)

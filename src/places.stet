@@ -5,7 +5,7 @@ import sql { Row }
 import server/db { Page, Tx }
 import server/http { Created }
 import server/verbs { Verbs }
-import ./access { Identity, Manager, Worker }
+import ./access { Identity, Worker, WritingManager }
 import ./api { Added, Name, Paging }
 import ./roster { PlaceId }
 
@@ -26,7 +26,7 @@ fn list_places(_: Worker, paging: Paging) -> Page<Place> {
 
 data NewPlace is Json { name: Name, kind: Kind }
 
-fn add_place(manager: Manager, edit tx: Tx, new: NewPlace) -> Created<Added> {
+fn add_place(manager: WritingManager, edit tx: Tx, new: NewPlace) -> Created<Added> {
   added = tx.execute_one<Added>("""
     insert into {access.places_to_manage(manager)} (name, kind) values ({new.name}, {new.kind})
     on conflict (name) do nothing returning *
