@@ -1,0 +1,86 @@
+#!/usr/bin/env python3
+"""A central kitchen supplies every stand, match after match. This counts the rows that the database
+reads for a report, which unlike a time doesn't depend on the machine."""
+import os
+import subprocess
+import time
+
+from stadium import WEIGHTS, call, minute, server
+
+COOK = 2
+
+STADIUM = """
+insert into place (name, kind)
+  select n, case when n <= 10 then 'stand' else 'kitchen' end from generate_series(1, 11) n;
+insert into account (name, access) select n, 'worker' from generate_series(2, 61) n;
+insert into account (name, access, stand_id) select n, 'register', n from generate_series(1, 10) n;
+"""
+
+
+def psql(statements):
+    command = ["psql", "-qXAt", os.environ["DATABASE_URL"], "-c", statements]
+    return subprocess.run(command, check=True, stdout=subprocess.PIPE, text=True).stdout
+
+
+def add_matches(first, end):
+    psql(f"""
+    create temporary view match as
+      select n, timestamptz '{minute(0)}' + n * interval '72 hours' as kickoff
+      from generate_series({first}, {end - 1}) n;
+
+    insert into supply (stand_id, kitchen_id, starts_at, ends_at)
+      select stand, 11, kickoff, kickoff + interval '2 hours'
+      from match, generate_series(1, 10) stand order by n;
+    with added as (
+      insert into assignment (worker_id, place_id, role, starts_at, ends_at)
+        select worker, case when worker < 22 then 11 else 1 + worker % 10 end,
+          case when worker % 7 = 0 then 'supervisor' when worker < 22 then 'cook' else 'cashier' end,
+          kickoff, kickoff + interval '2 hours'
+        from match, generate_series(2, 61) worker order by n returning *)
+    insert into assignment_version (assignment_id, starts_at, ends_at, reason, recorded_by)
+      select id, starts_at, ends_at, 'assigned', 1 from added;
+    insert into tip (register_id, order_id, stand_id, ordered_at, cents)
+      select 61 + stand, n * 5 + sale, stand, kickoff + sale * interval '20 minutes', 100
+      from match, generate_series(0, 4) sale, generate_series(1, 10) stand order by n;
+    analyze place, account, supply, assignment, tip;
+    """)
+
+
+def rows_read_so_far():
+    # A connection reports its counts as it closes, and they can take a moment to show.
+    time.sleep(1)
+    others = """
+    select count(*) from pg_stat_activity
+    where datname = current_database() and backend_type = 'client backend'
+      and pid <> pg_backend_pid()
+    """
+    for _ in range(300):
+        if int(psql(others)) == 0:
+            break
+        time.sleep(0.1)
+    return int(psql("""
+    select (select sum(seq_tup_read) from pg_stat_user_tables)
+      + (select sum(idx_tup_read) from pg_stat_user_indexes)
+    """))
+
+
+def rows_read_for(path):
+    before = rows_read_so_far()
+    with server():
+        call(path)
+    return rows_read_so_far() - before
+
+
+with server():
+    call("/agreements", {"starts_at": minute(0), "weights": WEIGHTS})
+psql(STADIUM)
+
+path = f"/accounts/{COOK}/statement"
+add_matches(0, 40)
+at_first = rows_read_for(path)
+add_matches(40, 160)
+later = rows_read_for(path)
+print(f"{path}: {at_first} rows, and then {later}")
+
+# Four times the matches should take about four times the work, and not sixteen.
+assert 0 < later < 8 * at_first
