@@ -1,13 +1,26 @@
 #!/usr/bin/env python3
-"""A central kitchen supplies every stand, match after match. This counts the rows that the database
-reads for a report, which unlike a time doesn't depend on the machine."""
+"""A central kitchen supplies every stand, match after match. A report's work has to follow the
+matches that it's about, however many others there are. This counts the rows that the database reads,
+which unlike a time doesn't depend on the machine."""
 import os
 import subprocess
 import time
 
 from stadium import WEIGHTS, call, minute, server
 
-COOK = 2
+COOK, CASHIER = 2, 22
+ONE_MATCH = f"?from={minute(0)}&to={minute(120)}"
+
+# How many times as many rows each report may read once there are four times as many matches.
+MAX_GROWTH = {
+    f"/accounts/{COOK}/statement": 8,
+    f"/accounts/{CASHIER}/statement": 8,
+    "/payouts": 8,
+    f"/accounts/{COOK}/statement{ONE_MATCH}": 2,
+    f"/payouts{ONE_MATCH}": 2,
+    f"/pool{ONE_MATCH}": 2,
+    f"/assignments/1/preview?starts_at={minute(30)}": 2,
+}
 
 STADIUM = """
 insert into place (name, kind)
@@ -36,7 +49,7 @@ def add_matches(first, end):
         select worker, case when worker < 22 then 11 else 1 + worker % 10 end,
           case when worker % 7 = 0 then 'supervisor' when worker < 22 then 'cook' else 'cashier' end,
           kickoff, kickoff + interval '2 hours'
-        from match, generate_series(2, 61) worker order by n returning *)
+        from match, generate_series(2, 61) worker order by n, worker returning *)
     insert into assignment_version (assignment_id, starts_at, ends_at, reason, recorded_by)
       select id, starts_at, ends_at, 'assigned', 1 from added;
     insert into tip (register_id, order_id, stand_id, ordered_at, cents)
@@ -48,7 +61,6 @@ def add_matches(first, end):
 
 def rows_read_so_far():
     # A connection reports its counts as it closes, and they can take a moment to show.
-    time.sleep(1)
     others = """
     select count(*) from pg_stat_activity
     where datname = current_database() and backend_type = 'client backend'
@@ -58,6 +70,7 @@ def rows_read_so_far():
         if int(psql(others)) == 0:
             break
         time.sleep(0.1)
+    time.sleep(0.6)
     return int(psql("""
     select (select sum(seq_tup_read) from pg_stat_user_tables)
       + (select sum(idx_tup_read) from pg_stat_user_indexes)
@@ -75,12 +88,11 @@ with server():
     call("/agreements", {"starts_at": minute(0), "weights": WEIGHTS})
 psql(STADIUM)
 
-path = f"/accounts/{COOK}/statement"
 add_matches(0, 40)
-at_first = rows_read_for(path)
+at_first = {path: rows_read_for(path) for path in MAX_GROWTH}
 add_matches(40, 160)
-later = rows_read_for(path)
-print(f"{path}: {at_first} rows, and then {later}")
+later = {path: rows_read_for(path) for path in MAX_GROWTH}
 
-# Four times the matches should take about four times the work, and not sixteen.
-assert 0 < later < 8 * at_first
+for path in MAX_GROWTH:
+    print(f"{path}: {at_first[path]} rows, and then {later[path]}")
+assert all(0 < later[path] < most * at_first[path] for path, most in MAX_GROWTH.items())
