@@ -69,8 +69,12 @@ pub fn ledger(edit tx: Tx, stand: PlaceId, period: Span) -> Ledger {
 // Returns all that decides who shares a stand's tips in a period. That includes any supervising
 // that its people do elsewhere.
 pub fn roster(edit tx: Tx, stand: PlaceId, period: Span) -> Roster {
-  supplies =
-    tx.all<Supply>("select * from {access.supplies_during(period)} where stand_id = {stand}")
+  // As a range, the stand matches the index of one_kitchen_at_a_time, which also has the times.
+  supplies = tx.all<Supply>("""
+    select * from {access.supplies_during(period)}
+    where int8range(stand_id, stand_id, '[]') = int8range({stand}, {stand}, '[]')
+    """)
+
   places = Set.of(supplies.map(supply => supply.kitchen_id) + [stand])
 
   rows = access.assignments_during(period)

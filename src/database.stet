@@ -161,5 +161,10 @@ pub Migrations is db.Schema {
           from assignment where id = new.assignment_id)
         """,
     ),
+    // A statement reads a roster for each stand at each match, so that mustn't scan other matches.
+    db.step(
+      "index_assignment_by_time",
+      "create index concurrently if not exists assignment_by_time on assignment using gist (during)",
+    ),
   ]
 }
