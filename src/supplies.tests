@@ -24,6 +24,17 @@ test "a stand changes kitchens at half time" {
   })
 }
 
+test "a supply that was canceled can be found, and reopened" {
+  with_stadium(() => {
+    id = supply(north, grill, 0, 90).int_at("id")
+    _ = admin().patch("/supplies/{id}", json.object().put("ends_at", minute(0)).finish())
+
+    listed = admin().get("/supplies?stand_id={Int(north)}")
+    expect listed.int_at("items.size") == 1 and listed.int_at("items.0.id") == id
+    expect admin().patch("/supplies/{id}", `{"ends_at":null}`).json_at("ends_at") == "null"
+  })
+}
+
 test "of two kitchens that are given a stand at once, one gets it" {
   with_stadium(() => {
     statuses = tasks.map([grill, fryer], kitchen => supply(north, kitchen, 0, 90).status())
