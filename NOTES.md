@@ -29,7 +29,7 @@
 - Of two agreements with the same start, the one that was recorded later applies.
 - A stand has one kitchen at a time, so end one supply before adding the next.
 - An assignment with no end goes on earning, even at later matches, until someone ends it.
-- An assignment or a supply is canceled by making it end at its start. An `ends_at` that's null, or empty in a preview, reopens it.
+- An assignment or a supply is canceled by making it end at its start, and is still listed in any period that has that start. An `ends_at` that's null, or empty in a preview, reopens it.
 - A correction changes one assignment, and not the one before or after a move. A preview lists any that it would then overlap.
 - A preview lists only the workers whose cents would change. Its amounts are for the stands that the worker serves, during the assignment's old and new times and any between.
 - Adding an assignment for oneself gets 403, and changing one's own gets 404. So does editing the hours of one of a token's issuers: the manager who handed it out, whoever handed out theirs, and so on. So a manager's hours need the admin, or a token that didn't come through them, and the admin's can't be recorded or changed at all.

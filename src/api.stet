@@ -26,6 +26,16 @@ pub Period is http.Query
 
 pub fn Period.span(self) -> Span { nonempty_span(@from, @to) }
 
+// Picks the assignments or supplies to list. A canceled one overlaps nothing, but people have to be
+// able to find it, so it goes by its start.
+pub fn Period.listed<T: sql.Named>(self) -> sql.Where<T> {
+  span = @span()
+  """
+    during && tstzrange({span.starts_at}, {span.ends_at})
+    or starts_at <@ tstzrange({span.starts_at}, {span.ends_at})
+    """
+}
+
 pub fn nonempty_span(starts_at: Moment, ends_at: Moment?) -> Span {
   span = Span { starts_at, ends_at }
   if span.is_over_by(starts_at) { fail error.bad_request("the end must be after the start") }

@@ -27,15 +27,7 @@ fn list_assignments(
   period: Period,
   paging: Paging,
 ) -> Page<Assignment> {
-  span = period.span()
-  var rows = access.assignments_seen_by(worker)
-
-  // A canceled assignment overlaps nothing, but its worker has to be able to find its history.
-  rows = rows.where("""
-    during && tstzrange({span.starts_at}, {span.ends_at})
-    or starts_at <@ tstzrange({span.starts_at}, {span.ends_at})
-    """)
-
+  var rows = access.assignments_seen_by(worker).where(period.listed())
   if filter.worker_id is some(worker_id) { rows = rows.where("worker_id = {worker_id}") }
   if filter.place_id is some(place_id) { rows = rows.where("place_id = {place_id}") }
   db.page<Assignment>(rows, "id", paging.page())

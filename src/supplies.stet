@@ -24,9 +24,7 @@ fn list_supplies(
   period: Period,
   paging: Paging,
 ) -> Page<Supply> {
-  span = period.span()
-  var rows =
-    access.supplies(supervisor).where("during && tstzrange({span.starts_at}, {span.ends_at})")
+  var rows = access.supplies(supervisor).where(period.listed())
   if filter.stand_id is some(stand_id) { rows = rows.where("stand_id = {stand_id}") }
   db.page<Supply>(rows, "id", paging.page())
 }
