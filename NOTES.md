@@ -1,13 +1,17 @@
 # Notes
 
 ## Open questions
+- **Should a manager's revocation end the tokens that they handed out?** Here it doesn't, since that could stop every register during a match. So a dismissed manager who kept a copy of another manager's token, or made up an account, still has full access. No route lists those tokens. README.md has the query.
 - **When is a period closed?** The spec doesn't say when workers are paid. So shares always follow the roster as it's now recorded, and a late tip, a late assignment, a correction or a backdated agreement changes a statement that was read earlier.
 - **Does each role get a weight, or each side a percentage?** Here each person has their role's weight, so a larger kitchen crew takes a larger part of a tip. The spec names no roles, so they're cashier, runner, cook, prep and supervisor.
 - **What is "acting as a supervisor"?** Here it's having an assignment in the supervisor role, at any place. An account's right to keep the roster doesn't by itself stop a share.
-- **Should a second person approve changes to the roster?** Here nobody does. A supervisor who also works a counter can't touch their own hours, but could gain by shortening a colleague's, which shows in its history, or by changing a supply, which has none.
+- **Should a second person approve changes to the roster?** Here nobody does. A supervisor who also works a counter can't touch their own hours, but could gain by shortening a colleague's, which shows in its history, or by changing a supply, which has none. A manager who works a counter can backdate an agreement that favors their role, and no route shows who recorded it.
+- **May someone be at two stands at once?** Here they may, and they share at both. So correcting only one side of a move, or recording an assignment twice and moving one copy, pays them from two counters.
 - **Should managers see other people's tokens?** Here they hand them out, so a manager can act in another's name, though not on their own hours, and the history names both. Nothing can tell that two accounts are one person, so a manager could still add a second account for themselves and give it hours, as could whoever holds ADMIN_TOKEN.
 - **Does it matter that a share can be worked out?** A statement has each stretch's tips and its crew's weight, so a worker can work out what those beside them got. A supervisor can learn a stand's tips by ending its assignments or its supply and reading the pool.
 - **What happens to the pool, and to a refunded tip?** The spec doesn't say. Money leaves the pool only when the missing assignment, supply or agreement is recorded, and a tip can't be taken back.
+- **Should a report need a period?** Here one without `from` and `to` covers all time, and other names in a query are ignored. So `/payouts?starts_at=…` gives all-time totals, and the reply doesn't say so.
+- **Should a statement show stretches that had no tips?** Here it does. A cook in a kitchen of 150 that supplies 40 stands can get 12,000 lines a match, and after about five seasons gets 507 unless they give a period.
 
 ## Rules that must always hold
 1. Every tipped cent goes to a worker or to the unassigned pool, where staff can see it.

@@ -14,6 +14,10 @@ With Postgres 14 or later installed, this serves http://127.0.0.1:8080 on a deve
 
 To upgrade from a build that didn't record who hands out tokens, first end any assignment of the admin's own, and stop the old copies. Afterward an old token can't edit the hours of anyone who was a manager then, so have the admin replace those that need to.
 
+Revoking a manager's token leaves the tokens that they handed out, which they may have kept. When the manager with id 7 leaves, have the admin replace or revoke each of these, until none is left:
+
+    select id, name from account where token_hash is not null and 7 = any(token_issuers)
+
 ADMIN_TOKEN signs in the first manager. With the same token in another shell, try this on an empty database:
 
 ```sh
