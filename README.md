@@ -83,7 +83,7 @@ Proved, for any roster and tips that a report has read:
 - Those cents stay with the same worker in the totals, and in the rows of payouts, previews and statements. The pool's lines for a stand add up to all that it pooled.
 - `GET /statement` works out a statement for nobody but its caller.
 
-The proofs stop at the SQL and at the JSON. They don't cover a handler's loop over stands, and they say nothing of a report that's stopped. They share one lookup with the code, of a role's weight within an agreement.
+The proofs stop at the SQL and at the JSON. They don't show that a report counts each stand and each tip once, or that a preview applies the right correction. Of a report's rows they cover only whose cents they are and how many, not the times, roles, weights or tip counts beside them. They say nothing of a report that's stopped. They share three lookups with the code: a role's weight, a record's times and a worker's total.
 
 Checked by the compiler:
 - Only the five report handlers reach the function that reads every register's tips, and none of them saves anything.
@@ -94,7 +94,7 @@ Checked by the database at each commit, whichever route makes it, and not proved
 - No new line of history comes from the assignment's worker, or from a token that they're an issuer of.
 
 Only tested:
-- Reading the right roster and tips from the database, looking up a role's weight, and putting the stands together in a reply. These are compared with a plain model on random matches, and tried on microseconds, ties and far dates.
+- Reading the right roster and tips from the database, counting each tip once, those three lookups, and putting the stands together in a reply. These are compared with a plain model on random matches, and tried on microseconds, ties and far dates.
 - That odd cents even out, and never move between readings.
 - That a preview matches what its correction then does.
 - That a tip counts once, through repeats, races and crashes.
