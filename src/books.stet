@@ -69,7 +69,7 @@ pub fn ledger(edit tx: Tx, stand: PlaceId, period: Span) -> Ledger {
 // Returns all that decides who shares a stand's tips in a period. That includes any supervising
 // that its people do elsewhere.
 pub fn roster(edit tx: Tx, stand: PlaceId, period: Span) -> Roster {
-  // As a range, the stand matches the index of one_kitchen_at_a_time, which also has the times.
+  // Places are compared as ranges of one id, as they are in the indexes that also have the times.
   supplies = tx.all<Supply>("""
     select * from {access.supplies_during(period)}
     where int8range(stand_id, stand_id, '[]') = int8range({stand}, {stand}, '[]')
@@ -78,7 +78,11 @@ pub fn roster(edit tx: Tx, stand: PlaceId, period: Span) -> Roster {
   places = Set.of(supplies.map(supply => supply.kitchen_id) + [stand])
 
   rows = access.assignments_during(period)
-  here = tx.all<Assignment>("select * from {rows} where place_id = any({places})")
+  here = tx.all<Assignment>("""
+    select * from {rows} where int8range(place_id, place_id, '[]')
+      = any(array(select int8range(id, id, '[]') from unnest({places}::bigint[]) id))
+    """)
+
   sharers = Set.of(here.filter(job => job.role != :supervisor).map(job => job.worker_id))
   elsewhere = tx.all<Assignment>("""
     select * from {rows}

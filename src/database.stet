@@ -163,8 +163,18 @@ pub Migrations is db.Schema {
     ),
     // A statement reads a roster for each stand at each match, so that mustn't scan other matches.
     db.step(
-      "index_assignment_by_time",
-      "create index concurrently if not exists assignment_by_time on assignment using gist (during)",
+      "index_assignment_by_place_and_time",
+      """
+        create index concurrently if not exists assignment_by_place_and_time
+          on assignment using gist (int8range(place_id, place_id, '[]'), during)
+        """,
+    ),
+    db.step(
+      "index_supervising_by_worker",
+      """
+        create index concurrently if not exists supervising_by_worker
+          on assignment (worker_id) where role = 'supervisor'
+        """,
     ),
   ]
 }
