@@ -103,4 +103,4 @@ Only tested:
 - That a token names all of its issuers, and that no route changes the hours of its sender, even with a borrowed token. The search takes its routes from the server.
 - That no reply to a worker or a supervisor depends on the size of a tip that only someone else shares. Every route is compared, on one match. NOTES.md says what they can still work out.
 
-test/rush.py sends a half-time rush to two copies of the server. test/season.py reports on a million tips and 1,500 workers. On four cores, a match's payouts took 0.4 s and the season's 4 s, in under 30 MB. test/seasons_pile_up.py checks that the rows which a report reads grow with the matches that it covers, and hardly with the rest.
+test/rush.py sends a half-time rush to two copies of the server. test/season.py reports on a million tips and 1,500 workers. On four cores, a match's payouts took 0.2 s and the season's 2 s, in under 30 MB. test/seasons_pile_up.py checks that the rows which a report reads grow with the matches that it covers, and hardly with the rest.

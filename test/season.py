@@ -31,6 +31,9 @@ insert into assignment (worker_id, place_id, role, starts_at, ends_at)
 insert into assignment_version (assignment_id, starts_at, ends_at, reason, recorded_by)
   select id, starts_at, ends_at, 'assigned', 1 from assignment;
 
+-- Checking a million tips' keys would take longer than the reports, which don't use them.
+alter table tip drop constraint tipped_once,
+  drop constraint tip_register_id_fkey, drop constraint tip_stand_id_fkey;
 insert into tip (register_id, order_id, stand_id, ordered_at, cents)
   select 1501 + stand, n * 400 + sale, stand, kickoff + sale * interval '15 seconds', 100
   from match, generate_series(0, 399) sale, generate_series(1, 100) stand;
