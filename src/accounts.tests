@@ -75,6 +75,54 @@ test "of two managers who revoke each other at once, one keeps their token" {
   })
 }
 
+data Staff {
+  mo: Person,
+  pat: Person,
+  gus: Person,
+  sam: Person,
+  sue: Person,
+  wes: Person,
+  till: Person,
+}
+
+// Mo and Pat have tokens from the admin, Sue has one from Gus, and the rest have theirs from Mo.
+fn hand_out_tokens() -> Staff {
+  (mo, pat) = (hire("mo", :manager), hire("pat", :manager))
+  gus = hire("gus", :manager).with_token_from(mo)
+  Staff {
+    mo,
+    pat,
+    gus,
+    sam: hire("sam", :supervisor).with_token_from(mo),
+    sue: hire("sue", :supervisor).with_token_from(gus),
+    wes: hire("wes", :worker).with_token_from(mo),
+    till: scene.add_register_account(north).with_token_from(mo),
+  }
+}
+
+fn is_signed_out(person: Person) -> Bool { person.client.get("/places").status() == 401 }
+
+test "revoking a manager ends the managers' and supervisors' tokens that came through them" {
+  with_stadium(() => {
+    Staff { mo, pat, gus, sam, sue, wes, till } = hand_out_tokens()
+    expect admin().delete("/accounts/{mo.id}/token").status() == 204
+
+    expect [mo, gus, sam, sue].map(is_signed_out) == [true, true, true, true]
+    expect pat.client.get("/payouts").status() == 200
+    expect wes.client.get("/statement").status() == 200
+    expect scene.tip(till.client, "a", 45, 500).status() == 201
+  })
+}
+
+test "replacing a manager's token ends only that one" {
+  with_stadium(() => {
+    Staff { mo, pat, gus, sam, sue, wes, till } = hand_out_tokens()
+    renewed = Person { id: mo.id, client: with_new_token("mo", admin(), mo.id) }
+    expect is_signed_out(mo)
+    expect not [renewed, pat, gus, sam, sue, wes, till].any(is_signed_out)
+  })
+}
+
 test "no manager can get a token for the admin's account" {
   with_server(() => {
     expect hire("max", :manager).client.post("/accounts/1/token", "").status() == 404

@@ -43,6 +43,10 @@ pub fn with_new_token(name: Str, issuer: TestClient, account: Int) -> TestClient
   with_token(name, issuer.post("/accounts/{account}/token", "").text_at("token"))
 }
 
+pub fn Person.with_token_from(self, issuer: Person) -> Person {
+  Person { id: @id, client: with_new_token(@client.name, issuer.client, @id) }
+}
+
 // Starts the server with the stands and kitchens of samples.tests.
 pub fn with_stadium(scene: fn()) {
   with_server(() => {
