@@ -79,6 +79,29 @@ test "no route that writes admits a token that ended while the request was on it
   })
 }
 
+test "only tips are saved by a token whose issuer was revoked while the request was on its way" {
+  with_stadium(() => {
+    (mo, gus, till) =
+      (hire("mo", :manager), hire("gus", :manager), scene.add_register_account(north))
+    order =
+      json.object().put("order_id", "a").put("ordered_at", minute(0)).put("cents", 500).finish()
+    for (method, pattern) in scenarios.served_routes().filter(((method, _)) => method != "GET") {
+      (holder, expected) = if pattern == "/tips" { (till, 201) } else { (gus, 401) }
+      issuer = scene.with_new_token("mo", admin(), mo.id)
+      sender = scene.with_new_token("sender", issuer, holder.id).with_slow_body(400ms)
+      (reply, _) = tasks.all(
+        () => sender.call(method, pattern.replace(":id", "9"), order),
+        () => {
+          scenarios.wait(200ms)
+          admin().delete("/accounts/{mo.id}/token")
+        },
+      )
+
+      expect (method, pattern, Int(reply.status())) == (method, pattern, expected)
+    }
+  })
+}
+
 fn set_up_match(name: Str) -> Customer {
   (manager, worker, register) =
     (hire("{name} manager", :manager), hire(name, :worker), add_register(north))

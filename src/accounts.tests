@@ -1,4 +1,5 @@
 import keys
+import random
 import tasks
 import server/scenarios { TestClient, anonymous }
 import server/test_db
@@ -120,6 +121,73 @@ test "replacing a manager's token ends only that one" {
     renewed = Person { id: mo.id, client: with_new_token("mo", admin(), mo.id) }
     expect is_signed_out(mo)
     expect not [renewed, pat, gus, sam, sue, wes, till].any(is_signed_out)
+  })
+}
+
+// An account, its latest token, and everyone who has had a hand in that if it still works.
+data Holder { person: Person, rank: Access, issuers: List<Int>? }
+
+test "whoever hands out and revokes tokens, just the right ones go on working" {
+  set_time_limit(5m)
+  seed = each(0..8)
+  with_stadium(() => {
+    ranks: List<Access> = [:manager, :manager, :manager, :manager, :supervisor, :worker, :register]
+    var holders = [
+      Holder { person: Person { id: 1, client: admin() }, rank: :manager, issuers: [] },
+    ]
+      + ranks.map(rank => {
+        person = if rank == :register {
+          scene.add_register_account(north)
+        } else {
+          hire(rank.name, rank)
+        }
+
+        Holder { person, rank, issuers: [1] }
+      })
+
+    var rng = random.new(seed)
+    for _ in 0..25 {
+      managers = holders.filter(each => each.rank == :manager and each.issuers is not none)
+      (caller, at) = (managers[rng.below(managers.size)], 1 + rng.below(ranks.size))
+      target = holders[at].person
+      if rng.chance(0.7) {
+        var issuers = caller.issuers else panic("the caller has a token")
+        issuers.push_unique(caller.person.id)
+        holders[at].person = target.with_token_from(caller.person)
+        holders[at].issuers = issuers
+      } else {
+        expect caller.person.client.delete("/accounts/{target.id}/token").status() == 204
+        holders[at].issuers = none
+        for edit holder in holders {
+          came_through = holder.issuers is some(issuers) and issuers.has(target.id)
+          if came_through and holder.rank is :manager | :supervisor { holder.issuers = none }
+        }
+      }
+
+      expect holders.map(each => is_signed_out(each.person))
+        == holders.map(each => each.issuers is none)
+    }
+  })
+}
+
+test "no token that's handed out during a dismissal outlasts it" {
+  with_stadium(() => {
+    Staff { mo, gus, .. } = hand_out_tokens()
+    spares = [hire("max", :manager), hire("meg", :manager)]
+    replies = simulate(only: [], () => tasks.map_index(3, i => {
+      if i == 2 { return admin().delete("/accounts/{mo.id}/token") }
+      [mo, gus][i].client.post("/accounts/{spares[i].id}/token", "")
+    }))
+
+    // Each spare has either kept the admin's token, or been given one that has now ended.
+    expect replies[2].status() == 204
+    for i, spare in spares {
+      if replies[i].status() == 401 {
+        expect not is_signed_out(spare)
+      } else {
+        expect scene.with_token("new", replies[i].text_at("token")).get("/places").status() == 401
+      }
+    }
   })
 }
 
