@@ -1,7 +1,7 @@
 # Notes
 
 ## Open questions
-- **Should a manager's revocation end the tokens that they handed out?** Here it doesn't, since that could stop every register during a match. So a dismissed manager who kept a copy of another manager's token, or made up an account, still has full access. No route lists those tokens. README.md has the query.
+- **Should an upgrade end the tokens of managers who were dismissed before it?** Here it doesn't, since an account with no token may never have been revoked, and an old token counts every manager as its issuer. The admin has to revoke each of them again.
 
 ## Rules that must always hold
 1. Every tipped cent goes to a worker or to the unassigned pool, where staff can see it.
@@ -14,6 +14,7 @@
 8. A saved tip, an agreement or a line of an assignment's history is never changed or removed.
 9. An assignment is never removed, only its times change, and each change adds to its history.
 10. Once a token is revoked or replaced, it changes nothing more, even by a request that was on its way. Only a tip that's already being saved still counts.
+11. Once a manager is revoked, no token that came through them changes anything but tips, even by a request that was on its way.
 
 ## Other rules
 - No period is ever closed. Shares follow the roster as it's now recorded, so a late tip, a late assignment, a correction or a backdated agreement changes a statement that was read earlier.
@@ -35,6 +36,7 @@
 - Adding an assignment for oneself gets 403, and changing one's own gets 404. So does editing the hours of one of a token's issuers: the manager who handed it out, whoever handed out theirs, and so on. So a manager's hours need the admin, or a token that didn't come through them, and the admin's can't be recorded or changed at all.
 - Each line of a history lists the `token_issuers` of its editor. A token from before they were recorded counts every manager of that time, and a line from before then lists none.
 - The owner accepts two gaps in rule 7. Nothing can tell that two accounts are one person. And others' shares can be worked out, from a statement's tips and weights, or by ending a stand's assignments and reading the pool.
+- A revocation also ends each manager's and supervisor's token that has the account among its issuers, even the caller's own, and even if the account had no token. It goes by each token's own issuers, so one that such a manager handed out with an earlier token stays.
 - A read that has signed in is still answered if its token is then revoked.
 - A register belongs to one stand, and may never reuse an order_id. The same id with another amount or time gets 409.
 - A tip is from 1 cent to $1,000,000. One whose order is over five minutes in the future is refused, but there's no limit on how late it may arrive.

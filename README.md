@@ -14,9 +14,7 @@ With Postgres 14 or later installed, this serves http://127.0.0.1:8080 on a deve
 
 To upgrade from a build that didn't record who hands out tokens, first end any assignment of the admin's own, and stop the old copies. Afterward an old token can't edit the hours of anyone who was a manager then, so have the admin replace those that need to.
 
-Revoking a manager's token leaves the tokens that they handed out, which they may have kept. When the manager with id 7 leaves, have the admin replace or revoke each of these, until none is left:
-
-    select id, name from account where token_hash is not null and 7 = any(token_issuers)
+When a manager leaves, revoke their token, since replacing it ends only that one. A revocation also ends every manager's and supervisor's token that came through them. If a build that didn't do that revoked anyone, revoke them again.
 
 ADMIN_TOKEN signs in the first manager. With the same token in another shell, try this on an empty database:
 
@@ -69,7 +67,8 @@ Each account is a `register`, a `worker`, a `supervisor` or a `manager`, and sen
 | | `POST /agreements` | starts_at, weights | Sets each role's weight, from 0 to 10,000, until the next agreement starts |
 | | `POST /places` | name, kind | Adds a `stand` or a `kitchen` |
 | | `POST /accounts` | name, access, stand_id? | Adds a person, or a register at a stand |
-| | `POST`, `DELETE /accounts/:id/token` | | Replaces or revokes its token. The new one can't edit the hours of whoever handed it out |
+| | `POST /accounts/:id/token` | | Replaces its token. The new one can't edit the hours of whoever handed it out |
+| | `DELETE /accounts/:id/token` | | Revokes its token, and the managers' and supervisors' that came through it |
 | anyone | `GET /healthz` | | Says whether the server is up |
 
 Times are RFC 3339. A span includes its start but not its end, and without `from` and `to` a report covers all time. A list has up to 200 `items`, and a `next` to pass as `after`.
@@ -100,6 +99,7 @@ Only tested:
 - That a tip counts once, through repeats, races and crashes.
 - Who may call each route. The test fails until a new route is listed with its rank.
 - That a revoked or replaced token can't write, on any route, and that no race undoes a revocation.
+- That a revocation ends just the tokens that it should, on random chains of handouts, and while more are being handed out.
 - That a token names all of its issuers, and that no route changes the hours of its sender, even with a borrowed token. The search takes its routes from the server.
 - That no reply to a worker or a supervisor depends on the size of a tip that only someone else shares. Every route is compared, on one match. NOTES.md says what they can still work out.
 

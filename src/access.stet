@@ -60,15 +60,34 @@ pub Writer<least> is verbs.Caller<Identity> {
   checks = ["current token"]
   role = least
   fn admit(take by: SignedIn<Identity>, _given: (), edit tx: Tx) -> Writer<least> {
-    // With a shared lock, overlapping writes could put off their own revocation.
-    if by.id.token_hash is some(hash) {
-      _ = tx.one<AccountId>(
-        "select id from {Accounts.rows()} where token_hash = {hash} for no key update"
-      ) else fail token_ended()
-    }
-
+    lock_token(edit tx, by.id)
     Writer { caller: by }
   }
+}
+
+// A manager who may change accounts and their tokens. They take turns, by locking the admin's row,
+// or a revocation could miss a token that's being handed out. That lock comes before their own,
+// since the revocation that they're waiting for may need their row.
+pub check AccountKeeper { pub caller: SignedIn<Identity> }
+
+pub AccountKeeper is verbs.Caller<Identity> {
+  checks = ["current token"]
+  role = manager_rank
+  fn admit(take by: SignedIn<Identity>, _given: (), edit tx: Tx) -> AccountKeeper {
+    _ = tx.one<AccountId>(
+      "select id from {Accounts.rows()} where id = {admin_id} for no key update"
+    )
+    lock_token(edit tx, by.id)
+    AccountKeeper { caller: by }
+  }
+}
+
+// With a shared lock, overlapping writes could put off their own revocation.
+fn lock_token(edit tx: Tx, caller: Identity) {
+  hash = caller.token_hash else return
+  _ = tx.one<AccountId>(
+    "select id from {Accounts.rows()} where token_hash = {hash} for no key update"
+  ) else fail token_ended()
 }
 
 // A register, which may only submit tips. No other rank may do that.
@@ -128,7 +147,7 @@ pub fn accounts(_: Supervisor) -> sql.Rows<Accounts> { Accounts.rows().read_only
 
 // The admin's account is left out, since ADMIN_TOKEN is the only way into it. A token can't be
 // saved without naming all who may have seen it.
-pub fn accounts_to_manage(manager: WritingManager) -> sql.Writable<Accounts, sql.Everyone> {
+pub fn accounts_to_manage(manager: AccountKeeper) -> sql.Writable<Accounts, sql.Everyone> {
   issuers = manager.caller.id.possible_senders()
   Accounts.rows().restrict_to(
     "id <> {admin_id}",

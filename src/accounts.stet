@@ -7,7 +7,7 @@ import server/db { Page, Tx }
 import server/http { Created }
 import server/row
 import server/verbs { Verbs }
-import ./access { Access, Identity, Supervisor, WritingManager }
+import ./access { Access, AccountKeeper, Identity, Supervisor }
 import ./api { Added, Name, Paging }
 import ./places
 import ./roster { AccountId, PlaceId }
@@ -29,7 +29,7 @@ fn list_accounts(supervisor: Supervisor, paging: Paging) -> Page<Account> {
 
 data NewAccount is Json { name: Name, access: Access, stand_id: PlaceId? }
 
-fn add_account(manager: WritingManager, edit tx: Tx, new: NewAccount) -> Created<Added> {
+fn add_account(manager: AccountKeeper, edit tx: Tx, new: NewAccount) -> Created<Added> {
   if (new.access == :register) != (new.stand_id is not none) {
     fail error.bad_request("a register needs a stand_id, and a person can't have one")
   }
@@ -41,8 +41,8 @@ fn add_account(manager: WritingManager, edit tx: Tx, new: NewAccount) -> Created
     """)))
 }
 
-// The account's last token stops working.
-fn replace_token(manager: WritingManager, edit tx: Tx, id: AccountId) -> http.Response {
+// The account's last token stops working, but those that it handed out don't.
+fn replace_token(manager: AccountKeeper, edit tx: Tx, id: AccountId) -> http.Response {
   token = auth.new_token()
   accounts = access.accounts_to_manage(manager)
   issuers = manager.caller.id.possible_senders()
@@ -54,8 +54,20 @@ fn replace_token(manager: WritingManager, edit tx: Tx, id: AccountId) -> http.Re
   http.json_with_token(201, "token", token)
 }
 
-// The account stays, since someone who has left may still be owed their shares.
-fn revoke_token(manager: WritingManager, edit tx: Tx, id: AccountId) {
+// Also ends the managers' and supervisors' tokens that came through the account, since its owner
+// may have kept them. The rest stay, so that no tip is refused during a match. The account stays
+// too, since someone who has left may still be owed their shares.
+fn revoke_token(manager: AccountKeeper, edit tx: Tx, id: AccountId) {
   accounts = access.accounts_to_manage(manager)
-  tx.must_change("update {accounts} set token_hash = null where id = {id}")
+
+  // Wait for all of their changes before ending any token. An updated row would block a change that
+  // refers to that account, and so deadlock with it.
+  ending = tx.all<AccountId>("""
+    select id from {accounts}
+    where id = {id} or (access in ('manager', 'supervisor') and {id} = any(token_issuers))
+    for no key update
+    """)
+
+  if not ending.has(id) { fail error.not_found() }
+  tx.execute("update {accounts} set token_hash = null where id = any({ending})")
 }

@@ -115,6 +115,32 @@ test "revoking a manager ends the managers' and supervisors' tokens that came th
   })
 }
 
+test "a revocation ends the caller's own token, though the account's was already gone" {
+  with_stadium(() => {
+    Staff { mo, pat, gus, .. } = hand_out_tokens()
+
+    // Mo's latest token comes through Pat, so it ends with Pat's. Gus's came through an earlier
+    // one.
+    renewed = mo.with_token_from(pat)
+    expect admin().delete("/accounts/{pat.id}/token").status() == 204
+    expect is_signed_out(renewed) and not is_signed_out(gus)
+
+    expect gus.client.delete("/accounts/{mo.id}/token").status() == 204
+    expect is_signed_out(gus)
+  })
+}
+
+test "the admin can't be revoked, which would end everyone's token" {
+  with_stadium(() => {
+    Staff { mo, pat, .. } = hand_out_tokens()
+    for id in [1, 99] {
+      expect mo.client.delete("/accounts/{id}/token").status() == 404
+    }
+
+    expect not [mo, pat].any(is_signed_out)
+  })
+}
+
 test "replacing a manager's token ends only that one" {
   with_stadium(() => {
     Staff { mo, pat, gus, sam, sue, wes, till } = hand_out_tokens()
