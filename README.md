@@ -14,7 +14,7 @@ With Postgres 14 or later installed, this serves http://127.0.0.1:8080 on a deve
 
 To upgrade from a build that didn't record who hands out tokens, first end any assignment of the admin's own, and stop the old copies. Afterward an old token can't edit the hours of anyone who was a manager then, so have the admin replace those that need to.
 
-When a manager leaves, revoke their token, since replacing it ends only that one. A revocation also ends every manager's and supervisor's token that came through them. If a build that didn't do that revoked anyone, revoke them again.
+When a manager leaves, revoke their token, since replacing it ends only that one. A revocation also ends every manager's and supervisor's token that came through them. Workers' and registers' tokens stay, so that no tip is refused. After the match, replace those that have the manager among their `token_issuers` in `GET /accounts`. If anyone was revoked by a build that ended only their own token, revoke them again.
 
 ADMIN_TOKEN signs in the first manager. With the same token in another shell, try this on an empty database:
 
@@ -59,7 +59,7 @@ Each account is a `register`, a `worker`, a `supervisor` or a `manager`, and sen
 | | `POST /supplies` | stand_id, kitchen_id, starts_at, ends_at? | Says which kitchen supplies a stand |
 | | `PATCH /supplies/:id` | starts_at?, ends_at? | Ends a supply, or changes its times |
 | | `GET /supplies` | from?, to?, stand_id? | Lists them |
-| | `GET /accounts` | | Lists them |
+| | `GET /accounts` | | Lists them, each with its `token_issuers`. That's null if it has no token, and empty for the admin |
 | manager | `GET /assignments/:id/preview` | starts_at?, ends_at? | How those times would change each worker's cents and the pool's |
 | | `POST /assignments/:id/corrections` | starts_at?, ends_at?, reason | Makes that correction |
 | | `GET /payouts` | from?, to? | Each worker's total, and the pool's |

@@ -111,7 +111,7 @@ pub Register is verbs.Caller<Identity> {
 fn token_ended() -> error.Error { error.new(401, "the token has been revoked or replaced") }
 
 // The first migration adds this account, which is a manager.
-const admin_id = 1
+pub const admin_id = 1
 
 data TokenOwner is Row { id: AccountId, access: Access, token_issuers: List<AccountId> }
 

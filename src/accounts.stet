@@ -21,10 +21,25 @@ pub fn add_routes(edit router: http.Router<Identity>) {
   router.change("DELETE /accounts/:id/token", revoke_token)
 }
 
-data Account is Json, Row { id: AccountId, name: Text, access: Access, stand_id: PlaceId? }
+data Account is Json, Row {
+  id: AccountId,
+  name: Text,
+  access: Access,
+  stand_id: PlaceId?,
+  // It's none if there's no token. The default has that written as null, and not left out.
+  token_issuers: List<AccountId>? = [],
+}
 
+// The admin has a token that isn't stored, and an ended token's issuers are still in its row.
 fn list_accounts(supervisor: Supervisor, paging: Paging) -> Page<Account> {
-  db.page<Account>(access.accounts(supervisor), "id", paging.page())
+  rows: sql.Rows<Account> = """
+    select id, name, access, stand_id,
+      case when token_hash is not null or id = {access.admin_id} then token_issuers end
+        as token_issuers
+    from {access.accounts(supervisor)}
+    """
+
+  db.page<Account>(rows, "id", paging.page())
 }
 
 data NewAccount is Json { name: Name, access: Access, stand_id: PlaceId? }

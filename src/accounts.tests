@@ -20,6 +20,17 @@ test "the admin adds an account, and a stranger can't" {
   })
 }
 
+test "the admin's token has no issuers, and a new account has no token" {
+  with_server(() => {
+    _ = admin().post("/accounts", `{"name":"Ann","access":"worker"}`)
+    first = admin().get("/accounts?limit=1")
+    expect first.json_at("items")
+      == `[{"id":1,"name":"admin","access":"manager","token_issuers":[]}]`
+    expect admin().get("/accounts?after={first.text_at("next")}").json_at("items")
+      == `[{"id":2,"name":"Ann","access":"worker","token_issuers":null}]`
+  })
+}
+
 test "a token works until it's replaced or revoked" {
   with_server(() => {
     sue = hire("sue", :supervisor)
@@ -112,6 +123,19 @@ test "revoking a manager ends the managers' and supervisors' tokens that came th
     expect pat.client.get("/payouts").status() == 200
     expect wes.client.get("/statement").status() == 200
     expect scene.tip(till.client, "a", 45, 500).status() == 201
+
+    listed = pat.client.get("/accounts")
+    cases: List<(List<Person>, Text)> = [
+      ([wes, till], "[1,{mo.id}]"),
+      ([pat], "[1]"),
+      ([mo, gus, sam, sue], "null"),
+    ]
+
+    for (people, issuers) in cases {
+      for person in people {
+        expect listed.json_at("items.{person.id - 1}.token_issuers") == issuers
+      }
+    }
   })
 }
 
@@ -192,6 +216,9 @@ test "whoever hands out and revokes tokens, just the right ones go on working" {
 
       expect holders.map(each => is_signed_out(each.person))
         == holders.map(each => each.issuers is none)
+      listed = json.decode<List<Account>>(admin().get("/accounts").json_at("items"))
+      expect listed.map(account => json.encode(account.token_issuers))
+        == holders.map(each => json.encode(each.issuers))
     }
   })
 }
