@@ -1,7 +1,7 @@
 import keys
 import tasks
-import server/scenarios
-import ./samples { minute, north }
+import server/scenarios { TestClient }
+import ./samples { minute, north, south }
 import ./scene { add_register, admin, agree, assign, hire, tip, with_stadium }
 
 with scenarios, Keys, keys.KeyChecks = scene.fake_keys()
@@ -54,5 +54,48 @@ test "a correction and a clock-out that come at once both count" {
 
     job = json.decode<Assignment>(admin().get("/assignments").json_at("items.0"))
     expect job.span() == samples.minutes(40, 90)
+  })
+}
+
+data Moved { at_north: Int, at_south: Int, north_register: TestClient }
+
+// Ann and Bo are cashiers at North and Cy is one at South, for four hours. Ann moves to South at
+// minute 120, and each stand takes a tip ten minutes before that.
+fn move_ann() -> Moved {
+  (ann, bo, cy) = (hire("ann", :worker), hire("bo", :worker), hire("cy", :worker))
+  agree(0)
+  at_north = assign(ann, north, :cashier, 0, 240)
+  _ = assign(bo, north, :cashier, 0, 240)
+  _ = assign(cy, south, :cashier, 0, 240)
+  move = json.object().put("at", minute(120)).put("place_id", south).finish()
+  at_south = admin().post("/assignments/{at_north}/move", move).int_at("id")
+
+  north_register = add_register(north)
+  _ = tip(north_register, "a", 110, 600)
+  _ = tip(add_register(south), "a", 110, 1000)
+  expect payouts() == [300, 300, 1000]
+  Moved { at_north, at_south, north_register }
+}
+
+// Ann's, Bo's and Cy's.
+fn payouts() -> List<Int> {
+  paid = admin().get("/payouts")
+  List.filled_by(3, i => paid.int_at("workers.{i}.earned_cents"))
+}
+
+fn history_size(id: Int) -> Int {
+  admin().get("/assignments/{id}/history").int_at("items.size")
+}
+
+test "someone who really moved earlier isn't paid at both counters" {
+  with_stadium(() => {
+    Moved { at_north, at_south, .. } = move_ann()
+    expect [at_north, at_south].map(history_size) == [2, 1]
+
+    expect admin().post("/assignments/{at_south}/corrections", clock_in_at(105)).status() == 200
+    expect payouts() == [500, 600, 500]
+    expect [at_north, at_south].map(history_size) == [3, 2]
+    expect admin().get("/assignments/{at_north}/history").text_at("items.2.reason")
+      == "corrected: the badge reader was down"
   })
 }
