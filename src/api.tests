@@ -6,17 +6,6 @@ import ./scene { admin, hire, with_stadium }
 
 with scenarios, Keys, keys.KeyChecks = scene.fake_keys()
 
-// Every span that starts in minutes 0 to 2 and ends by minute 3 or never. Some are canceled.
-fn all_spans() -> List<(Int, Int?)> {
-  var spans = List<(Int, Int?)>()
-  for from in 0..3 {
-    for to in from..=3 { spans.push((from, to)) }
-    spans.push((from, none))
-  }
-
-  spans
-}
-
 // Saves a supply and an assignment that have these times.
 fn save_records(worker: scene.Person, from: Int, to: Int?) {
   place = json.object().put("name", "{from} to {to else -1}").put("kind", "stand").finish()
@@ -36,7 +25,7 @@ data Listed is Json { id: Int }
 
 test "a list has each record that starts in its period or is under way then, even if canceled" {
   with_stadium(() => {
-    (ann, spans) = (hire("ann", :worker), all_spans())
+    (ann, spans) = (hire("ann", :worker), samples.all_spans(3))
     for (from, to) in spans { save_records(ann, from, to) }
 
     for (from, to) in spans.filter(((from, to)) => to != from) {

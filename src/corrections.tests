@@ -1,8 +1,10 @@
 import keys
 import tasks
 import server/scenarios { TestClient }
-import ./samples { minute, north, south }
+import ./model
+import ./samples { grill, minute, minutes, north, south }
 import ./scene { add_register, admin, agree, assign, hire, tip, with_stadium }
+import ./span { Span }
 
 with scenarios, Keys, keys.KeyChecks = scene.fake_keys()
 
@@ -97,5 +99,105 @@ test "someone who really moved earlier isn't paid at both counters" {
     expect [at_north, at_south].map(history_size) == [3, 2]
     expect admin().get("/assignments/{at_north}/history").text_at("items.2.reason")
       == "corrected: the badge reader was down"
+  })
+}
+
+// One worker's assignments, of which the first is to be corrected.
+const layouts: List<List<(Int, Int?)>> = [
+  [(3, 4), (2, 3), (4, 6), (3, 3), (4, 4)],  // Two neighbors, and two that are canceled.
+  [(3, 4), (1, 3), (2, 3), (4, none)],       // Two neighbors on one side, and one with no end.
+  [(3, 4), (1, 2), (5, 6), (2, 5)],          // No neighbors.
+  [(3, 3), (1, 3), (3, 5)],
+  [(3, none), (1, 3), (4, 6)],
+]
+
+fn assign_all(person: scene.Person, layout: [(Int, Int?)]) {
+  for (from, to) in layout {
+    id = assign(person, north, :cashier, from, none)
+    ending = json.object().put("at", minute(to else continue)).finish()
+    expect admin().post("/assignments/{id}/end", ending).status() == 200
+  }
+}
+
+test "every small correction changes just the times and histories that it should" {
+  set_time_limit(5m)
+  layout = layouts[each(0..layouts.size)]
+  with_stadium(() => {
+    for (from, to) in samples.all_spans(7) {
+      person = hire("ann", :worker)
+      assign_all(person, layout)
+      before = scene.listed_assignments("?worker_id={person.id}")
+      sizes = before.map(job => history_size(job.id))
+
+      expected = model.after_correction(before, before[0], minutes(from, to))
+      reply = scene.correct(before[0].id, minutes(from, to))
+      after = scene.listed_assignments("?worker_id={person.id}")
+      expect (from, to, after) == (from, to, expected else before)
+      if expected is none {
+        expect reply.status() == 409 and reply.text_at("code") == "passes_neighbor"
+      } else {
+        expect reply.status() == 200
+      }
+
+      for i, job in after {
+        is_changed = job != before[i] or (i == 0 and expected is not none)
+        expect history_size(job.id) == sizes[i] + if is_changed { 1 } else { 0 }
+      }
+    }
+  })
+}
+
+fn anns_times() -> List<Span> {
+  scene.listed_assignments("?worker_id=2").map(job => job.span())
+}
+
+test "whatever fails, both sides of a move are corrected or neither is" {
+  with_stadium(() => {
+    Moved { at_north, at_south, .. } = move_ann()
+    reply = simulate(() => scene.correct(at_south, minutes(105, 240)))
+
+    saved = (anns_times(), [at_north, at_south].map(history_size))
+    if reply.end is :status(200) or saved != ([minutes(0, 120), minutes(120, 240)], [2, 1]) {
+      expect saved == ([minutes(0, 105), minutes(105, 240)], [3, 2])
+    }
+  })
+}
+
+test "two sides of a move that are corrected at once still meet" {
+  with_stadium(() => {
+    Moved { at_north, at_south, .. } = move_ann()
+    (early, late) = simulate(
+      only: [],
+      () => tasks.all(
+        () => scene.correct(at_south, minutes(105, 240)),
+        () => scene.correct(at_north, minutes(0, 130)),
+      ),
+    )
+
+    expect (early.status(), late.status()) == (200, 200)
+    expect [105, 130].any(at => anns_times() == [minutes(0, at), minutes(at, 240)])
+  })
+}
+
+test "a correction sees the neighbor that a move is making" {
+  with_stadium(() => {
+    Moved { at_north, at_south, .. } = move_ann()
+    to_grill = json.object().put("at", minute(110)).put("place_id", grill).finish()
+    (correction, move) = simulate(
+      only: [],
+      () => tasks.all(
+        () => scene.correct(at_south, minutes(105, 240)),
+        () => admin().post("/assignments/{at_north}/move", to_grill),
+      ),
+    )
+
+    // Whichever comes second no longer fits.
+    if move.status() == 201 {
+      expect correction.text_at("code") == "passes_neighbor"
+      expect anns_times() == [minutes(0, 110), minutes(120, 240), minutes(110, 120)]
+    } else {
+      expect move.text_at("code") == "not_on_duty"
+      expect anns_times() == [minutes(0, 105), minutes(105, 240)]
+    }
   })
 }

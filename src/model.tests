@@ -1,7 +1,7 @@
 // A slow, plain version of the rules, written from SPEC.md and NOTES.md. It looks at each tip by
 // itself, and knows nothing of stretches. It borrows only the rounding, which has its own proof.
 import random
-import ./roster { AccountId, Agreement, PlaceId, Role, Roster, Weights }
+import ./roster { AccountId, Agreement, Assignment, PlaceId, Role, Roster, Weights }
 import ./samples { agreed, fryer, grill, minute, north, south, supplied, works }
 import ./span { Span }
 import ./split { TipCents, Weight }
@@ -74,4 +74,28 @@ pub fn Match.earnings(self, workers: [AccountId], period: Span) -> List<Int> {
   }
 
   earned
+}
+
+// All of the assignments once `job` has new times, or none if that's refused. Every time is a whole
+// minute of the first hour.
+pub fn after_correction(jobs: [Assignment], job: Assignment, times: Span) -> List<Assignment>? {
+  var after = copy jobs
+  for edit other in after {
+    if other.id == job.id {
+      other = job.with_span(times)
+      continue
+    }
+
+    if other.worker_id != job.worker_id or other.ends_at == other.starts_at { continue }
+    overlaps = List.filled_by(60, minute).any(at => is_on(times, at) and is_on(other.span(), at))
+    if other.ends_at == job.starts_at and overlaps { other.ends_at = times.starts_at }
+    if job.ends_at == other.starts_at {
+      end = try times.ends_at
+      if overlaps { other.starts_at = end }
+    }
+
+    if other.ends_at is some(end) and end < other.starts_at { return none }
+  }
+
+  after
 }

@@ -22,6 +22,17 @@ pub fn minutes(from: Int, to: Int?) -> Span {
   Span { starts_at: minute(from), ends_at: to.map(minute) }
 }
 
+// Every span that starts before minute `last`, and ends by then or never. Some are canceled.
+pub fn all_spans(last: Int) -> List<(Int, Int?)> {
+  var spans = List<(Int, Int?)>()
+  for from in 0..last {
+    for to in from..=last { spans.push((from, to)) }
+    spans.push((from, none))
+  }
+
+  spans
+}
+
 pub fn works(
   worker_id: AccountId,
   place_id: PlaceId,

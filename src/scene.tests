@@ -12,6 +12,7 @@ import ./main as server
 import ./model { Match }
 import ./roster { AccountId, Assignment, PlaceId, Role, Weights }
 import ./samples { fryer, grill, minute, north, south, usual_weights }
+import ./span { Span }
 
 const admin_token: Str = "the admin's token for tests"
 
@@ -93,6 +94,15 @@ pub fn record(supervisor: TestClient, job: Assignment) -> Reply {
 // Returns the assignment's id.
 pub fn assign(person: Person, place: PlaceId, role: Role, from: Int, to: Int?) -> Int {
   record(admin(), samples.works(AccountId(person.id), place, role, from, to)).int_at("id")
+}
+
+pub fn correct(id: Int, times: Span) -> Reply {
+  body = json.object().put("starts_at", times.starts_at).put("ends_at", times.ends_at)
+  admin().post("/assignments/{id}/corrections", body.put("reason", "misrecorded").finish())
+}
+
+pub fn listed_assignments(query: Str = "") -> List<Assignment> {
+  json.decode<List<Assignment>>(admin().get("/assignments{query}").json_at("items"))
 }
 
 pub fn add_register(stand: PlaceId) -> TestClient { add_register_account(stand).client }
