@@ -1,6 +1,8 @@
 # Notes
 
 ## Open questions
+- **Does a canceled assignment have neighbors of its own?** Here it does, so restoring one side of a move cuts back the other. But restoring one also cuts back any other that happens to start with it, such as supervising, and can't then leave it with no end. The preview shows that.
+- **May a correction jump clear over a neighbor?** Here it may: times that lie wholly beyond a neighbor don't overlap it, so they're saved and it stays as it is. Only removing the end is refused even then. The alternative is 409 `passes_neighbor`.
 - **Should an upgrade end the tokens of managers who were dismissed before it?** Here it doesn't, since an account with no token may never have been revoked, and an old token counts every manager as its issuer. The admin has to revoke each of them again.
 
 ## Rules that must always hold
@@ -9,7 +11,7 @@
 3. A cook who serves two stands gets a share from each, and nobody gets two shares of one tip.
 4. A tip goes to just the people who served its stand when the order was made, by the weights that were agreed for that time.
 5. A tip counts once, however often its register sends it.
-6. A preview of a correction changes nothing, and shows what the correction would do.
+6. A correction is saved whole or not at all. Its preview changes nothing, and shows all that it does.
 7. Only managers are shown other people's shares, and nobody records or changes their own hours, even with a token that they got for someone else.
 8. A saved tip, an agreement or a line of an assignment's history is never changed or removed.
 9. An assignment is never removed, only its times change, and each change adds to its history.
@@ -31,7 +33,9 @@
 - A stand has one kitchen at a time, so end one supply before adding the next.
 - An assignment with no end goes on earning, even at later matches, until someone ends it.
 - An assignment or a supply is canceled by making it end at its start, and is still listed in any period that has that start. An `ends_at` that's null, or empty in a preview, reopens it.
-- A correction changes one assignment, and not the one before or after a move. A preview lists any that it would then overlap.
+- An assignment's neighbors are its worker's others, unless canceled, that end exactly at its start or start exactly at its end. A correction cuts back each neighbor that it would overlap, to meet the new times, and adds a line with the same reason to its history. A neighbor is never lengthened.
+- A neighbor that's cut back to nothing is canceled. Going past its far end gets 409 `passes_neighbor`, from a preview too, and so does removing the end before any following neighbor.
+- A preview lists the neighbors that would be cut under `adjusted`, with their new times, and the worker's other assignments at the same time under `overlaps`.
 - A preview lists only the workers whose cents would change. Its amounts are for the stands that the worker serves, during the assignment's old and new times and any between.
 - Adding an assignment for oneself gets 403, and changing one's own gets 404. So does editing the hours of one of a token's issuers: the manager who handed it out, whoever handed out theirs, and so on. So a manager's hours need the admin, or a token that didn't come through them, and the admin's can't be recorded or changed at all.
 - Each line of a history lists the `token_issuers` of its editor. A token from before they were recorded counts every manager of that time, and a line from before then lists none.

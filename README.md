@@ -60,8 +60,8 @@ Each account is a `register`, a `worker`, a `supervisor` or a `manager`, and sen
 | | `PATCH /supplies/:id` | starts_at?, ends_at? | Ends a supply, or changes its times |
 | | `GET /supplies` | from?, to?, stand_id? | Lists them |
 | | `GET /accounts` | | Lists them, each with its `token_issuers`. That's null if it has no token, and empty for the admin |
-| manager | `GET /assignments/:id/preview` | starts_at?, ends_at? | How those times would change each worker's cents and the pool's |
-| | `POST /assignments/:id/corrections` | starts_at?, ends_at?, reason | Makes that correction |
+| manager | `GET /assignments/:id/preview` | starts_at?, ends_at? | How those times would change each worker's cents and the pool's, and the other side of a move |
+| | `POST /assignments/:id/corrections` | starts_at?, ends_at?, reason | Makes that correction, and cuts back the other side of a move to meet it |
 | | `GET /payouts` | from?, to? | Each worker's total, and the pool's |
 | | `GET /accounts/:id/statement` | from?, to? | Anyone's statement |
 | | `POST /agreements` | starts_at, weights | Sets each role's weight, from 0 to 10,000, until the next agreement starts |
@@ -96,6 +96,7 @@ Only tested:
 - Reading the right roster and tips from the database, counting each tip once, those three lookups, and putting the stands together in a reply. These are compared with a plain model on random matches, and tried on microseconds, ties and far dates.
 - That odd cents even out, and never move between readings.
 - That a preview matches what its correction then does.
+- That a correction finds its neighbors, and saves their times and histories with its own or not at all, through races and crashes.
 - That a tip counts once, through repeats, races and crashes.
 - Who may call each route. The test fails until a new route is listed with its rank.
 - That a revoked or replaced token can't write, on any route, and that no race undoes a revocation.

@@ -38,7 +38,7 @@ pub fn Period.listed<T: sql.Named>(self) -> sql.Where<T> {
 
 pub fn nonempty_span(starts_at: Moment, ends_at: Moment?) -> Span {
   span = Span { starts_at, ends_at }
-  if span.is_over_by(starts_at) { fail error.bad_request("the end must be after the start") }
+  if span.is_empty() { fail error.bad_request("the end must be after the start") }
   span
 }
 

@@ -107,12 +107,20 @@ fn insert(edit tx: Tx, editor: Identity, new: NewAssignment, reason: Str) -> Ass
   job
 }
 
+// Returns an assignment, and keeps all of its worker's from changing, since a correction depends on
+// the others. Locking their rows wouldn't do, as it would miss one that a move is adding.
 pub fn lock(edit tx: Tx, editor: Identity, id: Int) -> Assignment {
-  tx.find_for_update<Assignment>(access.assignments_edited_by(editor), id)
+  rows = access.assignments_edited_by(editor)
+  tx.execute("""
+    select pg_advisory_xact_lock(hashtextextended(current_schema() || ' hours ' || worker_id, 0))
+    from {rows} where id = {id}
+    """)
+
+  tx.find_for_update<Assignment>(rows, id)
     else fail error.not_found("that isn't an assignment of someone else's")
 }
 
-// `job` has to come from `lock`, in the same transaction.
+// `job` has to come from `lock`, or be read after a `lock` of the same worker, in this transaction.
 pub fn set_times(
   edit tx: Tx,
   editor: Identity,

@@ -6,6 +6,8 @@ import server/verbs { Verbs }
 import ./access { Identity, WritingManager }
 import ./api { Time }
 import ./assignments
+import ./books
+import ./neighbors
 import ./roster { Assignment }
 
 pub fn add_routes(edit router: http.Router<Identity>) {
@@ -21,5 +23,12 @@ fn correct(manager: WritingManager, edit tx: Tx, id: Int, correction: Correction
   editor = manager.caller.id
   job = assignments.lock(edit tx, editor, id)
   span = api.revised_span(job.span(), correction.starts_at, correction.ends_at)
-  assignments.set_times(edit tx, editor, job, span, "corrected: {correction.reason}")
+  reason = "corrected: {correction.reason}"
+
+  others = books.other_assignments(edit tx, job, job.span().extended_to(span))
+  for cut in neighbors.cuts(job, span, others) {
+    _ = assignments.set_times(edit tx, editor, cut.neighbor, cut.kept, reason)
+  }
+
+  assignments.set_times(edit tx, editor, job, span, reason)
 }

@@ -1,6 +1,7 @@
 import keys
 import tasks
-import server/scenarios { TestClient }
+import server/scenarios { Reply, TestClient }
+import server/test_db
 import ./model
 import ./samples { grill, minute, minutes, north, south }
 import ./scene { add_register, admin, agree, assign, hire, tip, with_stadium }
@@ -85,6 +86,12 @@ fn payouts() -> List<Int> {
   List.filled_by(3, i => paid.int_at("workers.{i}.earned_cents"))
 }
 
+fn anns_times() -> List<Span> {
+  scene.listed_assignments("?worker_id=2").map(job => job.span())
+}
+
+fn preview(id: Int, query: Str) -> Reply { admin().get("/assignments/{id}/preview?{query}") }
+
 fn history_size(id: Int) -> Int {
   admin().get("/assignments/{id}/history").int_at("items.size")
 }
@@ -94,11 +101,63 @@ test "someone who really moved earlier isn't paid at both counters" {
     Moved { at_north, at_south, .. } = move_ann()
     expect [at_north, at_south].map(history_size) == [2, 1]
 
+    shown = preview(at_south, "starts_at={minute(105)}")
+    expect List.filled_by(3, i => shown.int_at("workers.{i}.change_cents")) == [200, 300, -500]
+    expect shown.int_at("pool.change_cents") == 0 and shown.json_at("overlaps") == "[]"
+    adjusted = json.decode<List<Assignment>>(shown.json_at("adjusted"))
+    expect adjusted.map(job => (job.id, job.span())) == [(at_north, minutes(0, 105))]
+
     expect admin().post("/assignments/{at_south}/corrections", clock_in_at(105)).status() == 200
     expect payouts() == [500, 600, 500]
     expect [at_north, at_south].map(history_size) == [3, 2]
     expect admin().get("/assignments/{at_north}/history").text_at("items.2.reason")
       == "corrected: the badge reader was down"
+  })
+}
+
+test "a later end to the first side of a move makes the second start later" {
+  with_stadium(() => {
+    Moved { at_north, north_register, .. } = move_ann()
+    _ = tip(north_register, "b", 125, 400)
+    expect payouts() == [300, 700, 1000]
+
+    body = json.object().put("ends_at", minute(130)).put("reason", "stayed on").finish()
+    expect admin().post("/assignments/{at_north}/corrections", body).status() == 200
+    expect anns_times() == [minutes(0, 130), minutes(130, 240)]
+    expect payouts() == [500, 500, 1000]
+  })
+}
+
+test "a correction can cancel a neighbor, but not go past it" {
+  with_stadium(() => {
+    Moved { at_north, at_south, .. } = move_ann()
+    saved = test_db.read_rows()
+    for reply in [
+      preview(at_south, "starts_at={minute(-1)}"),
+      admin().post("/assignments/{at_south}/corrections", clock_in_at(-1)),
+      preview(at_north, "ends_at="),
+      admin().post("/assignments/{at_north}/corrections", `{"ends_at":null,"reason":"stayed on"}`),
+    ] {
+      expect reply.status() == 409 and reply.text_at("code") == "passes_neighbor"
+    }
+
+    expect test_db.read_rows() == saved
+    expect admin().post("/assignments/{at_south}/corrections", clock_in_at(0)).status() == 200
+    expect anns_times() == [minutes(0, 0), minutes(0, 240)]
+
+    // The canceled side still has its neighbor, so restoring it doesn't put Ann at both counters.
+    expect preview(at_north, "ends_at=").text_at("code") == "passes_neighbor"
+    expect scene.correct(at_north, minutes(0, 120)).status() == 200
+    expect anns_times() == [minutes(0, 120), minutes(120, 240)]
+  })
+}
+
+test "a correction that leaves a gap doesn't lengthen the neighbor" {
+  with_stadium(() => {
+    Moved { at_north, at_south, .. } = move_ann()
+    expect preview(at_south, "starts_at={minute(130)}").json_at("adjusted") == "[]"
+    expect admin().post("/assignments/{at_south}/corrections", clock_in_at(130)).status() == 200
+    expect anns_times() == [minutes(0, 120), minutes(130, 240)] and history_size(at_north) == 2
   })
 }
 
@@ -145,10 +204,6 @@ test "every small correction changes just the times and histories that it should
       }
     }
   })
-}
-
-fn anns_times() -> List<Span> {
-  scene.listed_assignments("?worker_id=2").map(job => job.span())
 }
 
 test "whatever fails, both sides of a move are corrected or neither is" {

@@ -76,8 +76,12 @@ pub fn Match.earnings(self, workers: [AccountId], period: Span) -> List<Int> {
   earned
 }
 
-// All of the assignments once `job` has new times, or none if that's refused. Every time is a whole
-// minute of the first hour.
+// For spans of whole minutes that start in the first hour.
+pub fn share_a_minute(a: Span, b: Span) -> Bool {
+  List.filled_by(60, minute).any(at => is_on(a, at) and is_on(b, at))
+}
+
+// All of the assignments once `job` has new times, or none if that's refused.
 pub fn after_correction(jobs: [Assignment], job: Assignment, times: Span) -> List<Assignment>? {
   var after = copy jobs
   for edit other in after {
@@ -87,7 +91,7 @@ pub fn after_correction(jobs: [Assignment], job: Assignment, times: Span) -> Lis
     }
 
     if other.worker_id != job.worker_id or other.ends_at == other.starts_at { continue }
-    overlaps = List.filled_by(60, minute).any(at => is_on(times, at) and is_on(other.span(), at))
+    overlaps = share_a_minute(times, other.span())
     if other.ends_at == job.starts_at and overlaps { other.ends_at = times.starts_at }
     if job.ends_at == other.starts_at {
       end = try times.ends_at

@@ -9,7 +9,9 @@ import ./access { Identity, Manager }
 import ./api { Time }
 import ./books
 import ./ledger { Ledger }
+import ./neighbors
 import ./roster { AccountId, Assignment, PlaceId }
+import ./span { Span }
 import ./totals { Totals }
 
 pub fn add_routes(edit router: http.Router<Identity>) {
@@ -22,7 +24,8 @@ data Proposal is http.Query { starts_at: Time?, ends_at: Time?? }
 // assignment's two starts to the later of its two ends.
 data Preview is Json {
   corrected: Assignment,
-  // The worker's other assignments at the same time as the corrected one.
+  adjusted: List<Assignment>,  // The neighbors that would be cut back, with their new times.
+  // The worker's other assignments that would still be at the same time as the corrected one.
   overlaps: List<Assignment>,
   workers: List<WorkerChange>,
   pool: Change,
@@ -38,22 +41,32 @@ fn Change.new(before_cents: Int, after_cents: Int) -> Change {
 fn show_preview(manager: Manager, id: Int, proposal: Proposal) -> Preview {
   books.run_report(:managers, tx => {
     job = error.found(tx.find<Assignment>(access.all_assignments(manager), id))
-    corrected = job.with_span(api.revised_span(job.span(), proposal.starts_at, proposal.ends_at))
-    (before, after) = compare(edit tx, job, corrected)
+    span = api.revised_span(job.span(), proposal.starts_at, proposal.ends_at)
+    period = job.span().extended_to(span)
+    others = books.other_assignments(edit tx, job, period)
+
+    corrected = job.with_span(span)
+    adjusted = neighbors.cuts(job, span, others).map(cut => cut.neighbor.with_span(cut.kept))
+    unchanged = others.filter(other => not adjusted.any(each => each.id == other.id))
+    (before, after) = compare(edit tx, job.worker_id, unchanged + adjusted + [corrected], period)
     Preview {
       corrected,
-      overlaps: books.other_assignments(edit tx, job, corrected.span()),
+      adjusted,
+      overlaps: unchanged.filter(other => other.span().overlaps(span)),
       workers: worker_changes(before, after),
       pool: Change(before.pooled_cents, after.pooled_cents),
     }
   })
 }
 
-// Shares the same tips by the roster as it is, and as it would be.
-fn compare(edit tx: Tx, job: Assignment, corrected: Assignment) -> (Totals, Totals) {
-  period = job.span().extended_to(corrected.span())
-  own_jobs = books.other_assignments(edit tx, job, period) + [corrected]
-
+// Shares the same tips by the roster as it is, and as it would be if `own_jobs` were all of the
+// worker's assignments in the period.
+fn compare(
+  edit tx: Tx,
+  worker: AccountId,
+  own_jobs: [Assignment],
+  period: Span,
+) -> (Totals, Totals) {
   // A change to when someone supervises one place changes their shares wherever else they work.
   places = own_jobs.map(each => each.place_id)
 
@@ -62,9 +75,9 @@ fn compare(edit tx: Tx, job: Assignment, corrected: Assignment) -> (Totals, Tota
     var stand_roster = books.roster(edit tx, stand, period)
     var as_is = Ledger(stand_roster, stand, period)
 
-    // All of the worker's assignments are replaced. If this one was canceled, the roster doesn't
-    // have the worker at all, and so wouldn't know that they were supervising elsewhere.
-    stand_roster.assignments.retain(each => each.worker_id != job.worker_id)
+    // All of the worker's assignments are replaced. If the corrected one was canceled, the roster
+    // doesn't have the worker at all, and so wouldn't know that they were supervising elsewhere.
+    stand_roster.assignments.retain(each => each.worker_id != worker)
     stand_roster.assignments.extend(own_jobs)
     var as_corrected = Ledger(stand_roster, stand, period)
 

@@ -3,6 +3,7 @@ import random
 import server/scenarios
 import server/test_db
 import ./model
+import ./roster { Role }
 import ./samples { grill, minute, minutes, north, south }
 import ./scene { add_register, admin, agree, assign, hire, supply, tip, with_stadium }
 
@@ -54,7 +55,7 @@ test "restoring a canceled assignment gives nothing to someone who was supervisi
   with_stadium(() => {
     ann = hire("ann", :worker)
     agree(0)
-    supervising = assign(ann, south, :supervisor, 0, 90)
+    supervising = assign(ann, south, :supervisor, -1, 90)  // From minute 0, it would be a neighbor.
     id = assign(ann, north, :cashier, 0, 90)
     _ = admin().post("/assignments/{id}/end", json.object().put("at", minute(0)).finish())
     _ = tip(add_register(north), "a", 45, 500)
@@ -74,19 +75,48 @@ test "a preview shows just what the correction then does to statements and the p
 
     var rng = random.new(seed)
     for id in 1..=6 {
-      (starts_at, length) = (minute(rng.below(12)), 1m * rng.below(8))
-      shown = preview(id, "starts_at={starts_at}&ends_at={starts_at + length}")
-      expected = people.map(person => earned(person) + shown.change_for(person.id))
-      expected_pool = pooled() + shown.pool.change_cents
+      from = rng.below(12)
+      preview_and_correct(people, id, minutes(from, from + rng.below(8)))
+    }
 
-      times = json.object().put("starts_at", starts_at).put("ends_at", starts_at + length)
-      expect admin()
-          .post("/assignments/{id}/corrections", times.put("reason", "late").finish())
-          .status()
-        == 200
-      expect people.map(person => earned(person)) == expected and pooled() == expected_pool
+    // Few of those had a neighbor, so move people, and then correct either side of the move.
+    for job in scene.listed_assignments().last_items(6) {
+      at = job.starts_at + 1m * (1 + rng.below(4))
+      if not job.span().has(at) { continue }
+      move = json.object().put("at", at).put("place_id", [north, south, grill][rng.below(3)])
+      body = move.put("role", Role.all[rng.below(Role.all.size)]).finish()
+      next = admin().post("/assignments/{job.id}/move", body).int_at("id")
+
+      shift = 1m * (1 + rng.below(3))
+      if rng.chance(0.5) {
+        preview_and_correct(people, job.id, Span { ..job.span(), ends_at: at + shift })
+      } else {
+        preview_and_correct(people, next, Span { ..job.span(), starts_at: at - shift })
+      }
     }
   })
+}
+
+fn preview_and_correct(people: [scene.Person], id: Int, times: Span) {
+  query = "starts_at={times.starts_at}&ends_at=" + (times.ends_at.map(end => "{end}") else "")
+  before = scene.listed_assignments()
+  after = model.after_correction(before, before[id - 1], times) else {
+    expect admin().get("/assignments/{id}/preview?{query}").text_at("code") == "passes_neighbor"
+    expect scene.correct(id, times).text_at("code") == "passes_neighbor"
+    return
+  }
+
+  shown = preview(id, query)
+  expected = people.map(person => earned(person) + shown.change_for(person.id))
+  expected_pool = pooled() + shown.pool.change_cents
+
+  expect scene.correct(id, times).status() == 200
+  expect people.map(person => earned(person)) == expected and pooled() == expected_pool
+  expect scene.listed_assignments() == after and shown.corrected == after[id - 1]
+
+  others = after.filter(job => job.worker_id == shown.corrected.worker_id and job.id != id)
+  expect shown.adjusted == others.filter(job => not before.has(job))
+  expect shown.overlaps == others.filter(job => model.share_a_minute(job.span(), times))
 }
 
 fn earned(person: scene.Person) -> Int { person.client.get("/statement").int_at("earned_cents") }

@@ -10,6 +10,13 @@ pub fn Span.has(self, at: Moment) -> Bool { @starts_at <= at and not @is_over_by
 
 pub fn Span.is_over_by(self, at: Moment) -> Bool { @ends_at is some(end) and end <= at }
 
+pub fn Span.is_empty(self) -> Bool { @is_over_by(@starts_at) }
+
+pub fn Span.overlaps(self, other: Span) -> Bool {
+  later_start = max(@starts_at, other.starts_at)
+  @has(later_start) and other.has(later_start)
+}
+
 // Returns the shortest span that includes both.
 pub fn Span.extended_to(self, other: Span) -> Span {
   claim every at: Moment {
