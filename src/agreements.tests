@@ -14,6 +14,19 @@ test "workers can read the weights that were agreed" {
   })
 }
 
+test "workers can see who backdated an agreement, and when" {
+  with_server(() => {
+    pat = hire("pat", :manager)
+    body = json.object().put("starts_at", samples.minute(0)).put("weights", usual_weights).finish()
+    added = pat.client.post("/agreements", body)
+
+    listed = hire("ann", :worker).client.get("/agreements")
+    expect listed.int_at("items.0.recorded_by") == pat.id
+    expect listed.text_at("items.0.recorded_at").starts_with("2027-03-01T09:00")
+    expect listed.json_at("items.0") == added.body
+  })
+}
+
 test "an agreement can't pay supervisors, skip a role or have a negative weight" {
   with_server(() => {
     for weights in [

@@ -67,9 +67,15 @@ data NewSupply is json.Json {
   ends_at: Moment?,
 }
 
-pub fn supply(stand_id: PlaceId, kitchen_id: PlaceId, from: Int, to: Int?) -> Reply {
+pub fn supply(
+  stand_id: PlaceId,
+  kitchen_id: PlaceId,
+  from: Int,
+  to: Int?,
+  supervisor: TestClient = admin(),
+) -> Reply {
   new = NewSupply { stand_id, kitchen_id, starts_at: minute(from), ends_at: to.map(minute) }
-  admin().post("/supplies", json.encode(new))
+  supervisor.post("/supplies", json.encode(new))
 }
 
 pub fn agree(from: Int, weights: Weights = usual_weights) {

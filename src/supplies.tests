@@ -3,7 +3,7 @@ import keys
 import tasks
 import server/scenarios
 import ./samples { fryer, grill, minute, north, south }
-import ./scene { admin, supply, with_stadium }
+import ./scene { admin, hire, supply, with_stadium }
 
 with scenarios, Keys, keys.KeyChecks = scene.fake_keys()
 
@@ -48,5 +48,42 @@ test "a supply needs a stand, a kitchen and a start before its end" {
     expect supply(fryer, grill, 0, 90).text_at("code") == "no_such_stand"
     expect supply(north, grill, 90, 0).status() == 400
     expect supply(north, grill, 90, 90).status() == 400
+  })
+}
+
+// A line's `recorded_at` is left out.
+data Line is Json {
+  starts_at: Moment,
+  ends_at: Moment?,
+  recorded_by: Int?,
+  token_issuers: List<Int>?,
+}
+
+fn Line.new(from: Int, to: Int?, recorded_by: Int?, take token_issuers: List<Int>?) -> Line {
+  Line { starts_at: minute(from), ends_at: to.map(minute), recorded_by, token_issuers }
+}
+
+fn history_of(id: Int) -> List<Line> {
+  reply = admin().get("/supplies/{id}/history")
+  expect reply.status() == 200
+  json.decode<List<Line>>(reply.json_at("items"))
+}
+
+test "a supply's history shows who added it and who canceled it" {
+  with_stadium(() => {
+    (sam, ann) = (hire("sam", :supervisor), hire("ann", :worker))
+    id = supply(north, grill, 0, 240, supervisor: sam.client).int_at("id")
+    _ = admin().patch("/supplies/{id}", json.object().put("ends_at", minute(0)).finish())
+    too_early = json.object().put("ends_at", minute(-1)).finish()
+    expect admin().patch("/supplies/{id}", too_early).status() == 400
+
+    expect history_of(id) == [Line(0, 240, sam.id, [1]), Line(0, 0, 1, [])]
+    expect ann.client.get("/supplies/{id}/history").status() == 403
+    expect sam.client.get("/supplies/99/history").status() == 404
+
+    first = sam.client.get("/supplies/{id}/history?limit=1")
+    second = sam.client.get("/supplies/{id}/history?after={first.text_at("next")}")
+    expect [first, second].map(page => page.int_at("items.0.recorded_by")) == [sam.id, 1]
+    expect first.text_at("items.0.recorded_at").starts_with("2027-03-01T09:00")
   })
 }
