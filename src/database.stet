@@ -176,5 +176,43 @@ pub Migrations is db.Schema {
           on assignment (worker_id) where role = 'supervisor'
         """,
     ),
+    // Nobody knows who recorded an older supply. An older build would add no lines.
+    db.step(
+      "create_supply_version",
+      """
+        create table supply_version (
+          id bigserial primary key,
+          supply_id bigint not null references supply,
+          starts_at timestamptz not null,
+          ends_at timestamptz,
+          recorded_by bigint references account,
+          token_issuers bigint[],
+          recorded_at timestamptz default now());
+        create index version_by_supply on supply_version (supply_id, id);
+        insert into supply_version (supply_id, starts_at, ends_at, recorded_at)
+          select id, starts_at, ends_at, null from supply order by id
+        """,
+    ).block_rollback(),
+    db_rules.on_update("supply_history_is_never_changed", "supply_version", "false"),
+    db_rules.on_delete("supply_history_is_never_removed", "supply_version", "false"),
+    db_rules.on_insert(
+      "supply_history_is_signed",
+      "supply_version",
+      "new.recorded_by is not null and new.token_issuers is not null and new.recorded_at is not null",
+    ),
+    db_rules.on_update(
+      "supply_changes_only_in_times",
+      "supply",
+      "new.stand_id = old.stand_id and new.kitchen_id = old.kitchen_id",
+    ),
+    db_rules.always(
+      "supply_history_ends_with_current_times",
+      "supply",
+      """
+        (select line.starts_at = supply.starts_at and line.ends_at is not distinct from supply.ends_at
+          from supply_version line where line.supply_id = supply.id
+          order by line.id desc limit 1)
+        """,
+    ),
   ]
 }

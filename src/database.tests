@@ -86,3 +86,30 @@ test "a line of history can't come from its worker, or from a token that they ha
     expect outcome(open_ended_line(recorded_by: 3, issuers: [1])) == "saved"
   })
 }
+
+test "a supply can't be added, changed or removed without a signed line in its history" {
+  with_stadium(() => {
+    expect scene.supply(north, samples.grill, 0, none).status() == 201
+
+    rule = "supply_history_ends_with_current_times"
+    expect_refusal(rule, "update supply set ends_at = starts_at")
+    expect_refusal(rule, "update supply set starts_at = starts_at - interval '1 microsecond'")
+    expect_refusal(
+      rule,
+      "insert into supply (stand_id, kitchen_id, starts_at) values (2, 3, now())",
+    )
+    expect_refusal("supply_changes_only_in_times", "update supply set stand_id = 2")
+    expect_refusal("supply_changes_only_in_times", "update supply set kitchen_id = 4")
+    expect_refusal("a link to another record", "delete from supply")
+
+    expect_refusal(
+      "supply_history_is_never_changed",
+      "update supply_version set token_issuers = null",
+    )
+    expect_refusal("supply_history_is_never_removed", "delete from supply_version")
+    expect_refusal(
+      "supply_history_is_signed",
+      "insert into supply_version (supply_id, starts_at) select id, starts_at from supply",
+    )
+  })
+}

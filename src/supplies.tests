@@ -1,7 +1,11 @@
 import json
 import keys
+import sql
 import tasks
 import server/scenarios
+import server/test_db
+import ./database
+import ./main as server
 import ./samples { fryer, grill, minute, north, south }
 import ./scene { admin, hire, supply, with_stadium }
 
@@ -85,5 +89,42 @@ test "a supply's history shows who added it and who canceled it" {
     second = sam.client.get("/supplies/{id}/history?after={first.text_at("next")}")
     expect [first, second].map(page => page.int_at("items.0.recorded_by")) == [sam.id, 1]
     expect first.text_at("items.0.recorded_at").starts_with("2027-03-01T09:00")
+  })
+}
+
+test "changes to a supply that come at once each add a line, unless they're refused" {
+  with_stadium(() => {
+    (meg, sam) = (hire("meg", :manager), hire("sam", :supervisor))
+    editors = [meg.client, sam.with_token_from(meg).client, admin()]
+    id = supply(north, grill, 0, 40).int_at("id")
+    _ = supply(north, fryer, 90, none)
+
+    changes = [("starts_at", 10), ("ends_at", 50), ("ends_at", 91)]
+    statuses = simulate(only: [], () => tasks.map_index(3, i => {
+      body = json.object().put(changes[i].0, minute(changes[i].1)).finish()
+      editors[i].patch("/supplies/{id}", body).status()
+    }))
+
+    expect statuses == [200, 200, 409]
+    (added, lines) = (Line(0, 40, 1, []), history_of(id))
+    expect lines == [added, Line(10, 40, meg.id, [1]), Line(10, 50, sam.id, [1, meg.id])]
+      or lines == [added, Line(0, 50, sam.id, [1, meg.id]), Line(10, 50, meg.id, [1])]
+  })
+}
+
+test "a supply from before histories were kept begins with an unsigned line" {
+  rows: Sql = """
+    insert into place (name, kind) values ('North', 'stand'), ('Grill', 'kitchen');
+    insert into supply (stand_id, kitchen_id, starts_at, ends_at)
+    values (1, 2, '2027-02-28 15:00Z', '2027-02-28 15:00Z'), (1, 2, '2027-02-28 15:10Z', null)
+    """
+
+  test_db.run(server.main, database.Migrations.steps[..23], inserts: [rows], () => {
+    _ = admin().patch("/supplies/2", json.object().put("ends_at", minute(90)).finish())
+    expect history_of(1) == [Line(0, 0, none, none)]
+    expect history_of(2) == [Line(10, none, none, none), Line(10, 90, 1, [])]
+    for field in ["recorded_by", "token_issuers", "recorded_at"] {
+      expect admin().get("/supplies/1/history").json_at("items.0.{field}") == "null"
+    }
   })
 }
