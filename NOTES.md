@@ -13,8 +13,8 @@
 5. A tip counts once, however often its register sends it.
 6. A correction is saved whole or not at all. Its preview changes nothing, and shows all that it does.
 7. Only managers are shown other people's shares, and nobody records or changes their own hours, even with a token that they got for someone else.
-8. A saved tip, an agreement or a line of an assignment's history is never changed or removed.
-9. An assignment is never removed, only its times change, and each change adds to its history.
+8. A saved tip, an agreement or a line of an assignment's or a supply's history is never changed or removed.
+9. An assignment or a supply is never removed, only its times change, and each change adds to its history.
 10. Once a token is revoked or replaced, it changes nothing more, even by a request that was on its way. Only a tip that's already being saved still counts.
 11. Once a manager is revoked, no token that came through them changes anything but tips, even by a request that was on its way.
 
@@ -39,6 +39,7 @@
 - A preview lists only the workers whose cents would change. Its amounts are for the stands that the worker serves, during the assignment's old and new times and any between.
 - Adding an assignment for oneself gets 403, and changing one's own gets 404. So does editing the hours of one of a token's issuers: the manager who handed it out, whoever handed out theirs, and so on. So a manager's hours need the admin, or a token that didn't come through them, and the admin's can't be recorded or changed at all.
 - Each line of a history lists the `token_issuers` of its editor. A token from before they were recorded counts every manager of that time, and a line from before then lists none.
+- A supply that was saved before histories were kept begins with one line of its times then, whose `recorded_by`, `token_issuers` and `recorded_at` are null.
 - The owner accepts two gaps in rule 7. Nothing can tell that two accounts are one person. And others' shares can be worked out, from a statement's tips and weights, or by ending a stand's assignments and reading the pool.
 - A revocation also ends each manager's and supervisor's token that has the account among its issuers, even the caller's own, and even if the account had no token. It goes by each token's own issuers, so one that such a manager handed out with an earlier token stays.
 - A read that has signed in is still answered if its token is then revoked.

@@ -12,7 +12,7 @@ With Postgres 14 or later installed, this serves http://127.0.0.1:8080 on a deve
 
 `stet release` builds it for production. There it also needs DATABASE_URL, and reads HOST, PORT and HOSTS (the names that it answers to). Any number of copies can share a database.
 
-To upgrade from a build that didn't record who hands out tokens, first end any assignment of the admin's own, and stop the old copies. Afterward an old token can't edit the hours of anyone who was a manager then, so have the admin replace those that need to.
+To upgrade from a build that kept no history of supplies, stop the old copies first. If it didn't record who hands out tokens either, end any assignment of the admin's own before that. Afterward an old token can't edit the hours of anyone who was a manager then, so have the admin replace those that need to.
 
 When a manager leaves, revoke their token, since replacing it ends only that one. A revocation also ends every manager's and supervisor's token that came through them. Workers' and registers' tokens stay, so that no tip is refused. After the match, replace those that have the manager among their `token_issuers` in `GET /accounts`. If anyone was revoked by a build that ended only their own token, revoke them again.
 
@@ -52,13 +52,14 @@ Each account is a `register`, a `worker`, a `supervisor` or a `manager`, and sen
 | | `GET /pool` | from?, to? | The tips that nobody shares, and why |
 | | `GET /assignments` | from?, to?, worker_id?, place_id? | Their own. Supervisors see everyone's |
 | | `GET /assignments/:id/history` | | Who changed its times, why, and who had handed out their token |
-| | `GET /places`, `GET /agreements` | | Lists them |
+| | `GET /places`, `GET /agreements` | | Lists them. An agreement says who recorded it, and when |
 | supervisor | `POST /assignments` | worker_id, place_id, role, starts_at, ends_at? | Assigns a `cashier`, `runner`, `cook`, `prep` or `supervisor` |
 | | `POST /assignments/:id/move` | at, place_id?, role? | Ends it, and starts another for the rest of its time |
 | | `POST /assignments/:id/end` | at | Clocks the worker out |
 | | `POST /supplies` | stand_id, kitchen_id, starts_at, ends_at? | Says which kitchen supplies a stand |
 | | `PATCH /supplies/:id` | starts_at?, ends_at? | Ends a supply, or changes its times |
 | | `GET /supplies` | from?, to?, stand_id? | Lists them |
+| | `GET /supplies/:id/history` | | Each version of its times, oldest first, with who recorded it and who had handed out their token |
 | | `GET /accounts` | | Lists them, each with its `token_issuers`. That's null if it has no token, and empty for the admin |
 | manager | `GET /assignments/:id/preview` | starts_at?, ends_at? | How those times would change each worker's cents and the pool's, and the other side of a move |
 | | `POST /assignments/:id/corrections` | starts_at?, ends_at?, reason | Makes that correction, and cuts back the other side of a move to meet it |
@@ -89,8 +90,8 @@ Checked by the compiler:
 
 Checked by the database at each commit, whichever route makes it, and not proved:
 - A tip, an agreement or a line of history is never changed or removed. A register has one tip for each order.
-- An assignment is never removed, only its times change, and the last line of its history has its current times.
-- No new line of history comes from the assignment's worker, or from a token that they're an issuer of.
+- An assignment or a supply is never removed, only its times change, and the last line of its history has its current times.
+- Every new line of history names who recorded it. None comes from an assignment's own worker, or from a token that they're an issuer of.
 
 Only tested:
 - Reading the right roster and tips from the database, counting each tip once, those three lookups, and putting the stands together in a reply. These are compared with a plain model on random matches, and tried on microseconds, ties and far dates.

@@ -187,6 +187,20 @@ pub fn supplies_to_manage(_: WritingSupervisor) -> sql.Writable<Supplies, sql.Ev
   Supplies.rows()
 }
 
+pub type SupplyVersions {}
+SupplyVersions is tables.Shared { name = "supply_version" }
+
+pub fn supply_versions(_: Supervisor) -> sql.Rows<SupplyVersions> {
+  SupplyVersions.rows().read_only()
+}
+
+// No line can be added in another's name, or without its token's issuers.
+pub fn supply_versions_recorded_by(editor: Identity) -> sql.Writable<SupplyVersions, sql.Everyone> {
+  SupplyVersions.rows().restrict_to(
+    "recorded_by = {editor.account} and token_issuers = {editor.token_issuers}::bigint[]"
+  )
+}
+
 pub type Agreements {}
 Agreements is tables.Shared { name = "agreement" }
 

@@ -18,6 +18,7 @@ const least_ranks: List<(Text, Access)> = [
   ("GET /pool", :worker),
   ("GET /accounts", :supervisor),
   ("GET /supplies", :supervisor),
+  ("GET /supplies/:id/history", :supervisor),
   ("POST /supplies", :supervisor),
   ("PATCH /supplies/:id", :supervisor),
   ("POST /assignments", :supervisor),

@@ -65,7 +65,6 @@ pub fn Supply.span(self) -> Span { Span { starts_at: @starts_at, ends_at: @ends_
 
 // An agreement lasts until the next one starts.
 pub data Agreement { id: Int, starts_at: Moment, weights: Weights }
-pub Agreement is Json
 pub Agreement is Row
 
 pub data Roster {

@@ -21,6 +21,8 @@ insert into supply (stand_id, kitchen_id, starts_at, ends_at)
   select stand, 101 + (stand + half) % 20,
     kickoff + half * interval '1 hour', kickoff + (half + 1) * interval '1 hour'
   from match, generate_series(1, 100) stand, generate_series(0, 1) half;
+insert into supply_version (supply_id, starts_at, ends_at, recorded_by, token_issuers)
+  select id, starts_at, ends_at, 1, array[]::bigint[] from supply;
 
 insert into assignment (worker_id, place_id, role, starts_at, ends_at)
   select worker, 1 + (worker + 7 * n + half) % 120,

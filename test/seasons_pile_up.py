@@ -41,9 +41,12 @@ def add_matches(first, end):
       select n, timestamptz '{minute(0)}' + n * interval '72 hours' as kickoff
       from generate_series({first}, {end - 1}) n;
 
-    insert into supply (stand_id, kitchen_id, starts_at, ends_at)
-      select stand, 11, kickoff, kickoff + interval '2 hours'
-      from match, generate_series(1, 10) stand order by n;
+    with added as (
+      insert into supply (stand_id, kitchen_id, starts_at, ends_at)
+        select stand, 11, kickoff, kickoff + interval '2 hours'
+        from match, generate_series(1, 10) stand order by n returning *)
+    insert into supply_version (supply_id, starts_at, ends_at, recorded_by, token_issuers)
+      select id, starts_at, ends_at, 1, array[]::bigint[] from added;
     with added as (
       insert into assignment (worker_id, place_id, role, starts_at, ends_at)
         select worker, case when worker < 22 then 11 else 1 + worker % 10 end,
