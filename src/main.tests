@@ -1,6 +1,7 @@
 import keys
 import server/scenarios { anonymous }
 import server/test_db
+import ./samples { grill, minute, north }
 import ./scene { admin, hire, with_stadium }
 
 with scenarios, Keys, keys.KeyChecks = scene.fake_keys()
@@ -21,6 +22,64 @@ test "a misspelled query is refused by name, and changes nothing" {
     expect test_db.read_rows() == saved
     for path in ["/payouts", "/assignments?worker_id=2&limit=1", "/healthz?x=1"] {
       expect meg.get(path).status() == 200
+    }
+  })
+}
+
+// Each kind of record has one whose id is 1.
+fn with_records(check: fn()) {
+  with_stadium(() => {
+    _ = scene.assign(hire("ann", :worker), north, :cashier, 0, 90)
+    _ = scene.supply(north, grill, 0, 90)
+    check()
+  })
+}
+
+// A route that reads a name can't use this value, so any other reply means that it was ignored.
+test "no route ignores a name in its query, however that's written" {
+  set_time_limit(2m)
+  names = "from to after limit worker_id place_id stand_id starts_at ends_at id From to[] é".words()
+    .list()
+  with_records(() => {
+    register = scene.add_register(north)
+    for (method, pattern) in scenarios.served_routes() {
+      if pattern == "/healthz" { continue }
+      (client, path) =
+        (if pattern == "/tips" { register } else { admin() }, pattern.replace(":id", "1"))
+      for name in names {
+        for written in [
+          name.percent_encode(),
+          name.bytes.map(byte => "%{Int(byte).hex(2)}").join(""),
+        ] {
+          reply = client.call(method, "{path}?{written}=nonsense", "")
+          expect (method, pattern, written, reply.status()) == (method, pattern, written, 400)
+          expect (method, pattern, reply.text_at("error").contains(name)) == (method, pattern, true)
+        }
+      }
+    }
+  })
+}
+
+test "each route takes all the names that README.md gives it" {
+  with_records(() => {
+    (period, paging) = ("from={minute(0)}&to={minute(90)}", "after=&limit=1")
+    for path in [
+      "/statement?{period}",
+      "/pool?{period}",
+      "/assignments?{period}&worker_id=2&place_id=1&{paging}",
+      "/assignments/1/history?{paging}",
+      "/places?{paging}",
+      "/agreements?{paging}",
+      "/supplies?{period}&stand_id=1&{paging}",
+      "/supplies/1/history?{paging}",
+      "/accounts?{paging}",
+      "/assignments/1/preview?starts_at={minute(1)}&ends_at=",
+      "/payouts?{period}",
+      "/accounts/2/statement?{period}",
+    ] {
+      for method in ["GET", "HEAD"] {
+        expect (method, path, admin().call(method, path, "").status()) == (method, path, 200)
+      }
     }
   })
 }
