@@ -72,7 +72,7 @@ Each account is a `register`, a `worker`, a `supervisor` or a `manager`, and sen
 | | `DELETE /accounts/:id/token` | | Revokes its token, and the managers' and supervisors' that came through it |
 | anyone | `GET /healthz` | | Says whether the server is up |
 
-Times are RFC 3339. A span includes its start but not its end, and without `from` and `to` a report covers all time. A list has up to 200 `items`, and a `next` to pass as `after`.
+Times are RFC 3339. A span includes its start but not its end, and without `from` and `to` a report covers all time. A list has up to 200 `items`, or up to `limit`, and a `next` to pass as `after`. On every route but `/healthz`, a query name that it doesn't take gets a 400 that names it.
 
 ## What's proved, and what's tested
 Proved, for any roster and tips that a report has read:
@@ -100,6 +100,7 @@ Only tested:
 - That a correction finds its neighbors, and saves their times and histories with its own or not at all, through races and crashes.
 - That a tip counts once, through repeats, races and crashes.
 - Who may call each route. The test fails until a new route is listed with its rank.
+- That no route ignores a misspelled name in its query. The test takes its routes from the server.
 - That a revoked or replaced token can't write, on any route, and that no race undoes a revocation.
 - That a revocation ends just the tokens that it should, on random chains of handouts, and while more are being handed out.
 - That a token names all of its issuers, and that no route changes the hours of its sender, even with a borrowed token. The search takes its routes from the server.

@@ -19,6 +19,7 @@ import ./history
 import ./payouts
 import ./places
 import ./previews
+import ./queries
 import ./statements
 import ./supplies
 import ./tips
@@ -84,6 +85,7 @@ pub fn main() {
         request => access.sign_in(request, admin_token),
         api.error_reply,
         add_routes,
+        order: queries.KnownNamesOnly {},
       )
     }
   })

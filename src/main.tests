@@ -14,12 +14,15 @@ test "a misspelled query is refused by name, and changes nothing" {
       ("starts_at", meg.get("/payouts?starts_at=2026-12-26T00:00:00Z")),
       ("form", meg.get("/statement?form=2026-12-26T00:00:00Z")),
       ("worker", meg.get("/assignments?worker=2")),
+      ("starts_at, ends_at", meg.get("/pool?starts_at&from={minute(0)}&ends_at=")),
+      ("limit", meg.post("/places?limit=1", `{"name":"East","kind":"stand"}`)),
       ("x", meg.post("/places?x=1", `{"name":"East","kind":"stand"}`)),
     ] {
       expect reply.status() == 400 and reply.text_at("field") == name
     }
 
     expect test_db.read_rows() == saved
+    expect anonymous().get("/payouts?x=1").status() == 401
     for path in ["/payouts", "/assignments?worker_id=2&limit=1", "/healthz?x=1"] {
       expect meg.get(path).status() == 200
     }
