@@ -83,7 +83,11 @@ Proved, for any roster and tips that a report has read:
 - Those cents stay with the same worker in the totals, and in the rows of payouts, previews and statements. The pool's lines for a stand add up to all that it pooled.
 - `GET /statement` works out a statement for nobody but its caller.
 
-The proofs stop at the SQL and at the JSON. They don't show that a report counts each stand and each tip once, or that a preview applies the right correction. Of a report's rows they cover only whose cents they are and how many, not the times, roles, weights or tip counts beside them. They say nothing of a report that's stopped. They share three lookups with the code: a role's weight, a record's times and a worker's total.
+Proved of the cuts that are worked out for a correction, from the assignments that it has read:
+- Each neighbor that the new times overlap is cut back just to meet them, so the worker is never on both sides of the move at once. No other assignment is cut, and none is lengthened.
+- The times are refused just if they cross a neighbor's far end, or have no end before one that follows.
+
+The proofs stop at the SQL and at the JSON. They don't show that a report counts each stand and each tip once, or that a preview or a correction reads the right assignments and applies those cuts. Of a report's rows they cover only whose cents they are and how many, not the times, roles, weights or tip counts beside them. They say nothing of a report that's stopped. They share three lookups with the code: a role's weight, a record's times and a worker's total.
 
 Checked by the compiler:
 - Only the five report handlers reach the function that reads every register's tips, and none of them saves anything.

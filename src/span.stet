@@ -13,7 +13,13 @@ pub fn Span.is_over_by(self, at: Moment) -> Bool { @ends_at is some(end) and end
 pub fn Span.is_empty(self) -> Bool { @is_over_by(@starts_at) }
 
 pub fn Span.overlaps(self, other: Span) -> Bool {
+  claim result == any at: Moment { is_during(self, at) and is_during(other, at) }
+
   later_start = max(@starts_at, other.starts_at)
+  prove if @has(later_start) and other.has(later_start) {
+    is_during(self, later_start) and is_during(other, later_start)
+  }
+
   @has(later_start) and other.has(later_start)
 }
 
