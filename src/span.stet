@@ -16,10 +16,6 @@ pub fn Span.overlaps(self, other: Span) -> Bool {
   claim result == any at: Moment { is_during(self, at) and is_during(other, at) }
 
   later_start = max(@starts_at, other.starts_at)
-  prove if @has(later_start) and other.has(later_start) {
-    is_during(self, later_start) and is_during(other, later_start)
-  }
-
   @has(later_start) and other.has(later_start)
 }
 
