@@ -59,8 +59,11 @@ with server():
         assert sum(paid.values()) + pooled == payouts["tipped_cents"] == tipped
         assert statement["earned_cents"] == paid[101] > 0
 
+    # This is the second side of a move in the first match, so it can't start before the first side.
+    earliest = call("/assignments/99/history")["items"][0]["starts_at"]
     with timed("a preview that spans the season"):
-        preview = call("/assignments/100/preview?starts_at=1970-01-01T00:00:00Z&ends_at=")
+        preview = call(f"/assignments/100/preview?starts_at={earliest}&ends_at=")
+    assert [(job["id"], job["ends_at"]) for job in preview["adjusted"]] == [(99, earliest)]
     changes = [row["change_cents"] for row in preview["workers"]]
     assert changes and sum(changes) + preview["pool"]["change_cents"] == 0
 
