@@ -84,8 +84,8 @@ Proved, for any roster and tips that a report has read:
 - `GET /statement` works out a statement for nobody but its caller.
 
 Proved of the cuts that are worked out for a correction, from the assignments that it has read:
-- Each neighbor that the new times overlap is cut back just to meet them, so the worker is never on both sides of the move at once. No other assignment is cut, and none is lengthened.
-- The times are refused just if they cross a neighbor's far end, or have no end before one that follows.
+- Each neighbor that the new times overlap, such as the other side of a move, is cut back just to meet them, so the two share no moment. No other assignment is cut, and none is lengthened.
+- The cuts are refused just if the new times cross a neighbor's far end, or remove the end when a neighbor follows.
 
 The proofs stop at the SQL and at the JSON. They don't show that a report counts each stand and each tip once, or that a preview or a correction reads the right assignments and applies those cuts. Of a report's rows they cover only whose cents they are and how many, not the times, roles, weights or tip counts beside them. They say nothing of a report that's stopped. They share three lookups with the code: a role's weight, a record's times and a worker's total.
 
