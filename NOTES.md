@@ -1,9 +1,7 @@
 # Notes
 
 ## Open questions
-- **Does a canceled assignment have neighbors of its own?** Here it does, so restoring one side of a move cuts back the other. But restoring one also cuts back any other that happens to start with it, such as supervising, and can't then leave it with no end. The preview shows that.
-- **May a correction jump clear over a neighbor?** Here it may: times that lie wholly beyond a neighbor don't overlap it, so they're saved and it stays as it is. Only removing the end is refused even then. The alternative is 409 `passes_neighbor`.
-- **Should an upgrade end the tokens of managers who were dismissed before it?** Here it doesn't, since an account with no token may never have been revoked, and an old token counts every manager as its issuer. The admin has to revoke each of them again.
+None.
 
 ## Rules that must always hold
 1. Every tipped cent goes to a worker or to the unassigned pool, where staff can see it.
@@ -17,9 +15,13 @@
 9. An assignment or a supply is never removed, only its times change, and each change adds to its history.
 10. Once a token is revoked or replaced, it changes nothing more, even by a request that was on its way. Only a tip that's already being saved still counts.
 11. Once a manager is revoked, no token that came through them changes anything but tips, even by a request that was on its way.
+12. No cent is paid twice or missed. After each pay run, all that a person has been paid, less what they're left overpaid, equals their shares of the orders before its `through`, as that run saw them at one moment. That holds when runs, tips and corrections arrive together, on any copies.
+13. Nobody's pay is negative, and a run never pays anyone more than they're still owed. An overpayment comes out of that person's later pay, and nobody else's.
+14. A pay run is saved whole or not at all, and is never changed or removed.
+15. A register never waits for a pay run.
 
 ## Other rules
-- No period is ever closed. Shares follow the roster as it's now recorded, so a late tip, a late assignment, a correction or a backdated agreement changes a statement that was read earlier.
+- No period is ever closed. Shares follow the roster as it's now recorded, so a late tip, a late assignment, a correction or a backdated agreement changes a statement that was read earlier, even of a time that's been paid. The next pay run settles the difference.
 - Each person has their role's weight, so a larger kitchen crew takes a larger part of a tip.
 - Acting as a supervisor means having an assignment in that role, at any place. An account's right to keep the roster doesn't stop a share.
 - A change to the roster needs nobody's approval.
@@ -34,15 +36,21 @@
 - An assignment with no end goes on earning, even at later matches, until someone ends it.
 - An assignment or a supply is canceled by making it end at its start, and is still listed in any period that has that start. An `ends_at` that's null, or empty in a preview, reopens it.
 - An assignment's neighbors are its worker's others, unless canceled, that end exactly at its start or start exactly at its end. A correction cuts back each neighbor that it would overlap, to meet the new times, and adds a line with the same reason to its history. A neighbor is never lengthened.
-- A neighbor that's cut back to nothing is canceled. Going past its far end gets 409 `passes_neighbor`, from a preview too, and so does removing the end before any following neighbor.
+- A canceled assignment has neighbors too, so restoring one side of a move cuts back the other. But one in the supervisor role is never its neighbor.
+- A neighbor that's cut back to nothing is canceled. Going past its far end gets 409 `passes_neighbor`, from a preview too, and so does removing the end before any following neighbor. Times that lie wholly beyond a neighbor are saved, and cut nothing.
 - A preview lists the neighbors that would be cut under `adjusted`, with their new times, and the worker's other assignments at the same time under `overlaps`.
 - A preview lists only the workers whose cents would change. Its amounts are for the stands that the worker serves, during the assignment's old and new times and any between.
 - Adding an assignment for oneself gets 403, and changing one's own gets 404. So does editing the hours of one of a token's issuers: the manager who handed it out, whoever handed out theirs, and so on. So a manager's hours need the admin, or a token that didn't come through them, and the admin's can't be recorded or changed at all.
 - Each line of a history lists the `token_issuers` of its editor. A token from before they were recorded counts every manager of that time, and a line from before then lists none.
 - A supply that was saved before histories were kept begins with one line of its times then, whose `recorded_by`, `token_issuers` and `recorded_at` are null.
 - The owner accepts two gaps in rule 7. Nothing can tell that two accounts are one person. And others' shares can be worked out, from a statement's tips and weights, or by ending a stand's assignments and reading the pool.
-- A revocation also ends each manager's and supervisor's token that has the account among its issuers, even the caller's own, and even if the account had no token. It goes by each token's own issuers, so one that such a manager handed out with an earlier token stays.
+- A revocation also ends each manager's and supervisor's token that has the account among its issuers, even the caller's own, and even if the account had no token. It goes by each token's own issuers, so one that such a manager handed out with an earlier token stays. An upgrade ends no tokens.
 - A read that has signed in is still answered if its token is then revoked.
 - A register belongs to one stand, and may never reuse an order_id. The same id with another amount or time gets 409.
 - A tip is from 1 cent to $1,000,000. One whose order is over five minutes in the future is refused, but there's no limit on how late it may arrive.
-- A report that waits 30 seconds for its turn gets 503, and one that takes two minutes is stopped.
+- A pay run's `through` can't be ahead of the server's clock at all, or before 1970. An order at exactly that time belongs to the next run.
+- Any assignment with no end that starts before `through` stops a run, even one that earns nothing, such as supervising. A supply with no end doesn't.
+- A run goes by the data at the moment when it began to read, and so do its refusals. What arrives while it's being worked out is left for the next run. If another run is saved first, it's worked out again.
+- A fingerprint doesn't cover `open_assignments`, so a clock-out that moves no cent leaves it as it was. A null one counts as not sent, and an empty one as wrong.
+- Runs are numbered from 1, with no gaps. An overpayment is never written off, so someone who has left with one has a line in every later run.
+- A report or a pay run that waits 30 seconds for its turn gets 503, and one that takes two minutes is stopped.
