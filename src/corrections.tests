@@ -161,6 +161,23 @@ test "a correction that leaves a gap doesn't lengthen the neighbor" {
   })
 }
 
+test "supervising is the neighbor of any assignment but a canceled one" {
+  is_canceled = each(true, false)
+  with_stadium(() => {
+    ann = hire("ann", :worker)
+    end = if is_canceled { 30 } else { 40 }
+    id = assign(ann, north, :cashier, 30, none)
+    expect scene.correct(id, minutes(30, end)).status() == 200
+    _ = assign(ann, south, :supervisor, 0, 30)
+    _ = assign(ann, south, :supervisor, end, 90)
+    _ = assign(ann, grill, :cook, end, 90)
+
+    expect scene.correct(id, minutes(20, 50)).status() == 200
+    (until, from) = if is_canceled { (30, 30) } else { (20, 50) }
+    expect anns_times() == [minutes(20, 50), minutes(0, until), minutes(from, 90), minutes(50, 90)]
+  })
+}
+
 // One worker's assignments, of which the first is to be corrected.
 const layouts: List<List<(Int, Int?)>> = [
   [(3, 4), (2, 3), (4, 6), (3, 3), (4, 4)],  // Two neighbors, and two that are canceled.

@@ -91,6 +91,7 @@ pub fn after_correction(jobs: [Assignment], job: Assignment, times: Span) -> Lis
     }
 
     if other.worker_id != job.worker_id or other.ends_at == other.starts_at { continue }
+    if job.ends_at == job.starts_at and other.role == :supervisor { continue }
     overlaps = share_a_minute(times, other.span())
     if other.ends_at == job.starts_at and overlaps { other.ends_at = times.starts_at }
     if job.ends_at == other.starts_at {

@@ -41,6 +41,11 @@ pub fn cuts(job: Assignment, times: Span, others: [Assignment]) -> List<Cut> {
     }
   }
 
+  // Restoring a canceled assignment never takes away supervising, which would give its worker tips.
+  claim if succeeds and job.ends_at == job.starts_at {
+    every cut in result { cut.neighbor.role != :supervisor }
+  }
+
   // Times are refused just if they go past a neighbor. No saved span ends before it starts.
   claim if not (job.ends_at is some(end) and end < job.starts_at) {
     fails == any other in others { is_neighbor(other, job) and passes(times, other, job) }
@@ -53,6 +58,7 @@ pub fn cuts(job: Assignment, times: Span, others: [Assignment]) -> List<Cut> {
 fn cut_back(job: Assignment, times: Span, other: Assignment) -> Span? {
   span = other.span()
   if other.worker_id != job.worker_id or span.is_empty() { return none }
+  if other.role == :supervisor and job.span().is_empty() { return none }
 
   (precedes, follows) = (span.ends_at == job.starts_at, job.ends_at == span.starts_at)
   if follows and times.ends_at is none { fail passes_neighbor() }
@@ -77,6 +83,7 @@ fn passes_neighbor() -> error.Error {
 spec fn is_neighbor(other: Assignment, job: Assignment) -> Bool {
   other.worker_id == job.worker_id
     and is_during(other.span(), other.starts_at)
+    and (other.role != :supervisor or is_during(job.span(), job.starts_at))
     and (other.ends_at == job.starts_at or job.ends_at == other.starts_at)
 }
 

@@ -52,10 +52,11 @@ test "a later start to supervising restores a share at another stand" {
 }
 
 test "restoring a canceled assignment gives nothing to someone who was supervising" {
+  start = each(-1, 0)
   with_stadium(() => {
     ann = hire("ann", :worker)
     agree(0)
-    supervising = assign(ann, south, :supervisor, -1, 90)  // From minute 0, it would be a neighbor.
+    supervising = assign(ann, south, :supervisor, start, 90)
     id = assign(ann, north, :cashier, 0, 90)
     _ = admin().post("/assignments/{id}/end", json.object().put("at", minute(0)).finish())
     _ = tip(add_register(north), "a", 45, 500)
