@@ -1,5 +1,6 @@
 // A small stadium, for tests. Times are in minutes after the kickoff.
 import ./roster { AccountId, Agreement, Assignment, PlaceId, Role, Supply, Weights }
+import ./settlement { Line }
 import ./span { Span }
 
 pub const ann = AccountId(1)
@@ -49,4 +50,17 @@ pub fn supplied(stand_id: PlaceId, kitchen_id: PlaceId, from: Int, to: Int?) -> 
 
 pub fn agreed(id: Int, from: Int, weights: Weights = usual_weights) -> Agreement {
   Agreement { id, starts_at: minute(from), weights }
+}
+
+// New, adjustment, overpaid before, pay and overpaid after.
+pub type Amounts = (Int, Int, Int, Int, Int)
+
+pub fn amounts(line: Line) -> Amounts {
+  (
+    line.new_cents,
+    line.adjustment_cents,
+    line.overpaid_before_cents,
+    line.pay_cents,
+    line.overpaid_after_cents,
+  )
 }
