@@ -214,5 +214,57 @@ pub Migrations is db.Schema {
           order by line.id desc limit 1)
         """,
     ),
+    // Runs are numbered from 1, and each starts where the last one ended.
+    db.step(
+      "create_pay_run",
+      """
+        create table pay_run (
+          id bigint primary key,
+          starts_at timestamptz unique references pay_run (through),
+          through timestamptz not null unique,
+          tipped_cents bigint not null,
+          pooled_cents bigint not null,
+          pay_cents bigint not null,
+          line_count bigint not null,
+          recorded_by bigint not null references account,
+          token_issuers bigint[] not null,
+          recorded_at timestamptz not null default now(),
+          constraint runs_are_in_order check ((id = 1) = (starts_at is null) and starts_at < through));
+        create table pay_line (
+          pay_run_id bigint not null references pay_run,
+          worker_id bigint not null references account,
+          name text not null,
+          new_cents bigint not null,
+          adjustment_cents bigint not null,
+          overpaid_before_cents bigint not null,
+          pay_cents bigint not null,
+          overpaid_after_cents bigint not null,
+          primary key (pay_run_id, worker_id),
+          constraint pay_is_never_negative check (pay_cents >= 0));
+        create index pay_line_by_worker on pay_line (worker_id, pay_run_id)
+        """,
+    ),
+    db_rules.on_update("pay_run_is_never_changed", "pay_run", "false"),
+    db_rules.on_delete("pay_run_is_never_removed", "pay_run", "false"),
+    db_rules.on_update("pay_line_is_never_changed", "pay_line", "false"),
+    db_rules.on_delete("pay_line_is_never_removed", "pay_line", "false"),
+    // The count keeps a line that pays nothing from being left out, or added later.
+    db_rules.always(
+      "pay_run_is_whole",
+      "pay_run",
+      """
+        (select count(*) = pay_run.line_count and coalesce(sum(line.pay_cents), 0) = pay_run.pay_cents
+          from pay_line line where line.pay_run_id = pay_run.id)
+        """,
+    ),
+    db_rules.on_insert(
+      "every_cent_is_paid_or_pooled",
+      "pay_run",
+      """
+        (select sum(pay_cents) from pay_run where id <= new.id)
+          - (select coalesce(sum(overpaid_after_cents), 0) from pay_line where pay_run_id = new.id)
+          = new.tipped_cents - new.pooled_cents
+        """,
+    ),
   ]
 }

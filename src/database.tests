@@ -113,3 +113,51 @@ test "a supply can't be added, changed or removed without a signed line in its h
     )
   })
 }
+
+// A run that's to pay 500 cents in one line, with nothing pooled.
+fn pay_run(id: Int, from: Int?, tipped: Int, line_pays: Int = 500) -> sql.Statement {
+  """
+    with run as (
+      insert into pay_run (id, starts_at, through, tipped_cents, pooled_cents, pay_cents,
+        line_count, recorded_by, token_issuers)
+      values ({id}, {from.map(samples.minute)}, {samples.minute(id * 100)}, {tipped}, 0, 500,
+        1, 1, array[]::bigint[]))
+    insert into pay_line values ({id}, 2, 'ann', 500, 0, 0, {line_pays}, 0)
+    """
+}
+
+test "a pay run can't be changed, added to or removed" {
+  with_saved_rows(() => {
+    expect outcome(pay_run(1, from: none, tipped: 500)) == "saved"
+    expect_refusal("pay_run_is_never_changed", "update pay_run set recorded_by = 2")
+    expect_refusal("pay_line_is_never_changed", "update pay_line set worker_id = 1")
+    expect_refusal("pay_line_is_never_removed", "delete from pay_line")
+    expect_refusal(
+      "pay_run_is_whole",
+      "insert into pay_line values (1, 1, 'admin', 0, -1, 0, 0, 1)",
+    )
+  })
+}
+
+test "a pay run can't be removed even if it has no lines" {
+  with_stadium(() => {
+    expect outcome("insert into pay_run values (1, null, now(), 0, 0, 0, 0, 1, array[]::bigint[])")
+      == "saved"
+    expect_refusal("pay_run_is_never_removed", "delete from pay_run")
+  })
+}
+
+test "a pay run has to follow the last one, and pay just the cents that are left" {
+  with_saved_rows(() => {
+    expect outcome(pay_run(1, from: none, tipped: 500)) == "saved"
+    expect_refusal("a value is invalid", pay_run(2, from: none, tipped: 1000))
+    expect_refusal("a link to another record", pay_run(2, from: 99, tipped: 1000))
+    expect_refusal("pay_run_is_whole", pay_run(2, from: 100, tipped: 1000, line_pays: 499))
+    expect_refusal("a value is invalid", pay_run(2, from: 100, tipped: 1000, line_pays: -1))
+    for tipped in [500, 1001] {
+      expect_refusal("every_cent_is_paid_or_pooled", pay_run(2, from: 100, tipped))
+    }
+
+    expect outcome(pay_run(2, from: 100, tipped: 1000)) == "saved"
+  })
+}
