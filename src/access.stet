@@ -144,6 +144,7 @@ pub type Accounts {}
 Accounts is tables.Shared { name = "account" }
 
 pub fn accounts(_: Supervisor) -> sql.Rows<Accounts> { Accounts.rows().read_only() }
+pub fn all_accounts(_: Manager) -> sql.Rows<Accounts> { Accounts.rows().read_only() }
 
 // The admin's account is left out, since ADMIN_TOKEN is the only way into it. A token can't be
 // saved without naming all who may have seen it.
@@ -254,6 +255,18 @@ Tips is tables.Shared { name = "tip" }
 pub fn tips_of(register: Register) -> sql.Writable<Tips, sql.Everyone> {
   Tips.rows().restrict_to("register_id = {register.id}")
 }
+
+// ## Pay
+
+pub type PayRuns {}
+PayRuns is tables.Shared { name = "pay_run" }
+
+pub fn pay_runs(_: Manager) -> sql.Rows<PayRuns> { PayRuns.rows().read_only() }
+
+pub type PayLines {}
+PayLines is tables.Shared { name = "pay_line" }
+
+pub fn pay_lines(_: Manager) -> sql.Rows<PayLines> { PayLines.rows().read_only() }
 
 // ## What shares are worked out from
 // One person's share depends on everyone's rows. package.stet lets only books.stet call these.

@@ -33,6 +33,7 @@ const least_ranks: List<(Text, Access)> = [
   ("GET /assignments/:id/preview", :manager),
   ("POST /assignments/:id/corrections", :manager),
   ("GET /payouts", :manager),
+  ("GET /pay-runs/preview", :manager),
 ]
 
 test "each route admits the ranks that it should, and no others" {

@@ -10,6 +10,7 @@ import ./ledger { Ledger }
 import ./roster { AccountId, Agreement, Assignment, PlaceId, Roster, Supply }
 import ./span { Span }
 import ./stretch { Tip }
+import ./totals { Totals }
 
 // Each kind of report has its own queue, so a crowd that's waiting for one doesn't hold up the
 // others. Together they leave half of the database's 16 connections for registers and supervisors.
@@ -49,6 +50,13 @@ pub fn other_assignments(edit tx: Tx, job: Assignment, period: Span) -> List<Ass
     select * from {access.assignments_during(period)}
     where worker_id = {job.worker_id} and id <> {job.id} order by id
     """)
+}
+
+// Adds up every stand's shares.
+pub fn all_shares(edit tx: Tx, period: Span) -> Totals {
+  var sums = Totals()
+  for stand in stands(edit tx) { sums.add(ledger(edit tx, stand, period)) }
+  sums
 }
 
 pub fn ledger(edit tx: Tx, stand: PlaceId, period: Span) -> Ledger {

@@ -16,6 +16,7 @@ import ./assignments
 import ./corrections
 import ./database
 import ./history
+import ./pay_runs
 import ./payouts
 import ./places
 import ./previews
@@ -32,6 +33,7 @@ claim never uses access.tips_during except [
   statements.show_to_manager,
   payouts.show_payouts,
   previews.show_preview,
+  pay_runs.show_preview,
 ]
 
 fn add_routes(edit router: http.Router<Identity>) {
@@ -50,6 +52,7 @@ fn add_routes(edit router: http.Router<Identity>) {
     statements.add_routes(edit reports)
     payouts.add_routes(edit reports)
     previews.add_routes(edit reports)
+    pay_runs.add_routes(edit reports)
   })
 }
 

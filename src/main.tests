@@ -41,7 +41,7 @@ fn with_records(check: fn()) {
 // A route that reads a name can't use this value, so any other reply means that it was ignored.
 test "no route ignores a name in its query, however that's written" {
   set_time_limit(2m)
-  names = "from to after limit worker_id place_id stand_id starts_at ends_at id From to[] é".words()
+  names = "from to after limit worker_id place_id stand_id starts_at ends_at through id From to[] é".words()
     .list()
   with_records(() => {
     register = scene.add_register(north)
@@ -79,6 +79,7 @@ test "each route takes all the names that README.md gives it" {
       "/assignments/1/preview?starts_at={minute(1)}&ends_at=",
       "/payouts?{period}",
       "/accounts/2/statement?{period}",
+      "/pay-runs/preview?through={minute(100)}",
     ] {
       for method in ["GET", "HEAD"] {
         expect (method, path, admin().call(method, path, "").status()) == (method, path, 200)

@@ -20,11 +20,7 @@ data Payout { worker_id: AccountId, earned_cents: Int }
 
 fn show_payouts(_: Manager, period: Period) -> Payouts {
   span = period.span()
-  books.run_report(:managers, tx => {
-    var sums = Totals()
-    for stand in books.stands(edit tx) { sums.add(books.ledger(edit tx, stand, span)) }
-    Payouts(sums)
-  })
+  books.run_report(:managers, tx => Payouts(books.all_shares(edit tx, span)))
 }
 
 fn Payouts.new(sums: Totals) -> Payouts {

@@ -17,6 +17,7 @@ fn names_read_by(pattern: Str) -> List<Text> {
     "/assignments" => period + paging + ["worker_id", "place_id"]
     "/supplies" => period + paging + ["stand_id"]
     "/assignments/:id/preview" => ["starts_at", "ends_at"]
+    "/pay-runs/preview" => ["through"]
     else => []
   }
 }
