@@ -82,6 +82,11 @@ pub AccountKeeper is verbs.Caller<Identity> {
   }
 }
 
+// For a handler that begins its own transaction, and so can't take a WritingManager.
+pub fn admit_to_write(edit tx: Tx, manager: Manager) -> WritingManager {
+  WritingManager.admit(manager.caller, (), edit tx)
+}
+
 // With a shared lock, overlapping writes could put off their own revocation.
 fn lock_token(edit tx: Tx, caller: Identity) {
   hash = caller.token_hash else return
@@ -263,10 +268,22 @@ PayRuns is tables.Shared { name = "pay_run" }
 
 pub fn pay_runs(_: Manager) -> sql.Rows<PayRuns> { PayRuns.rows().read_only() }
 
+// No run can be added in another's name, or without its token's issuers.
+pub fn pay_runs_recorded_by(manager: WritingManager) -> sql.Writable<PayRuns, sql.Everyone> {
+  payer = manager.caller.id
+  PayRuns.rows().restrict_to(
+    "recorded_by = {payer.account} and token_issuers = {payer.token_issuers}::bigint[]"
+  )
+}
+
 pub type PayLines {}
 PayLines is tables.Shared { name = "pay_line" }
 
 pub fn pay_lines(_: Manager) -> sql.Rows<PayLines> { PayLines.rows().read_only() }
+
+pub fn pay_lines_to_add(_: WritingManager) -> sql.Writable<PayLines, sql.Everyone> {
+  PayLines.rows()
+}
 
 // ## What shares are worked out from
 // One person's share depends on everyone's rows. package.stet lets only books.stet call these.

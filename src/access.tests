@@ -4,6 +4,7 @@ import server/request_search
 import server/scenarios { anonymous }
 import server/test_db
 import server/two_worlds
+import ./payroll
 import ./samples { grill, minute, north, south }
 import ./scene { add_register, admin, hire, with_stadium }
 
@@ -34,6 +35,7 @@ const least_ranks: List<(Text, Access)> = [
   ("POST /assignments/:id/corrections", :manager),
   ("GET /payouts", :manager),
   ("GET /pay-runs/preview", :manager),
+  ("POST /pay-runs", :manager),
 ]
 
 test "each route admits the ranks that it should, and no others" {
@@ -112,6 +114,7 @@ fn set_up_match(name: Str) -> Customer {
   id = scene.assign(worker, grill, :cook, 0, none)
   _ = scene.tip(register, name, 45, 500)
   _ = manager.client.get("/assignments/{id}/preview?starts_at={minute(50)}")
+  _ = payroll.pay(0, by: manager.client)
   Customer { people: [manager.client, worker.client, register] }
 }
 
@@ -143,12 +146,15 @@ fn set_up_ranks(name: Str) -> Customer {
   }
 
   _ = scene.tip(register, name, 45, 500)
+  through = 90 + manager.id
+  _ = payroll.pay(through, payroll.preview(through).text_at("fingerprint"), by: manager.client)
   Customer {
     people: [manager.client, borrowed, supervisor.client, worker.client, register],
     never_changes: [
       ([manager.client, borrowed], "select * from assignment where worker_id = {manager.id}"),
       ([supervisor.client], "select * from assignment where worker_id = {supervisor.id}"),
       ([worker.client, register], "select * from assignment"),
+      ([supervisor.client, worker.client, register], "select * from pay_run"),
     ],
   }
 }

@@ -24,17 +24,21 @@ pub Figures is Json { writes_null = true }
 pub Figures is Row { from as "starts_at" }
 
 pub data Draft {
+  id: Int = 1,  // One more than the last run's.
   figures: format.Flat<Figures>,
   lines: List<Line>,
   open_assignments: List<Assignment>,
   fingerprint: Text,
 }
 
-pub Draft is Json
+pub Draft is Json { skip id }
+
+data LastRun is Row { id: Int, through: Moment }
 
 // Returns none if that time is already paid. It takes many reads, so `tx` has to be a snapshot.
 pub fn work_out(edit tx: Tx, manager: Manager, through: Moment) -> Draft? {
-  from = tx.one<Moment>("select through from {access.pay_runs(manager)} order by id desc limit 1")
+  last = tx.one<LastRun>("select * from {access.pay_runs(manager)} order by id desc limit 1")
+  (id, from) = ((last?.id else 0) + 1, last?.through)
   if from is some(paid_through) and through <= paid_through { return none }
 
   // Any order that's been paid for may have other shares by now, so all of them are shared again.
@@ -56,7 +60,7 @@ pub fn work_out(edit tx: Tx, manager: Manager, through: Moment) -> Draft? {
     """)
 
   fingerprint = codec.hex(sha256.sha256(json.encode(figures) + json.encode(lines)))
-  Draft { figures: format.Flat(figures), lines, open_assignments, fingerprint }
+  Draft { id, figures: format.Flat(figures), lines, open_assignments, fingerprint }
 }
 
 // Accounts are never removed, so this includes everyone who has left.

@@ -34,6 +34,7 @@ claim never uses access.tips_during except [
   payouts.show_payouts,
   previews.show_preview,
   pay_runs.show_preview,
+  pay_runs.add_run,
 ]
 
 fn add_routes(edit router: http.Router<Identity>) {

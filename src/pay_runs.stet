@@ -1,15 +1,34 @@
 // Managers check and make pay runs, which record what each person has been paid.
 import error
-import server/http
+import format
+import json { Json }
+import sql { Row }
+import server/db { Tx }
+import server/http { Created }
 import server/verbs { Verbs }
-import ./access { Identity, Manager }
+import ./access { Identity, Manager, WritingManager }
 import ./api { Time }
 import ./books
-import ./drafts { Draft }
+import ./drafts { Draft, Figures }
+import ./roster { AccountId }
+import ./settlement { Line }
 
 pub fn add_routes(edit router: http.Router<Identity>) {
   router.read("GET /pay-runs/preview", show_preview)
+  router.write("POST /pay-runs", add_run)
 }
+
+data Summary is Json, Row {
+  id: Int,
+  figures: format.Flat<Figures>,
+  recorded_by: AccountId,
+  token_issuers: List<AccountId>,
+  recorded_at: Moment,
+}
+
+data Run is Json { summary: format.Flat<Summary>, lines: List<Line> }
+
+// ## Making a run
 
 data Proposal is http.Query { through: Time }
 
@@ -24,4 +43,64 @@ fn draft(manager: Manager, through: Moment) -> Draft? {
 
 fn already_paid() -> error.Error {
   error.conflict("a run has already paid through that time", code: "already_paid")
+}
+
+data NewRun is Json { through: Time, fingerprint: Text? }
+
+// Another run has been saved since this one was worked out.
+data Overtaken {}
+
+// A `change` wouldn't do, since each of its reads would see a different moment. So the run is
+// worked out in a snapshot, which locks nothing, and then saved if it's still the next.
+fn add_run(manager: Manager, body: http.Later<NewRun>) -> Created<Run> {
+  // As on any route that writes, a token that has ended is refused before the body is looked at.
+  db.transaction(tx => { _ = access.admit_to_write(edit tx, manager) })
+  new = body.read()
+
+  loop {
+    drafted = draft(manager, new.through) else fail already_paid()
+    check_ready(drafted, new.fingerprint)
+    run = db.transaction(tx => {
+      writer = access.admit_to_write(edit tx, manager)
+      save(edit tx, writer, drafted)
+    }) catch Overtaken {} {
+      continue
+    }
+
+    return Created(run)
+  }
+}
+
+fn check_ready(drafted: Draft, fingerprint: Text?) {
+  if not drafted.open_assignments.is_empty() {
+    fail error.conflict(
+      "an assignment that starts before that time has no end",
+      code: "open_assignments",
+    )
+  }
+
+  if fingerprint is some(checked) and checked != drafted.fingerprint {
+    fail error.conflict("the run has changed since that preview", code: "preview_changed")
+  }
+}
+
+data SavedLine is Row { pay_run_id: Int, line: Line }
+
+fn save(edit tx: Tx, manager: WritingManager, drafted: Draft) -> Run {
+  Figures { from, through, tipped_cents, pooled_cents, pay_cents } = drafted.figures.value
+  (runs, payer) = (access.pay_runs_recorded_by(manager), manager.caller.id)
+
+  // Two drafts that follow the same run have the same id, so only one of them is saved.
+  summary = tx.execute_one<Summary>("""
+    insert into {runs} (id, starts_at, through, tipped_cents, pooled_cents, pay_cents,
+      line_count, recorded_by, token_issuers)
+    values ({drafted.id}, {from}, {through}, {tipped_cents}, {pooled_cents}, {pay_cents},
+      {drafted.lines.size}, {payer.account}, {payer.token_issuers}::bigint[])
+    on conflict do nothing returning *
+    """)
+    else fail Overtaken {}
+
+  saved = drafted.lines.map(line => SavedLine { pay_run_id: summary.id, line })
+  _ = tx.insert_all(access.pay_lines_to_add(manager), saved)
+  Run { summary: format.Flat(summary), lines: drafted.lines }
 }

@@ -46,6 +46,12 @@ pub fn correct_bos_start() {
 
 pub fn preview(through: Int) -> Reply { admin().get("/pay-runs/preview?through={minute(through)}") }
 
+data NewRun is json.Json { through: Moment, fingerprint: Text? }
+
+pub fn pay(through: Int, fingerprint: Str? = none, by: TestClient = admin()) -> Reply {
+  by.post("/pay-runs", json.encode(NewRun { through: minute(through), fingerprint }))
+}
+
 pub fn lines_of(run: Reply) -> List<(Text, Amounts)> {
   json.decode<List<Line>>(run.json_at("lines")).map(line => (line.name, samples.amounts(line)))
 }
