@@ -36,6 +36,8 @@ const least_ranks: List<(Text, Access)> = [
   ("GET /payouts", :manager),
   ("GET /pay-runs/preview", :manager),
   ("POST /pay-runs", :manager),
+  ("GET /pay-runs", :manager),
+  ("GET /pay-runs/:id", :manager),
 ]
 
 test "each route admits the ranks that it should, and no others" {

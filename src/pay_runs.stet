@@ -1,13 +1,13 @@
-// Managers check and make pay runs, which record what each person has been paid.
+// Managers check, make and read pay runs, which record what each person has been paid.
 import error
 import format
 import json { Json }
 import sql { Row }
-import server/db { Tx }
+import server/db { Page, Tx }
 import server/http { Created }
 import server/verbs { Verbs }
 import ./access { Identity, Manager, WritingManager }
-import ./api { Time }
+import ./api { Paging, Time }
 import ./books
 import ./drafts { Draft, Figures }
 import ./roster { AccountId }
@@ -16,6 +16,8 @@ import ./settlement { Line }
 pub fn add_routes(edit router: http.Router<Identity>) {
   router.read("GET /pay-runs/preview", show_preview)
   router.write("POST /pay-runs", add_run)
+  router.read("GET /pay-runs", list_runs)
+  router.query("GET /pay-runs/:id", show_run)
 }
 
 data Summary is Json, Row {
@@ -103,4 +105,18 @@ fn save(edit tx: Tx, manager: WritingManager, drafted: Draft) -> Run {
   saved = drafted.lines.map(line => SavedLine { pay_run_id: summary.id, line })
   _ = tx.insert_all(access.pay_lines_to_add(manager), saved)
   Run { summary: format.Flat(summary), lines: drafted.lines }
+}
+
+// ## Reading runs
+
+fn list_runs(manager: Manager, paging: Paging) -> Page<Summary> {
+  db.page<Summary>(access.pay_runs(manager), "id", paging.page())
+}
+
+fn show_run(manager: Manager, edit tx: Tx, id: Int) -> Run {
+  summary = error.found(tx.find<Summary>(access.pay_runs(manager), id))
+  lines = tx.all<Line>(
+    "select * from {access.pay_lines(manager)} where pay_run_id = {id} order by worker_id"
+  )
+  Run { summary: format.Flat(summary), lines }
 }

@@ -20,6 +20,8 @@ fn expect_conflict(code: Str, request: fn() -> Reply) {
 test "a run pays what its preview showed, and says who made it" {
   with_first_match(_ => {
     (meg, shown) = (hire("Meg", :manager), preview(december(6)))
+    expect admin().get("/pay-runs").json_at("items") == "[]"
+
     run = pay(december(6), by: meg.client)
     expect run.status() == 201 and lines_of(run) == even_lines
     for field in ["from", "through", "tipped_cents", "pooled_cents", "pay_cents", "lines"] {
@@ -53,6 +55,9 @@ test "the next run settles late changes, even for someone who has left" {
       ("Bo", (300, -500, 0, 0, 200)),
       ("Cy", (0, 400, 0, 400, 0)),
     ]
+
+    expect [1, 2].map(id => admin().get("/pay-runs/{id}").body) == [first.body, second.body]
+    expect admin().get("/pay-runs/3").status() == 404
 
     payouts = admin().get("/payouts?to={minute(december(6))}")
     expect List.filled_by(3, i => payouts.int_at("workers.{i}.earned_cents")) == [1200, 0, 400]
@@ -93,6 +98,8 @@ test "of two managers who pay the same time at once, only one does" {
     for body in [`{"through":"9000-01-01T00:00:00Z"}`, `{}`] {
       expect admin().post("/pay-runs", body).status() == 400
     }
+
+    expect admin().get("/pay-runs").int_at("items.size") == 2
   })
 }
 
@@ -148,5 +155,15 @@ test "restoring a canceled assignment doesn't get a supervisor paid" {
     run = pay(december(13))
     expect totals_of(run) == (1400, 400, 500)
     expect lines_of(run) == [("Ann", (0, -500, 0, 0, 500)), ("Bo", (0, 500, 0, 500, 0))]
+  })
+}
+
+test "runs are listed oldest first, a page at a time, without their lines" {
+  with_first_match(_ => {
+    made = [6, 7, 8].map(day => json.decode<Summary>(pay(december(day)).body))
+    first = admin().get("/pay-runs?limit=2")
+    rest = admin().get("/pay-runs?after={first.text_at("next")}")
+    expect [first, rest].flat_map(page => json.decode<List<Summary>>(page.json_at("items"))) == made
+    expect first.json_at("items.0.from") == "null" and not first.body.contains("line")
   })
 }
