@@ -268,6 +268,14 @@ PayRuns is tables.Shared { name = "pay_run" }
 
 pub fn pay_runs(_: Manager) -> sql.Rows<PayRuns> { PayRuns.rows().read_only() }
 
+pub data PayPeriod { id: Int, starts_at: Moment?, through: Moment }
+pub PayPeriod is Row
+
+// Anyone may know a run's times, but not its totals.
+pub fn pay_periods() -> sql.Rows<PayPeriod> {
+  "select id, starts_at, through from {PayRuns.rows()}"
+}
+
 // No run can be added in another's name, or without its token's issuers.
 pub fn pay_runs_recorded_by(manager: WritingManager) -> sql.Writable<PayRuns, sql.Everyone> {
   payer = manager.caller.id
@@ -280,6 +288,10 @@ pub type PayLines {}
 PayLines is tables.Shared { name = "pay_line" }
 
 pub fn pay_lines(_: Manager) -> sql.Rows<PayLines> { PayLines.rows().read_only() }
+
+pub fn own_pay_lines(worker: Worker) -> sql.Rows<PayLines> {
+  PayLines.rows().read_only().where("worker_id = {worker.caller.id.account}")
+}
 
 pub fn pay_lines_to_add(_: WritingManager) -> sql.Writable<PayLines, sql.Everyone> {
   PayLines.rows()

@@ -17,6 +17,7 @@ const least_ranks: List<(Text, Access)> = [
   ("GET /assignments/:id/history", :worker),
   ("GET /statement", :worker),
   ("GET /pool", :worker),
+  ("GET /payslips", :worker),
   ("GET /accounts", :supervisor),
   ("GET /supplies", :supervisor),
   ("GET /supplies/:id/history", :supervisor),
@@ -188,6 +189,8 @@ test "no reply to a worker or a supervisor depends on a tip that only others sha
       () => scene.tip(register, "a", 40, 500),
       () => scene.tip(register, "a", 40, 77_700),
     )
+
+    expect payroll.pay(100).status() == 201
 
     // The search can't find a time that these two routes accept.
     for outsider in outsiders {

@@ -18,6 +18,7 @@ import ./database
 import ./history
 import ./pay_runs
 import ./payouts
+import ./payslips
 import ./places
 import ./previews
 import ./queries
@@ -46,6 +47,7 @@ fn add_routes(edit router: http.Router<Identity>) {
   history.add_routes(edit router)
   tips.add_routes(edit router)
   corrections.add_routes(edit router)
+  payslips.add_routes(edit router)
   router.health("/healthz", () => true)
 
   // A report may cover several seasons.

@@ -81,6 +81,7 @@ test "each route takes all the names that README.md gives it" {
       "/accounts/2/statement?{period}",
       "/pay-runs/preview?through={minute(100)}",
       "/pay-runs?{paging}",
+      "/payslips?{paging}",
     ] {
       for method in ["GET", "HEAD"] {
         expect (method, path, admin().call(method, path, "").status()) == (method, path, 200)

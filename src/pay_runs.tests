@@ -75,6 +75,8 @@ test "an overpayment comes out of that person's later pay" {
     last = pay(december(20))
     expect totals_of(last) == (3200, 0, 800)
     expect lines_of(last) == [("Ann", (500, 0, 0, 500, 0)), ("Bo", (500, 0, 200, 300, 0))]
+    expect payroll.payslips(stadium.bo).map(line => line.pay_cents) == [500, 0, 0, 300]
+    expect payroll.payslips(stadium.ann).map(line => line.pay_cents) == [500, 1000, 500]
   })
 }
 

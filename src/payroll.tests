@@ -56,6 +56,10 @@ pub fn lines_of(run: Reply) -> List<(Text, Amounts)> {
   json.decode<List<Line>>(run.json_at("lines")).map(line => (line.name, samples.amounts(line)))
 }
 
+pub fn payslips(person: Person) -> List<Line> {
+  json.decode<List<Line>>(person.client.get("/payslips").json_at("items"))
+}
+
 // Tipped, pooled and to pay.
 pub fn totals_of(run: Reply) -> (Int, Int, Int) {
   (run.int_at("tipped_cents"), run.int_at("pooled_cents"), run.int_at("pay_cents"))

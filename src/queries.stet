@@ -12,7 +12,7 @@ const paging: List<Text> = ["after", "limit"]
 fn names_read_by(pattern: Str) -> List<Text> {
   match pattern {
     "/statement" | "/accounts/:id/statement" | "/payouts" | "/pool" => period
-    "/accounts" | "/agreements" | "/places" | "/pay-runs" => paging
+    "/accounts" | "/agreements" | "/places" | "/pay-runs" | "/payslips" => paging
     "/assignments/:id/history" | "/supplies/:id/history" => paging
     "/assignments" => period + paging + ["worker_id", "place_id"]
     "/supplies" => period + paging + ["stand_id"]
