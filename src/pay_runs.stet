@@ -5,9 +5,10 @@ import json { Json }
 import sql { Row }
 import server/db { Page, Tx }
 import server/http { Created }
+import server/repeats
 import server/verbs { Verbs }
 import ./access { Identity, Manager, WritingManager }
-import ./api { Paging, Time }
+import ./api { Added, Paging, Time }
 import ./books
 import ./drafts { Draft, Figures }
 import ./roster { AccountId }
@@ -54,17 +55,23 @@ data Overtaken {}
 
 // A `change` wouldn't do, since each of its reads would see a different moment. So the run is
 // worked out in a snapshot, which locks nothing, and then saved if it's still the next.
-fn add_run(manager: Manager, body: http.Later<NewRun>) -> Created<Run> {
+fn add_run(manager: Manager, request: http.Request, body: http.Later<NewRun>) -> Created<Run> {
   // As on any route that writes, a token that has ended is refused before the body is looked at.
-  db.transaction(tx => { _ = access.admit_to_write(edit tx, manager) })
+  _ = db.transaction(tx => access.admit_to_write(edit tx, manager))
   new = body.read()
+  key = request.header("idempotency-key").map(text => {
+    repeats.key(request, whose: manager.caller.owner(), text, compared: new)
+  })
 
   loop {
-    drafted = draft(manager, new.through) else fail already_paid()
-    check_ready(drafted, new.fingerprint)
+    drafted = draft(manager, new.through)
     run = db.transaction(tx => {
       writer = access.admit_to_write(edit tx, manager)
-      save(edit tx, writer, drafted)
+      match tx.once(key, same => save(edit same, writer, approved(drafted, new.fingerprint))) {
+        :first(id) | :repeat(id) => show_run(manager, edit tx, id)
+        :different => fail error.conflict("that key was for another request", code: "key_reused")
+        :running => fail repeats.still_running()
+      }
     }) catch Overtaken {} {
       continue
     }
@@ -73,7 +80,8 @@ fn add_run(manager: Manager, body: http.Later<NewRun>) -> Created<Run> {
   }
 }
 
-fn check_ready(drafted: Draft, fingerprint: Text?) {
+fn approved(found: Draft?, fingerprint: Text?) -> Draft {
+  drafted = found else fail already_paid()
   if not drafted.open_assignments.is_empty() {
     fail error.conflict(
       "an assignment that starts before that time has no end",
@@ -84,16 +92,19 @@ fn check_ready(drafted: Draft, fingerprint: Text?) {
   if fingerprint is some(checked) and checked != drafted.fingerprint {
     fail error.conflict("the run has changed since that preview", code: "preview_changed")
   }
+
+  drafted
 }
 
 data SavedLine is Row { pay_run_id: Int, line: Line }
 
-fn save(edit tx: Tx, manager: WritingManager, drafted: Draft) -> Run {
+// Returns the run's id.
+fn save(edit tx: Tx, manager: WritingManager, drafted: Draft) -> Int {
   Figures { from, through, tipped_cents, pooled_cents, pay_cents } = drafted.figures.value
   (runs, payer) = (access.pay_runs_recorded_by(manager), manager.caller.id)
 
   // Two drafts that follow the same run have the same id, so only one of them is saved.
-  summary = tx.execute_one<Summary>("""
+  run = tx.execute_one<Added>("""
     insert into {runs} (id, starts_at, through, tipped_cents, pooled_cents, pay_cents,
       line_count, recorded_by, token_issuers)
     values ({drafted.id}, {from}, {through}, {tipped_cents}, {pooled_cents}, {pay_cents},
@@ -102,9 +113,9 @@ fn save(edit tx: Tx, manager: WritingManager, drafted: Draft) -> Run {
     """)
     else fail Overtaken {}
 
-  saved = drafted.lines.map(line => SavedLine { pay_run_id: summary.id, line })
+  saved = drafted.lines.map(line => SavedLine { pay_run_id: run.id, line })
   _ = tx.insert_all(access.pay_lines_to_add(manager), saved)
-  Run { summary: format.Flat(summary), lines: drafted.lines }
+  run.id
 }
 
 // ## Reading runs

@@ -169,3 +169,41 @@ test "runs are listed oldest first, a page at a time, without their lines" {
     expect first.json_at("items.0.from") == "null" and not first.body.contains("line")
   })
 }
+
+test "a repeat of an idempotency key gets the same run, as on the other routes" {
+  with_first_match(_ => {
+    sender = admin().with_header("idempotency-key", "first week")
+    expect_conflict("preview_changed", () => pay(december(6), "wrong", by: sender))
+
+    twins = simulate(only: [], () => tasks.map_index(2, _ => pay(december(6), by: sender)))
+    expect pay(december(7)).int_at("id") == 2
+    for reply in twins + [pay(december(6), by: sender)] {
+      expect reply.status() == 201 and reply.body == admin().get("/pay-runs/1").body
+    }
+
+    expect_conflict("key_reused", () => pay(december(8), by: sender))
+  })
+}
+
+test "a run that's overtaken by an earlier one is worked out again" {
+  has_keys = each(false, true)
+  with_first_match(stadium => {
+    stadium.play(12, 600)
+    [meg, max] = ["Meg", "Max"].map(name => {
+      client = hire(name, :manager).client
+      if has_keys { client.with_header("idempotency-key", name) } else { client }
+    }) else panic("two were hired")
+
+    (earlier, later) = simulate(only: [], () => {
+      tasks.all(() => pay(december(6), by: meg), () => pay(december(13), by: max))
+    })
+
+    if earlier.status() == 201 {
+      expect lines_of(earlier) == even_lines
+      expect lines_of(later) == [("Ann", (300, 0, 0, 300, 0)), ("Bo", (300, 0, 0, 300, 0))]
+    } else {
+      expect earlier.text_at("code") == "already_paid"
+      expect lines_of(later) == [("Ann", (800, 0, 0, 800, 0)), ("Bo", (800, 0, 0, 800, 0))]
+    }
+  })
+}
