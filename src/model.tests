@@ -2,7 +2,7 @@
 // itself, and knows nothing of stretches. It borrows only the rounding, which has its own proof.
 import random
 import ./roster { AccountId, Agreement, Assignment, PlaceId, Role, Roster, Weights }
-import ./samples { agreed, fryer, grill, minute, north, south, supplied, works }
+import ./samples { Amounts, agreed, fryer, grill, minute, north, south, supplied, works }
 import ./span { Span }
 import ./split { TipCents, Weight }
 import ./stretch { Tip }
@@ -103,4 +103,35 @@ pub fn after_correction(jobs: [Assignment], job: Assignment, times: Span) -> Lis
   }
 
   after
+}
+
+// `shares` and `overpaid` are for workers in order of id.
+pub data PayRun {
+  through: Moment,
+  shares: List<Int>,
+  overpaid: List<Int>,
+  lines: List<(AccountId, Amounts)> = [],
+}
+
+pub fn no_runs(workers: [AccountId]) -> PayRun {
+  zeros = List.filled(workers.size, 0)
+  PayRun { through: Moment.epoch(), shares: zeros, overpaid: zeros }
+}
+
+// Unlike the program, this remembers the shares that the last run saw.
+pub fn Match.pay_run(self, workers: [AccountId], last: PayRun, through: Moment) -> PayRun {
+  earlier = @earnings(workers, Span { starts_at: Moment.epoch(), ends_at: last.through })
+  shares = @earnings(workers, Span { starts_at: Moment.epoch(), ends_at: through })
+  var run = PayRun { through, shares, overpaid: [] }
+  for i, worker in workers {
+    (new, adjustment) = (shares[i] - earlier[i], earlier[i] - last.shares[i])
+    due = new + adjustment - last.overpaid[i]
+    (pay, overpaid) = if due < 0 { (0, -due) } else { (due, 0) }
+    run.overpaid.push(overpaid)
+
+    amounts = (new, adjustment, last.overpaid[i], pay, overpaid)
+    if amounts != (0, 0, 0, 0, 0) { run.lines.push((worker, amounts)) }
+  }
+
+  run
 }

@@ -1,12 +1,16 @@
 import keys
+import random
 import tasks
 import server/scenarios { Reply }
 import server/test_db
+import ./model
 import ./payroll {
   Stadium, december, even_lines, lines_of, pay, preview, totals_of, with_first_match,
 }
+import ./roster { Weights }
 import ./samples { minute, minutes, north, south }
-import ./scene { admin, assign, hire, tip }
+import ./scene { Person, admin, assign, hire, tip, with_stadium }
+import ./stretch { Tip }
 
 with scenarios, Keys, keys.KeyChecks = scene.fake_keys()
 
@@ -204,6 +208,111 @@ test "a run that's overtaken by an earlier one is worked out again" {
     } else {
       expect earlier.text_at("code") == "already_paid"
       expect lines_of(later) == [("Ann", (800, 0, 0, 800, 0)), ("Bo", (800, 0, 0, 800, 0))]
+    }
+  })
+}
+
+// Makes a run on a slow database, and calls `meanwhile` once about that many statements are done.
+fn pay_slowly(manager: Person, day: Int, statements: Int, meanwhile: concurrent fn()) -> Reply {
+  scenarios.set_peer("sql", :slow(10ms))
+  (run, _) = tasks.all(
+    () => pay(december(day), by: manager.client),
+    () => {
+      scenarios.wait(10ms * statements)
+      meanwhile()
+    },
+  )
+
+  scenarios.set_peer("sql", :ok)
+  run
+}
+
+test "a run sees all of a change or none of it, whenever that comes" {
+  set_time_limit(2m)
+  statements = 3 * each(0..12)
+  with_first_match(stadium => {
+    _ = payroll.work_shift(stadium.cy, south, 5)
+
+    // This pools both stands' tips.
+    run = pay_slowly(hire("Meg", :manager), 6, statements, () => {
+      scene.agree(december(2), Weights { ..samples.usual_weights, cashier: 0 })
+    })
+
+    expect totals_of(run) is (1400, 0, 1400) | (1400, 1400, 0)
+    expect lines_of(pay(december(7))).sum(((_, amounts)) => amounts.4) == run.int_at("pay_cents")
+  })
+}
+
+test "a tip doesn't wait for a run, and the next one pays it" {
+  with_first_match(stadium => {
+    run = pay_slowly(hire("Meg", :manager), 6, 15, () => {
+      expect tip(stadium.north_register, "late", december(5, 15), 200).status() == 201
+      expect test_db.rows("select id from pay_run").is_empty()
+    })
+
+    expect lines_of(run) == even_lines
+    expect lines_of(pay(december(7))) == [("Ann", (0, 100, 0, 100, 0)), ("Bo", (0, 100, 0, 100, 0))]
+  })
+}
+
+test "a run isn't saved if its token ends while it's being worked out" {
+  ending = each("DELETE", "POST")
+  with_first_match(_ => {
+    meg = hire("Meg", :manager)
+    run = pay_slowly(meg, 6, 15, () => {
+      expect admin().call(ending, "/accounts/{meg.id}/token", "").status() < 300
+    })
+
+    expect run.status() == 401 and test_db.rows("select id from pay_run").is_empty()
+  })
+}
+
+test "whatever fails, a run is saved whole or not at all, and trying again doesn't pay twice" {
+  with_first_match(_ => {
+    first = simulate(() => pay(december(6)))
+    again = pay(december(6))
+    if first.end is :status(201) or again.status() != 201 {
+      expect again.text_at("code") == "already_paid"
+    }
+
+    expect admin().get("/pay-runs").int_at("items.size") == 1
+    expect lines_of(admin().get("/pay-runs/1")) == even_lines
+  })
+}
+
+test "after any late tips and corrections, each run agrees with a plain model" {
+  set_time_limit(5m)
+  seed = each(0..8)
+  with_stadium(() => {
+    people = ["ann", "bo", "cy", "di"].map(name => hire(name, :worker))
+    ids = people.map(person => AccountId(person.id))
+    var played = model.random_match(seed, ids), rng = random.new(seed)
+    for edit job in played.roster.assignments { job.ends_at = job.ends_at else minute(30) }
+    scene.play(played)
+    register = scene.add_register(north)
+
+    var last = model.no_runs(ids)
+    for through in 2..20 by 3 {
+      last = played.pay_run(ids, last, minute(through))
+      expect json.decode<Run>(pay(through).body).lines
+          .map(line => (line.worker_id, samples.amounts(line)))
+        == last.lines
+      for i, person in people {
+        slips = payroll.payslips(person)
+        expect slips.sum(line => line.pay_cents) - (slips.last()?.overpaid_after_cents else 0)
+          == last.shares[i]
+      }
+
+      at = rng.below(16)
+      late = Tip { id: played.tips.size + 1, ordered_at: minute(at), cents: 1 + rng.below(500) }
+      expect tip(register, "{late.id}", at, late.cents).int_at("id") == late.id
+      played.tips.push((north, late))
+      for _ in 0..4 {
+        from = rng.below(12)
+        _ = scene.correct(1 + rng.below(12), minutes(from, from + rng.below(8)))
+      }
+
+      played.roster.assignments = scene.listed_assignments()
     }
   })
 }
