@@ -1,11 +1,11 @@
 #!/usr/bin/env python3
 """Reads each report over a large stadium's season: 25 matches, 100 stands, 20 kitchens, 1,500
-workers who each move once a match, and a million tips."""
+workers who each move once a match, and a million tips. Then it pays them."""
 import os
 import subprocess
 from concurrent.futures import ThreadPoolExecutor
 
-from stadium import WEIGHTS, call, minute, server, timed
+from stadium import WEIGHTS, call, check_settled, minute, server, timed
 
 SEASON = f"""
 create temporary view match as
@@ -75,3 +75,13 @@ with server():
         with timed(f"{len(tokens)} statements"):
             list(crowd.map(lambda token: call(last_match, token=token), tokens))
         assert all(report.result()["pooled_cents"] == pooled for report in slow)
+
+    # The second run shares the first one's orders again, by an agreement that came late.
+    with timed("a match's pay run"):
+        runs = [call("/pay-runs", {"through": minute(200)})]
+    call("/agreements", {"starts_at": minute(0), "weights": {**WEIGHTS, "prep": 0}})
+    with timed("the season's pay run"):
+        runs.append(call("/pay-runs", {"through": minute(25 * 7 * 24 * 60)}))
+    assert runs[1] == call("/pay-runs/2")
+    assert any(line["overpaid_after_cents"] for line in runs[1]["lines"])
+    check_settled(runs)

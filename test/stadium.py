@@ -5,6 +5,7 @@ import json
 import os
 import subprocess
 import time
+from collections import Counter
 from datetime import datetime, timedelta, timezone
 
 ADMIN = "the-admin-token-for-scripts"
@@ -17,8 +18,9 @@ def minute(n):
     return (KICKOFF + timedelta(minutes=n)).strftime("%Y-%m-%dT%H:%M:%S.%fZ")
 
 
-def call(path, body=None, token=ADMIN, port=PORT):
-    """Sends a GET, or a POST if there's a body, and expects it to succeed."""
+def call(path, body=None, token=ADMIN, port=PORT, unless=None):
+    """Sends a GET, or a POST if there's a body, and expects it to succeed. Returns None if it gets
+    a 409 with the code `unless`."""
     with contextlib.closing(http.client.HTTPConnection("127.0.0.1", port, timeout=150)) as link:
         headers = {"authorization": f"Bearer {token}", "content-type": "application/json"}
         if body is None:
@@ -27,8 +29,19 @@ def call(path, body=None, token=ADMIN, port=PORT):
             link.request("POST", path, json.dumps(body), headers)
         reply = link.getresponse()
         text = reply.read()
+    if unless and reply.status == 409 and json.loads(text)["code"] == unless:
+        return None
     assert reply.status in (200, 201), (path, reply.status, text)
     return json.loads(text)
+
+
+def check_settled(runs):
+    """Expects everyone's pay, less what they're left overpaid, to be all of their shares."""
+    paid = Counter({line["worker_id"]: -line["overpaid_after_cents"] for line in runs[-1]["lines"]})
+    for run in runs:
+        paid.update({line["worker_id"]: line["pay_cents"] for line in run["lines"]})
+    earned = {row["worker_id"]: row["earned_cents"] for row in call("/payouts")["workers"]}
+    assert all(paid[worker] == earned.get(worker, 0) for worker in {*paid, *earned})
 
 
 @contextlib.contextmanager
