@@ -1,7 +1,7 @@
 # Notes
 
 ## Open questions
-None.
+- **Should a period ever be closed?** Here none is, so each pay run shares every earlier tip again. That takes a few seconds for each million tips, and a run is stopped after two minutes, so a large stadium would reach that limit after twenty or more seasons.
 
 ## Rules that must always hold
 1. Every tipped cent goes to a worker or to the unassigned pool, where staff can see it.

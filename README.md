@@ -2,7 +2,7 @@
 
 An HTTP service on Postgres that shares each tip among the counter and kitchen staff who were working when its order was made.
 
-It stores the tips and the roster, and works out shares whenever they're read. So a register never waits for the roster, and a move that's recorded after the rush still counts from when it happened.
+It stores the tips and the roster, and works out shares whenever they're read. So a register never waits for the roster, and a move that's recorded after the rush still counts from when it happened. A pay run records what each person is paid, and the next one settles whatever has changed since.
 
 ## Running it
 With Postgres 14 or later installed, this serves http://127.0.0.1:8080 on a development database:
@@ -40,6 +40,12 @@ get /statement "$ann"                                        # Ann has all 500 c
 get '/assignments/2/preview?starts_at=2026-12-26T15:30:00Z'  # Bo would get 200 of them.
 post /assignments/2/corrections '{"starts_at": "2026-12-26T15:30:00Z", "reason": "badge reader was down"}'
 get /payouts                                                 # Ann has 300, and Bo 200.
+
+post /assignments/1/end '{"at": "2026-12-26T18:00:00Z"}'
+post /assignments/2/end '{"at": "2026-12-26T18:00:00Z"}'
+get '/pay-runs/preview?through=2026-12-27T00:00:00Z'
+post /pay-runs '{"through": "2026-12-27T00:00:00Z"}'
+get /payslips "$ann"                                         # Ann is paid 300.
 ```
 
 ## Routes
@@ -49,6 +55,7 @@ Each account is a `register`, a `worker`, a `supervisor` or a `manager`, and sen
 |-|-|-|-|
 | register | `POST /tips` | order_id, ordered_at, cents | Saves a tip for the register's stand. It's safe to send again |
 | worker | `GET /statement` | from?, to? | Their shares, for each stand and stretch of time with the same crew |
+| | `GET /payslips` | | Their own line of each pay run, with its `pay_run_id`, `from` and `through` |
 | | `GET /pool` | from?, to? | The tips that nobody shares, and why |
 | | `GET /assignments` | from?, to?, worker_id?, place_id? | Their own. Supervisors see everyone's |
 | | `GET /assignments/:id/history` | | Who changed its times, why, and who had handed out their token |
@@ -65,6 +72,9 @@ Each account is a `register`, a `worker`, a `supervisor` or a `manager`, and sen
 | | `POST /assignments/:id/corrections` | starts_at?, ends_at?, reason | Makes that correction, and cuts back the other side of a move to meet it |
 | | `GET /payouts` | from?, to? | Each worker's total, and the pool's |
 | | `GET /accounts/:id/statement` | from?, to? | Anyone's statement |
+| | `GET /pay-runs/preview` | through | The run that would be made, with the `open_assignments` that would stop it, and a `fingerprint` |
+| | `POST /pay-runs` | through, fingerprint? | Settles every tip that was ordered before that time |
+| | `GET /pay-runs`, `GET /pay-runs/:id` | | Lists the runs without their lines, or gives one as it was made |
 | | `POST /agreements` | starts_at, weights | Sets each role's weight, from 0 to 10,000, until the next agreement starts |
 | | `POST /places` | name, kind | Adds a `stand` or a `kitchen` |
 | | `POST /accounts` | name, access, stand_id? | Adds a person, or a register at a stand |
@@ -73,6 +83,13 @@ Each account is a `register`, a `worker`, a `supervisor` or a `manager`, and sen
 | anyone | `GET /healthz` | | Says whether the server is up |
 
 Times are RFC 3339. A span includes its start but not its end, and without `from` and `to` a report covers all time. A list has up to 200 `items`, or up to `limit`, and a `next` to pass as `after`. On every route but `/healthz`, a query name that it doesn't take gets a 400 that names it.
+
+## Pay runs
+A run has a line for each person with anything to settle. Their `pay_cents` is their `new_cents` (shares since the last run's `through`), plus `adjustment_cents` (the change in their earlier shares), less `overpaid_before_cents`. If that's below 0 they're paid nothing, and the rest is carried to the next run as `overpaid_after_cents`. Pooled cents stay unpaid until the roster gives them to someone.
+
+A run is refused with 400 if `through` is missing or in the future. Then it gets 409 `already_paid` if that isn't after the last run's, `open_assignments` if someone hasn't been clocked out, and `preview_changed` if the fingerprint is out of date.
+
+Each run and preview shares all earlier tips again, so it takes as long as `GET /payouts` does for all time.
 
 ## What's proved, and what's tested
 Proved, for any roster and tips that a report has read:
@@ -86,16 +103,23 @@ Proved, for any roster and tips that a report has read:
 Proved of the cuts that are worked out for a correction, from the assignments that it has read:
 - Each neighbor that the new times overlap, such as the other side of a move, is cut back just to meet them, so the two share no moment. No other assignment is cut, and none is lengthened.
 - The cuts are refused just if the new times cross a neighbor's far end, or remove the end when a neighbor follows.
+- Restoring a canceled assignment never cuts supervising.
 
-The proofs stop at the SQL and at the JSON. They don't show that a report counts each stand and each tip once, or that a preview or a correction reads the right assignments and applies those cuts. Of a report's rows they cover only whose cents they are and how many, not the times, roles, weights or tip counts beside them. They say nothing of a report that's stopped. They share three lookups with the code: a role's weight, a record's times and a worker's total.
+Proved of a pay run's lines, from the people, shares and earlier pay that it has read:
+- With a line's pay, all that its person has been paid, less what they're left overpaid, equals their own shares. Whoever has no line has been paid exactly their shares already.
+- Nobody's pay is negative, or more than they're still owed.
+
+The proofs stop at the SQL and at the JSON. They don't show that a report counts each stand and each tip once, or that a preview or a correction reads the right assignments and applies those cuts, or that a pay run reads the right people, periods and earlier pay and saves those lines. Of a report's rows they cover only whose cents they are and how many, not the times, roles, weights or tip counts beside them. They say nothing of a report that's stopped. They share three lookups with the code: a role's weight, a record's times and a worker's total.
 
 Checked by the compiler:
-- Only the five report handlers reach the function that reads every register's tips, and none of them saves anything.
+- Only the six report handlers, which save nothing, and `POST /pay-runs` reach the function that reads every register's tips.
 
 Checked by the database at each commit, whichever route makes it, and not proved:
 - A tip, an agreement or a line of history is never changed or removed. A register has one tip for each order.
 - An assignment or a supply is never removed, only its times change, and the last line of its history has its current times.
 - Every new line of history names who recorded it. None comes from an assignment's own worker, or from a token that they're an issuer of.
+- A pay run has all of its lines, none pays less than 0, and their pay adds up to its own. Neither it nor a line is ever changed or removed. No two runs follow the same one.
+- All that the runs have paid, less what the newest leaves overpaid, is its tipped cents less its pooled cents.
 
 Only tested:
 - Reading the right roster and tips from the database, counting each tip once, those three lookups, and putting the stands together in a reply. These are compared with a plain model on random matches, and tried on microseconds, ties and far dates.
@@ -103,6 +127,9 @@ Only tested:
 - That a preview matches what its correction then does.
 - That a correction finds its neighbors, and saves their times and histories with its own or not at all, through races and crashes.
 - That a tip counts once, through repeats, races and crashes.
+- That a pay run reads the right shares and earlier pay. It's compared with a plain model on random matches, with late tips and corrections between runs.
+- That a run sees one moment, holds up no tip, and pays nothing twice through repeats, races and crashes.
+- When a run is refused, when its fingerprint changes, and that payslips have only their caller's lines.
 - Who may call each route. The test fails until a new route is listed with its rank.
 - That no route ignores a misspelled name in its query. The test takes its routes from the server.
 - That a revoked or replaced token can't write, on any route, and that no race undoes a revocation.
@@ -110,4 +137,4 @@ Only tested:
 - That a token names all of its issuers, and that no route changes the hours of its sender, even with a borrowed token. The search takes its routes from the server.
 - That no reply to a worker or a supervisor depends on the size of a tip that only someone else shares. Every route is compared, on one match. NOTES.md says what they can still work out.
 
-test/rush.py sends a half-time rush to two copies of the server. test/season.py reports on a million tips and 1,500 workers. On four cores, a match's payouts took 0.2 s and the season's 2 s, in under 30 MB. test/seasons_pile_up.py checks that the rows which a report reads grow with the matches that it covers, and hardly with the rest.
+test/rush.py sends a half-time rush to two copies of the server, and test/payday.py sends them pay runs, tips and corrections at once. test/season.py reports on and pays a million tips and 1,500 workers. On four cores, a match's payouts took 0.2 s and the season's 2 s, in under 30 MB. test/seasons_pile_up.py checks that the rows which a report reads grow with the matches that it covers, and hardly with the rest.
