@@ -1,7 +1,7 @@
 # Notes
 
 ## Open questions
-- **Should a period ever be closed?** Here none is, so each pay run shares every earlier tip again. That takes a few seconds for each million tips, and a run is stopped after two minutes, so a large stadium would reach that limit after twenty or more seasons.
+- **Should clocking out a place end the caller's own assignment there?** The ticket says each assignment, but rule 7 says that nobody changes their own hours. So it ends the others, and leaves the caller's and their token's issuers' out of `ended`. Until someone else ends those, they go on earning, and one with no end stops a pay run.
 
 ## Rules that must always hold
 1. Every tipped cent goes to a worker or to the unassigned pool, where staff can see it.
@@ -19,6 +19,8 @@
 13. Nobody's pay is negative, and a run never pays anyone more than they're still owed. An overpayment comes out of that person's later pay, and nobody else's.
 14. A pay run is saved whole or not at all, and is never changed or removed.
 15. A register never waits for a pay run.
+16. Clocking out a place changes nobody's share of an order that was made before its `at`.
+17. A place's clock-out is saved whole or not at all, and `ended` lists just what it changed, even when moves, corrections and other clock-outs arrive at the same time.
 
 ## Other rules
 - No period is ever closed. Shares follow the roster as it's now recorded, so a late tip, a late assignment, a correction or a backdated agreement changes a statement that was read earlier, even of a time that's been paid. The next pay run settles the difference.
@@ -34,6 +36,8 @@
 - Of two agreements with the same start, the one that was recorded later applies.
 - A stand has one kitchen at a time, so end one supply before adding the next.
 - An assignment with no end goes on earning, even at later matches, until someone ends it.
+- Clocking out a place goes by the roster at one moment. Someone who's assigned or moved there afterward isn't clocked out, even from an earlier time.
+- A place can be clocked out at a time that's in the future, or that's been paid. Unlike a single clock-out, it never cancels an assignment, since one that starts at `at` stays.
 - An assignment or a supply is canceled by making it end at its start, and is still listed in any period that has that start. An `ends_at` that's null, or empty in a preview, reopens it.
 - An assignment's neighbors are its worker's others, unless canceled, that end exactly at its start or start exactly at its end. A correction cuts back each neighbor that it would overlap, to meet the new times, and adds a line with the same reason to its history. A neighbor is never lengthened.
 - A canceled assignment has neighbors too, so restoring one side of a move cuts back the other. But one in the supervisor role is never its neighbor.
