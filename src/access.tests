@@ -26,6 +26,7 @@ const least_ranks: List<(Text, Access)> = [
   ("POST /assignments", :supervisor),
   ("POST /assignments/:id/end", :supervisor),
   ("POST /assignments/:id/move", :supervisor),
+  ("POST /places/:id/clock-out", :supervisor),
   ("POST /accounts", :manager),
   ("POST /accounts/:id/token", :manager),
   ("DELETE /accounts/:id/token", :manager),
@@ -148,6 +149,7 @@ fn set_up_ranks(name: Str) -> Customer {
     _ = admin().post("{path}/end", json.object().put("at", minute(70)).finish())
   }
 
+  _ = scene.clock_out(admin(), north, 85)
   _ = scene.tip(register, name, 45, 500)
   through = 90 + manager.id
   _ = payroll.pay(through, payroll.preview(through).text_at("fingerprint"), by: manager.client)

@@ -1,6 +1,7 @@
 // Supervisors record who works where, in which role, and when.
 import error
 import json { Json }
+import sql
 import server/db { Page, Tx }
 import server/http { Created }
 import server/row
@@ -17,6 +18,7 @@ pub fn add_routes(edit router: http.Router<Identity>) {
   router.change("POST /assignments", add_assignment)
   router.change("POST /assignments/:id/end", clock_out)
   router.change("POST /assignments/:id/move", move_worker)
+  router.change("POST /places/:id/clock-out", clock_out_place)
 }
 
 data Filter is http.Query { worker_id: AccountId?, place_id: PlaceId? }
@@ -53,8 +55,27 @@ data ClockOut is Json { at: Time }
 
 fn clock_out(supervisor: WritingSupervisor, edit tx: Tx, id: Int, request: ClockOut) -> Assignment {
   editor = supervisor.caller.id
-  job = lock(edit tx, editor, id)
-  set_times(edit tx, editor, job, cut_short(job, request.at), "clocked out")
+  end_at(edit tx, editor, lock(edit tx, editor, id), request.at)
+}
+
+data ClockedOut is Json { ended: List<Assignment> }
+
+// Nobody changes their own hours, so this leaves those of anyone who could be sending the request.
+fn clock_out_place(
+  supervisor: WritingSupervisor,
+  edit tx: Tx,
+  id: PlaceId,
+  request: ClockOut,
+) -> ClockedOut {
+  if places.kind_of(edit tx, id) is none { fail error.not_found("no place has that id") }
+
+  editor = supervisor.caller.id
+  jobs = lock_place(edit tx, editor, id, request.at)
+  ClockedOut { ended: jobs.map(job => end_at(edit tx, editor, job, request.at)) }
+}
+
+fn end_at(edit tx: Tx, editor: Identity, job: Assignment, at: Moment) -> Assignment {
+  set_times(edit tx, editor, job, cut_short(job, at), "clocked out")
 }
 
 data Move is Json { at: Time, place_id: PlaceId?, role: Role? }
@@ -111,16 +132,36 @@ fn insert(edit tx: Tx, editor: Identity, new: NewAssignment, reason: Str) -> Ass
 // the others. Locking their rows wouldn't do, as it would miss one that a move is adding.
 pub fn lock(edit tx: Tx, editor: Identity, id: Int) -> Assignment {
   rows = access.assignments_edited_by(editor)
-  tx.execute("""
-    select pg_advisory_xact_lock(hashtextextended(current_schema() || ' hours ' || worker_id, 0))
-    from {rows} where id = {id}
-    """)
-
+  lock_workers(edit tx, rows.where("id = {id}").read_only())
   tx.find_for_update<Assignment>(rows, id)
     else fail error.not_found("that isn't an assignment of someone else's")
 }
 
-// `job` has to come from `lock`, or be read after a `lock` of the same worker, in this transaction.
+// Like `lock`, for the assignments at a place that start before `at` and go on past it.
+fn lock_place(edit tx: Tx, editor: Identity, place: PlaceId, at: Moment) -> List<Assignment> {
+  rows = access.assignments_edited_by(editor)
+
+  // The place is compared as a range of one id, as it is in the index that also has the times.
+  on_duty = rows.where("""
+    int8range(place_id, place_id, '[]') = int8range({place}, {place}, '[]')
+    and during @> {at}::timestamptz and starts_at < {at}
+    """)
+
+  seen = tx.all<Assignment>("select * from {on_duty}")
+  lock_workers(edit tx, rows.where("id = any({seen.map(job => job.id)})").read_only())
+  workers = Set.of(seen.map(job => job.worker_id))
+  tx.all<Assignment>("select * from {on_duty} where worker_id = any({workers}) order by id")
+}
+
+// They're locked in order, so that clock-outs of two places with the same people can't deadlock.
+fn lock_workers(edit tx: Tx, jobs: sql.Rows<access.Assignments>) {
+  tx.execute("""
+    select pg_advisory_xact_lock(hashtextextended(current_schema() || ' hours ' || worker_id, 0))
+    from (select distinct worker_id from {jobs} order by worker_id) worker
+    """)
+}
+
+// `job` has to be read after its worker was locked, in this transaction.
 pub fn set_times(
   edit tx: Tx,
   editor: Identity,

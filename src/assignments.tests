@@ -1,9 +1,11 @@
 import json
 import keys
 import tasks
-import server/scenarios
-import ./samples { minute, north, south }
-import ./scene { admin, assign, hire, with_stadium }
+import server/scenarios { Reply, TestClient }
+import server/test_db
+import ./payroll { december }
+import ./samples { grill, minute, minutes, north, south }
+import ./scene { Person, admin, assign, hire, with_stadium }
 
 with scenarios, Keys, keys.KeyChecks = scene.fake_keys()
 
@@ -100,5 +102,190 @@ test "a supervisor can't end their own supervising, or move themselves" {
     for action in ["end", "move"] {
       expect sue.client.post("/assignments/{id}/{action}", body).status() == 404
     }
+  })
+}
+
+// ## Clocking out a place
+
+fn hour(n: Int) -> Int { december(5, n) }
+
+fn hours(from: Int, to: Int?) -> Span { minutes(hour(from), to.map(hour)) }
+
+const anns_job = 1
+const bos_job = 2
+const cys_job = 3
+const dis_job = 4
+
+// From 14:00, with no end, Ann and Bo are cashiers at North, Cy cooks for it in the Grill, and Di
+// is a cashier at South. North takes 800 cents at 15:00 and at 18:30. `check` is given Sue, a
+// supervisor.
+fn with_open_stands(check: fn(Person)) {
+  with_stadium(() => {
+    scene.agree(december(1))
+    _ = assign(hire("Ann", :worker), north, :cashier, hour(14), none)
+    _ = assign(hire("Bo", :worker), north, :cashier, hour(14), none)
+    _ = assign(hire("Cy", :worker), grill, :cook, hour(14), none)
+    _ = assign(hire("Di", :worker), south, :cashier, hour(14), none)
+    expect scene.supply(north, grill, hour(14), none).status() == 201
+
+    register = scene.add_register(north)
+    for at in [hour(15), hour(18) + 30] {
+      expect scene.tip(register, "{at}", at, 800).status() == 201
+    }
+
+    check(hire("Sue", :supervisor))
+  })
+}
+
+fn ended_by(reply: Reply) -> List<Assignment> {
+  expect reply.status() == 200
+  json.decode<List<Assignment>>(reply.json_at("ended"))
+}
+
+// Clocks out a place at 18:00, and returns the ids of the assignments that it ended.
+fn close(supervisor: TestClient, place: PlaceId) -> List<Int> {
+  ended_by(scene.clock_out(supervisor, place, hour(18))).map(job => job.id)
+}
+
+// These two have an item for each assignment, in order of id.
+fn all_times() -> List<Span> { scene.listed_assignments().map(job => job.span()) }
+
+fn history_sizes() -> List<Int> {
+  scene.listed_assignments().map(job => history_of(job.id).int_at("items.size"))
+}
+
+fn history_of(id: Int) -> Reply { admin().get("/assignments/{id}/history") }
+
+data Payout is Json { worker_id: Int, earned_cents: Int }
+
+// The name and cents of each person who has a share.
+fn payouts(query: Str = "") -> List<(Text, Int)> {
+  rows = json.decode<List<Payout>>(admin().get("/payouts{query}").json_at("workers"))
+  accounts = admin().get("/accounts")
+  earners = rows.filter(each => each.earned_cents != 0)
+  earners.map(each => (accounts.text_at("items.{each.worker_id - 1}.name"), each.earned_cents))
+}
+
+test "clocking out a stand ends its crew's assignments, and doing it again changes nothing" {
+  with_open_stands(sue => {
+    ended = ended_by(scene.clock_out(sue.client, north, hour(18)))
+    expect ended.map(job => job.id) == [anns_job, bos_job]
+    expect ended == scene.listed_assignments("?place_id={Int(north)}")
+    expect all_times() == [hours(14, 18), hours(14, 18), hours(14, none), hours(14, none)]
+    expect history_sizes() == [2, 2, 1, 1]
+    for job in ended {
+      versions = history_of(job.id)
+      expect versions.text_at("items.1.reason") == "clocked out"
+      expect versions.int_at("items.1.recorded_by") == sue.id
+      expect versions.json_at("items.1.token_issuers") == "[1]"
+    }
+
+    expect payouts() == [("Ann", 300), ("Bo", 300), ("Cy", 1000)]
+
+    saved = test_db.read_rows()
+    expect close(sue.client, north) == [] and test_db.read_rows() == saved
+  })
+}
+
+test "a pay run can be made once each place has been clocked out" {
+  with_open_stands(sue => {
+    _ = close(sue.client, north)
+    refused = payroll.pay(december(6))
+    expect refused.status() == 409 and refused.text_at("code") == "open_assignments"
+
+    expect close(sue.client, grill) == [cys_job] and close(sue.client, south) == [dis_job]
+    expect admin().get("/supplies").json_at("items.0.ends_at") == "null"
+
+    run = payroll.pay(december(6))
+    expect run.status() == 201 and payroll.totals_of(run) == (1600, 800, 800)
+    expect payroll.lines_of(run).map(((name, amounts)) => (name, amounts.3))
+      == [("Ann", 300), ("Bo", 300), ("Cy", 200)]
+  })
+}
+
+test "clocking out a stand leaves the last shift, the next and a canceled one as they are" {
+  with_open_stands(sue => {
+    _ = assign(hire("Eve", :worker), north, :cashier, hour(12), hour(18))
+    fays_job = assign(hire("Fay", :worker), north, :cashier, hour(14), hour(20))
+    _ = assign(hire("Gus", :worker), north, :cashier, hour(18), none)
+    hals_job = assign(hire("Hal", :worker), north, :cashier, hour(16), none)
+    expect scene.correct(hals_job, hours(16, 16)).status() == 200
+
+    expect close(sue.client, north) == [anns_job, bos_job, fays_job]
+    expect all_times()[4..] == [hours(12, 18), hours(14, 18), hours(18, none), hours(16, 16)]
+    expect history_sizes() == [2, 2, 1, 1, 1, 2, 1, 2]
+    expect payouts("?from={minute(hour(18))}") == [("Cy", 320), ("Gus", 480)]
+  })
+}
+
+test "clocking out a stand ends supervising there, but doesn't follow someone who has moved" {
+  with_open_stands(sue => {
+    expect sue.client.post("/assignments/{bos_job}/move", move_body(hour(17), south)).status()
+      == 201
+    ivys_job = assign(hire("Ivy", :worker), north, :supervisor, hour(14), none)
+
+    expect close(sue.client, north) == [anns_job, ivys_job]
+    expect scene.listed_assignments("?worker_id=3").map(job => (job.place_id, job.span()))
+      == [(north, hours(14, 17)), (south, hours(17, none))]
+  })
+}
+
+test "clocking out a place needs a supervisor, a place and a time" {
+  with_open_stands(sue => {
+    outsiders = [hire("Wes", :worker).client, scene.add_register(north)]
+    saved = test_db.read_rows()
+    for outsider in outsiders {
+      expect scene.clock_out(outsider, north, hour(18)).status() == 403
+    }
+
+    expect scene.clock_out(sue.client, PlaceId(99), hour(18)).status() == 404
+    for body in [`{}`, `{"at":"six"}`, `{"at":null}`, `{"at":"1969-12-31T23:59:59Z"}`] {
+      expect sue.client.post("/places/{Int(north)}/clock-out", body).status() == 400
+    }
+
+    expect test_db.read_rows() == saved
+  })
+}
+
+test "clocking out a place leaves the hours of the caller, and of whoever handed out their token" {
+  with_open_stands(sue => {
+    meg = hire("Meg", :manager)
+    sues_job = assign(sue, north, :supervisor, hour(14), none)
+    megs_job = assign(meg, north, :cashier, hour(14), none)
+
+    expect close(sue.with_token_from(meg).client, north) == [anns_job, bos_job]
+    expect all_times()[4..] == [hours(14, none), hours(14, none)]
+    expect close(meg.client, north) == [sues_job]
+    expect close(admin(), north) == [megs_job]
+  })
+}
+
+test "a place can be clocked out at a time that's been paid, and the next run settles that" {
+  payroll.with_first_match(_ => {
+    expect payroll.lines_of(payroll.pay(december(6))) == payroll.even_lines
+    expect ended_by(scene.clock_out(admin(), north, hour(15))).size == 2
+
+    run = payroll.pay(december(7))
+    expect payroll.totals_of(run) == (1400, 1400, 0)
+    expect payroll.lines_of(run) == [("Ann", (0, -500, 0, 0, 500)), ("Bo", (0, -500, 0, 0, 500))]
+  })
+}
+
+test "a place can be clocked out at any time from 1970 to 9999, to the microsecond" {
+  with_open_stands(sue => {
+    start = minute(hour(14))
+    for (at, count) in [
+      (Moment.epoch(), 0),
+      (start, 0),
+      (Moment.from_seconds(253_402_300_800) - 1us, 2),
+      (start + 2us, 2),
+      (start + 1us, 2),
+    ] {
+      body = json.object().put("at", at).finish()
+      ended = ended_by(sue.client.post("/places/{Int(north)}/clock-out", body))
+      expect ended.map(job => job.ends_at) == List.filled(count, some(at))
+    }
+
+    expect history_sizes() == [4, 4, 1, 1]
   })
 }

@@ -35,7 +35,7 @@ fn add_place(manager: WritingManager, edit tx: Tx, new: NewPlace) -> Created<Add
   Created(added else fail error.conflict("another place has that name", code: "name_taken"))
 }
 
-fn kind_of(edit tx: Tx, id: PlaceId) -> Kind? { tx.find<Place>(access.places(), id)?.kind }
+pub fn kind_of(edit tx: Tx, id: PlaceId) -> Kind? { tx.find<Place>(access.places(), id)?.kind }
 
 pub fn check_exists(edit tx: Tx, id: PlaceId) {
   if kind_of(edit tx, id) is none {

@@ -107,6 +107,10 @@ pub fn correct(id: Int, times: Span) -> Reply {
   admin().post("/assignments/{id}/corrections", body.put("reason", "misrecorded").finish())
 }
 
+pub fn clock_out(supervisor: TestClient, place: PlaceId, at: Int) -> Reply {
+  supervisor.post("/places/{Int(place)}/clock-out", json.object().put("at", minute(at)).finish())
+}
+
 pub fn listed_assignments(query: Str = "") -> List<Assignment> {
   json.decode<List<Assignment>>(admin().get("/assignments{query}").json_at("items"))
 }
