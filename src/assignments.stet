@@ -147,10 +147,21 @@ fn lock_place(edit tx: Tx, editor: Identity, place: PlaceId, at: Moment) -> List
     and during @> {at}::timestamptz and starts_at < {at}
     """)
 
-  seen = tx.all<Assignment>("select * from {on_duty}")
-  lock_workers(edit tx, rows.where("id = any({seen.map(job => job.id)})").read_only())
-  workers = Set.of(seen.map(job => job.worker_id))
-  tx.all<Assignment>("select * from {on_duty} where worker_id = any({workers}) order by id")
+  loop {
+    locked = tx.savepoint(same => {
+      seen = same.all<Assignment>("select * from {on_duty}")
+      lock_workers(edit same, rows.where("id = any({seen.map(job => job.id)})").read_only())
+      jobs = same.all<Assignment>("select * from {on_duty} order by id")
+      workers = Set.of(seen.map(job => job.worker_id))
+      if jobs.all(job => workers.has(job.worker_id)) { return some(jobs) }
+
+      // Someone has arrived meanwhile. Locking them now would be out of order, so let go of all.
+      same.rollback()
+      none
+    })
+
+    return locked else continue
+  }
 }
 
 // They're locked in order, so that clock-outs of two places with the same people can't deadlock.

@@ -289,3 +289,65 @@ test "a place can be clocked out at any time from 1970 to 9999, to the microseco
     expect history_sizes() == [4, 4, 1, 1]
   })
 }
+
+test "whatever fails, all of a place is clocked out or none of it is" {
+  with_open_stands(sue => {
+    first = simulate(() => scene.clock_out(sue.client, north, hour(18)))
+    again = close(sue.client, north)
+    expect again == [] or (again == [anns_job, bos_job] and first.end is not :status(200))
+    expect all_times()[..2] == [hours(14, 18), hours(14, 18)] and history_sizes() == [2, 2, 1, 1]
+  })
+}
+
+test "when two people clock out a place at once, each assignment is ended by just one" {
+  with_open_stands(sue => {
+    senders = [sue, hire("Meg", :manager)]
+    ended = simulate(only: [], () => tasks.map(senders, each => close(each.client, north)))
+    expect ended.sorted() == [[], [anns_job, bos_job]] and history_sizes() == [2, 2, 1, 1]
+  })
+}
+
+// Sue clocks out North, but has to wait for a change to Ann's hours until `meanwhile` is done.
+fn close_after(sue: Person, meanwhile: concurrent fn()) -> List<Int> {
+  (ended, _) = tasks.all(
+    () => {
+      scenarios.wait(1s)
+      close(sue.client, north)
+    },
+    () => with db.Pool = db.new_pool(), db.Db = test_db.of_scene() {
+      db.transaction_no_retry(tx => {
+        _ = tx.execute_and_count(
+          "select pg_advisory_xact_lock(hashtextextended(current_schema() || ' hours 2', 0))"
+        )
+        scenarios.wait(2s)
+        meanwhile()
+      })
+    },
+  )
+
+  ended
+}
+
+test "a clock-out that has to wait goes by the moves and corrections that were saved first" {
+  with_open_stands(sue => {
+    eves_job = assign(hire("Eve", :worker), north, :cashier, hour(14), none)
+    fays_job = assign(hire("Fay", :worker), north, :cashier, hour(14), hour(16))
+    guss_job = assign(hire("Gus", :worker), north, :cashier, hour(14), none)
+    ended = close_after(sue, () => {
+      // Di arrives before Bo leaves, so a clock-out that leaves Bo alone can't miss Di.
+      for (id, place) in [(dis_job, north), (eves_job, north), (bos_job, south)] {
+        expect admin().post("/assignments/{id}/move", move_body(hour(17), place)).status() == 201
+      }
+
+      expect scene.correct(fays_job, hours(14, 20)).status() == 200
+      expect scene.correct(guss_job, hours(19, none)).status() == 200
+    })
+
+    (dis_next, eves_next) = (guss_job + 1, guss_job + 2)
+    expect ended == [anns_job, fays_job, dis_next, eves_next]
+    expect scene.listed_assignments("?place_id={Int(north)}&from={minute(hour(18))}")
+        .map(job => job.id)
+      == [guss_job]
+    expect history_sizes() == [2, 2, 1, 2, 2, 3, 2, 2, 2, 1]
+  })
+}

@@ -2,11 +2,9 @@
 """A central kitchen supplies every stand, match after match. A report's work has to follow the
 matches that it's about, however many others there are. This counts the rows that the database reads,
 which unlike a time doesn't depend on the machine."""
-import os
-import subprocess
 import time
 
-from stadium import WEIGHTS, call, minute, server
+from stadium import WEIGHTS, call, minute, psql, server
 
 COOK, CASHIER = 2, 22
 ONE_MATCH = f"?from={minute(0)}&to={minute(120)}"
@@ -28,11 +26,6 @@ insert into place (name, kind)
 insert into account (name, access) select n, 'worker' from generate_series(2, 61) n;
 insert into account (name, access, stand_id) select n, 'register', n from generate_series(1, 10) n;
 """
-
-
-def psql(statements):
-    command = ["psql", "-qXAt", os.environ["DATABASE_URL"], "-c", statements]
-    return subprocess.run(command, check=True, stdout=subprocess.PIPE, text=True).stdout
 
 
 def add_matches(first, end):

@@ -35,6 +35,11 @@ def call(path, body=None, token=ADMIN, port=PORT, unless=None):
     return json.loads(text)
 
 
+def psql(statements):
+    command = ["psql", "-qXAt", os.environ["DATABASE_URL"], "-c", statements]
+    return subprocess.run(command, check=True, stdout=subprocess.PIPE, text=True).stdout
+
+
 def check_settled(runs):
     """Expects everyone's pay, less what they're left overpaid, to be all of their shares."""
     paid = Counter({line["worker_id"]: -line["overpaid_after_cents"] for line in runs[-1]["lines"]})

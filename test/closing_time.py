@@ -1,0 +1,78 @@
+#!/usr/bin/env python3
+"""Stands that share their people are clocked out on two copies of the server, while those people
+are moved, corrected and clocked out one at a time."""
+import random
+from collections import Counter
+from concurrent.futures import ThreadPoolExecutor
+
+from stadium import PORT, call, minute, psql, server, timed
+
+STANDS, WORKERS, ROUNDS = 4, 10, 15
+PORTS = [PORT, PORT + 1]
+
+
+def add_account(access):
+    return call("/accounts", {"name": "someone", "access": access})["id"]
+
+
+def assign(worker, stand, start):
+    job = {"worker_id": worker, "place_id": stand, "role": "cashier", "starts_at": minute(start)}
+    return call("/assignments", job)["id"]
+
+
+def race(pool, managers, stands, workers):
+    """Returns the assignments that the replies say were clocked out."""
+    rng, ended = random.Random(1), []
+    for start in range(0, 100 * ROUNDS, 100):
+        jobs = [assign(worker, stand, start) for worker in workers for stand in rng.sample(stands, 2)]
+        requests = [
+            (f"/places/{stand}/clock-out", {"at": minute(start + at)}, None)
+            for stand in stands for at in (50, 50, 60)
+        ]
+        for job in jobs:
+            move = {"at": minute(start + 40), "place_id": rng.choice(stands)}
+            correction = {"starts_at": minute(start + 5), "reason": "came late"}
+            requests.append(rng.choice([
+                (f"/assignments/{job}/move", move, None),
+                (f"/assignments/{job}/corrections", correction, None),
+                (f"/assignments/{job}/end", {"at": minute(start + 55)}, "not_on_duty"),
+            ]))
+        rng.shuffle(requests)
+        sent = [
+            (path, pool.submit(call, path, body, rng.choice(managers), rng.choice(PORTS), unless))
+            for path, body, unless in requests
+        ]
+        for path, request in sent:
+            reply = request.result()
+            if path.endswith("/clock-out"):
+                ended += reply["ended"]
+            elif path.endswith("/end") and reply:
+                ended.append(reply)
+
+        # Someone may have been moved to a stand after its last clock-out.
+        for stand in stands:
+            ended += call(f"/places/{stand}/clock-out", {"at": minute(start + 50)})["ended"]
+    return ended
+
+
+with server(), server(PORT + 1), ThreadPoolExecutor(32) as pool:
+    stands = [call("/places", {"name": f"Stand {n}", "kind": "stand"})["id"] for n in range(STANDS)]
+    managers = [call(f"/accounts/{add_account('manager')}/token", {})["token"] for _ in range(16)]
+    workers = [add_account("worker") for _ in range(WORKERS)]
+    with timed(f"{ROUNDS} rounds of clock-outs, among moves and corrections"):
+        ended = race(pool, managers, stands, workers)
+
+    # The replies list just the clock-outs that the histories have, and none of those lengthened one.
+    recorded = Counter()
+    for job in map(int, psql("select id from assignment").split()):
+        lines = call(f"/assignments/{job}/history")["items"]
+        for before, line in zip(lines, lines[1:]):
+            if line["reason"] == "clocked out":
+                assert line["starts_at"] == before["starts_at"]
+                assert before["ends_at"] is None or line["ends_at"] < before["ends_at"]
+                recorded[job, line["starts_at"], line["ends_at"]] += 1
+        assert lines[-1]["ends_at"] is not None
+    assert recorded == Counter((job["id"], job["starts_at"], job["ends_at"]) for job in ended)
+
+# A deadlock is retried, so no reply would show one. The servers report theirs as they disconnect.
+assert psql("select deadlocks from pg_stat_database where datname = current_database()") == "0\n"
