@@ -11,7 +11,7 @@ import ./api { Paging, Period, Time }
 import ./history
 import ./places
 import ./roster { AccountId, Assignment, PlaceId, Role }
-import ./span { Span }
+import ./span { Span, is_during }
 
 pub fn add_routes(edit router: http.Router<Identity>) {
   router.read("GET /assignments", list_assignments)
@@ -103,6 +103,15 @@ fn move_worker(
 }
 
 fn cut_short(job: Assignment, at: Moment) -> Span {
+  // The assignment keeps each moment that it had before `at`, and has no other.
+  claim if succeeds {
+    every moment: Moment {
+      is_during(result, moment) == (moment < at and is_during(job.span(), moment))
+    }
+  }
+
+  claim succeeds == is_during(job.span(), at)
+
   if not job.span().has(at) {
     fail error.conflict("the assignment doesn't include that time", code: "not_on_duty")
   }

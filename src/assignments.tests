@@ -1,8 +1,10 @@
 import json
 import keys
+import random
 import tasks
 import server/scenarios { Reply, TestClient }
 import server/test_db
+import ./model
 import ./payroll { december }
 import ./samples { grill, minute, minutes, north, south }
 import ./scene { Person, admin, assign, hire, with_stadium }
@@ -287,6 +289,28 @@ test "a place can be clocked out at any time from 1970 to 9999, to the microseco
     }
 
     expect history_sizes() == [4, 4, 1, 1]
+  })
+}
+
+test "on any match, a place's clock-out agrees with a plain model, and moves no earlier cent" {
+  set_time_limit(5m)
+  seed = each(0..8)
+  with_stadium(() => {
+    ids = ["ann", "bo", "cy", "di"].map(name => AccountId(hire(name, :worker).id))
+    scene.play(model.random_match(seed, ids))
+
+    var rng = random.new(seed)
+    for at in reverse 1..16 {
+      place = [north, south, grill, samples.fryer][rng.below(4)]
+      (before, earlier) = (scene.listed_assignments(), "/payouts?to={minute(at)}")
+      shares = admin().get(earlier).body
+
+      ended = ended_by(scene.clock_out(admin(), place, at))
+      after = scene.listed_assignments()
+      expect after == model.after_clock_out(before, place, minute(at))
+      expect ended == after.filter(job => not before.has(job))
+      expect admin().get(earlier).body == shares
+    }
   })
 }
 

@@ -105,6 +105,14 @@ pub fn after_correction(jobs: [Assignment], job: Assignment, times: Span) -> Lis
   after
 }
 
+// All of the assignments once someone who has none of them has clocked out a place.
+pub fn after_clock_out(jobs: [Assignment], place: PlaceId, at: Moment) -> List<Assignment> {
+  jobs.map(job => {
+    is_ended = job.place_id == place and job.starts_at < at and (job.ends_at else at + 1s) > at
+    if is_ended { Assignment { ..job, ends_at: at } } else { job }
+  })
+}
+
 // `shares` and `overpaid` are for workers in order of id.
 pub data PayRun {
   through: Moment,
