@@ -1,13 +1,13 @@
 #!/usr/bin/env python3
 """Stands that share their people are clocked out on two copies of the server, while those people
-are moved, corrected and clocked out one at a time."""
+are moved, corrected and clocked out one at a time. Then one stand has a whole stadium's staff."""
 import random
 from collections import Counter
 from concurrent.futures import ThreadPoolExecutor
 
 from stadium import PORT, call, minute, psql, server, timed
 
-STANDS, WORKERS, ROUNDS = 4, 10, 15
+STANDS, WORKERS, ROUNDS, CROWD = 4, 10, 15, 1500
 PORTS = [PORT, PORT + 1]
 
 
@@ -73,6 +73,11 @@ with server(), server(PORT + 1), ThreadPoolExecutor(32) as pool:
                 recorded[job, line["starts_at"], line["ends_at"]] += 1
         assert lines[-1]["ends_at"] is not None
     assert recorded == Counter((job["id"], job["starts_at"], job["ends_at"]) for job in ended)
+
+    crowd = list(pool.map(lambda _: assign(add_account("worker"), stands[0], -20), range(CROWD)))
+    with timed(f"clocking out {CROWD} people"):
+        ended = call(f"/places/{stands[0]}/clock-out", {"at": minute(-10)})["ended"]
+    assert [job["id"] for job in ended] == sorted(crowd)
 
 # A deadlock is retried, so no reply would show one. The servers report theirs as they disconnect.
 assert psql("select deadlocks from pg_stat_database where datname = current_database()") == "0\n"
