@@ -57,4 +57,4 @@
 - A run goes by the data at the moment when it began to read, and so do its refusals. What arrives while it's being worked out is left for the next run. If another run is saved first, it's worked out again.
 - A fingerprint doesn't cover `open_assignments`, so a clock-out that moves no cent leaves it as it was. A null one counts as not sent, and an empty one as wrong.
 - Runs are numbered from 1, with no gaps. An overpayment is never written off, so someone who has left with one has a line in every later run.
-- A report or a pay run that waits 30 seconds for its turn gets 503, and one that takes two minutes is stopped.
+- A report or a pay run that waits 30 seconds for its turn gets 503. A report is stopped after two minutes, as a run is.

@@ -14,6 +14,8 @@ With Postgres 14 or later installed, this serves http://127.0.0.1:8080 on a deve
 
 To upgrade from a build that kept no history of supplies, stop the old copies first. If it didn't record who hands out tokens either, end any assignment of the admin's own before that. Afterward an old token can't edit the hours of anyone who was a manager then, so have the admin replace those that need to.
 
+Clocking out a place takes one of Postgres's locks for each person there. With 60 connections and the default `max_locks_per_transaction`, that had room for 7,000 people at one place, but 8,000 got 503 and changed nothing.
+
 When a manager leaves, revoke their token, since replacing it ends only that one. A revocation also ends every manager's and supervisor's token that came through them. Workers' and registers' tokens stay, so that no tip is refused. After the match, replace those that have the manager among their `token_issuers` in `GET /accounts`. If anyone was revoked by a build that ended only their own token, revoke them again.
 
 ADMIN_TOKEN signs in the first manager. With the same token in another shell, try this on an empty database:
@@ -42,7 +44,7 @@ post /assignments/2/corrections '{"starts_at": "2026-12-26T15:30:00Z", "reason":
 get /payouts                                                 # Ann has 300, and Bo 200.
 
 post /assignments/1/end '{"at": "2026-12-26T18:00:00Z"}'
-post /assignments/2/end '{"at": "2026-12-26T18:00:00Z"}'
+post /places/2/clock-out '{"at": "2026-12-26T18:00:00Z"}'    # Everyone in the Grill.
 get '/pay-runs/preview?through=2026-12-27T00:00:00Z'
 post /pay-runs '{"through": "2026-12-27T00:00:00Z"}'
 get /payslips "$ann"                                         # Ann is paid 300.
@@ -63,6 +65,7 @@ Each account is a `register`, a `worker`, a `supervisor` or a `manager`, and sen
 | supervisor | `POST /assignments` | worker_id, place_id, role, starts_at, ends_at? | Assigns a `cashier`, `runner`, `cook`, `prep` or `supervisor` |
 | | `POST /assignments/:id/move` | at, place_id?, role? | Ends it, and starts another for the rest of its time |
 | | `POST /assignments/:id/end` | at | Clocks the worker out |
+| | `POST /places/:id/clock-out` | at | Ends each assignment there that starts before that time and goes on past it, and lists them as `ended`. It leaves the caller's own, and those of their token's issuers |
 | | `POST /supplies` | stand_id, kitchen_id, starts_at, ends_at? | Says which kitchen supplies a stand |
 | | `PATCH /supplies/:id` | starts_at?, ends_at? | Ends a supply, or changes its times |
 | | `GET /supplies` | from?, to?, stand_id? | Lists them |
@@ -89,7 +92,7 @@ A run has a line for each person with anything to settle. Their `pay_cents` is t
 
 A run is refused with 400 if `through` is missing or in the future. Then it gets 409 `already_paid` if that isn't after the last run's, `open_assignments` if someone hasn't been clocked out, and `preview_changed` if the fingerprint is out of date.
 
-Each run and preview shares all earlier tips again, so it takes as long as `GET /payouts` does for all time.
+A paid period is never closed, so each run and preview shares all earlier tips again, and takes as long as `GET /payouts` does for all time. **That limits a database to about 20 million tips,** or twenty seasons of a large stadium, since a run is stopped after two minutes. It then gets 503 and saves nothing. Paying more often doesn't help, as it's all the tips before `through` that count. On four cores a run took 5 s with a million tips and 102 s with 20 million, and was stopped with 30 million.
 
 ## What's proved, and what's tested
 Proved, for any roster and tips that a report has read:
@@ -104,6 +107,9 @@ Proved of the cuts that are worked out for a correction, from the assignments th
 - Each neighbor that the new times overlap, such as the other side of a move, is cut back just to meet them, so the two share no moment. No other assignment is cut, and none is lengthened.
 - The cuts are refused just if the new times cross a neighbor's far end, or remove the end when a neighbor follows.
 - Restoring a canceled assignment never cuts supervising.
+
+Proved of the times that a clock-out works out, for one person or for a place:
+- An assignment keeps every moment that it had before `at`, and has no other.
 
 Proved of a pay run's lines, from the people, shares and earlier pay that it has read:
 - With a line's pay, all that its person has been paid, less what they're left overpaid, equals their own shares. Whoever has no line has been paid exactly their shares already.
@@ -126,6 +132,8 @@ Only tested:
 - That odd cents even out, and never move between readings.
 - That a preview matches what its correction then does.
 - That a correction finds its neighbors, and saves their times and histories with its own or not at all, through races and crashes.
+- That clocking out a place finds the right assignments, saves those times, and changes no share of an earlier order. It's compared with a plain model on random matches.
+- That it's saved whole or not at all, and that `ended` lists just what it changed, through races and crashes.
 - That a tip counts once, through repeats, races and crashes.
 - That a pay run reads the right shares and earlier pay. It's compared with a plain model on random matches, with late tips and corrections between runs.
 - That a run sees one moment, holds up no tip, and pays nothing twice through repeats, races and crashes.
@@ -137,4 +145,4 @@ Only tested:
 - That a token names all of its issuers, and that no route changes the hours of its sender, even with a borrowed token. The search takes its routes from the server.
 - That no reply to a worker or a supervisor depends on the size of a tip that only someone else shares. Every route is compared, on one match. NOTES.md says what they can still work out.
 
-test/rush.py sends a half-time rush to two copies of the server, and test/payday.py sends them pay runs, tips and corrections at once. test/season.py reports on and pays a million tips and 1,500 workers. On four cores, a match's payouts took 0.2 s and the season's 2 s, in under 30 MB. test/seasons_pile_up.py checks that the rows which a report reads grow with the matches that it covers, and hardly with the rest.
+test/rush.py sends a half-time rush to two copies of the server, and test/payday.py sends them pay runs, tips and corrections at once. test/closing_time.py races places' clock-outs with moves and corrections, and clocks out 1,500 people at one stand, which took 0.3 s. test/season.py reports on and pays a million tips and 1,500 workers. On four cores, a match's payouts took 0.2 s and the season's 2 s, in under 30 MB. test/seasons_pile_up.py checks that the rows which a report reads grow with the matches that it covers, and hardly with the rest.
