@@ -95,27 +95,27 @@ A run is refused with 400 if `through` is missing or in the future. Then it gets
 A paid period is never closed, so each run and preview shares all earlier tips again, and takes as long as `GET /payouts` does for all time. **That limits a database to about 20 million tips,** or twenty seasons of a large stadium, since a run is stopped after two minutes. It then gets 503 and saves nothing. Paying more often doesn't help, as it's all the tips before `through` that count. On four cores a run took 5 s with a million tips and 102 s with 20 million, and was stopped with 30 million.
 
 ## What's proved, and what's tested
-Proved, for any roster and tips that a report has read:
-- A tip goes to the crew of its stand at the time of its order, or to the pool if there's no crew. That covers trimming the roster, cutting time into stretches and finding the tip's stretch.
-- That crew has nobody who is supervising then, and nobody twice. It has just the others who work at that stand or in the kitchen that supplies it, and whose role has a weight in the agreement that's then in force.
-- Each member gains their part by weight, to within a cent. Nobody else gains anything, and nobody loses.
-- The workers' cents and the pool's add up to the cents that were tipped, in each stretch, in the totals and in the payouts.
-- Those cents stay with the same worker in the totals, and in the rows of payouts, previews and statements. The pool's lines for a stand add up to all that it pooled.
-- `GET /statement` works out a statement for nobody but its caller.
+Proved of shares, for any roster and tips that a report has read:
+- A tip goes to its stand's crew at the time of its order, or to the pool if there's no crew.
+- The crew is just those who are working at the stand or in the kitchen that supplies it, in a role whose agreed weight is then above 0. It leaves out anyone who is supervising then, and has nobody twice.
+- Each of the crew gets their part of each tip by weight, to within a cent. Nobody else gets any of it, and nobody loses by it.
+- The workers' cents and the pool's add up to the cents that were tipped, in each stretch of time and in the payouts.
+- When shares are added up into the rows of payouts, previews and statements, each worker keeps their own cents. The pool's rows for a stand add up to all that it pooled.
+- `GET /statement` asks only for its caller's statement. That the reply has nobody else's rows is only tested.
 
-Proved of the cuts that are worked out for a correction, from the assignments that it has read:
-- Each neighbor that the new times overlap, such as the other side of a move, is cut back just to meet them, so the two share no moment. No other assignment is cut, and none is lengthened.
+Proved of how a correction cuts back its neighbors, which are the worker's assignments that meet the corrected one, such as the other side of a move:
+- Each neighbor that the new times overlap is cut back just far enough to meet them. No other assignment is cut, and none is lengthened.
 - The cuts are refused just if the new times cross a neighbor's far end, or remove the end when a neighbor follows.
-- Restoring a canceled assignment never cuts supervising.
+- Restoring a canceled assignment never cuts an assignment in the supervisor role.
 
-Proved of the times that a clock-out works out, for one person or for a place:
-- An assignment keeps every moment that it had before `at`, and has no other.
+Proved of the new times that a clock-out works out for an assignment:
+- It keeps all of the time that it had before `at`, and has no other.
 
 Proved of a pay run's lines, from the people, shares and earlier pay that it has read:
-- With a line's pay, all that its person has been paid, less what they're left overpaid, equals their own shares. Whoever has no line has been paid exactly their shares already.
-- Nobody's pay is negative, or more than they're still owed.
+- A person's earlier pay plus their line's pay, less what they're left overpaid, equals their own shares. Whoever has no line has been paid exactly their shares already.
+- No line pays less than 0, or more than its person is still owed. That nobody has two lines in a run is checked by the database, and not proved.
 
-The proofs stop at the SQL and at the JSON. They don't show that a report counts each stand and each tip once, or that a preview or a correction reads the right assignments and applies those cuts, or that a pay run reads the right people, periods and earlier pay and saves those lines. Of a report's rows they cover only whose cents they are and how many, not the times, roles, weights or tip counts beside them. They say nothing of a report that's stopped. They share three lookups with the code: a role's weight, a record's times and a worker's total.
+Those proofs are of the calculations. Whether a route uses them rightly is only tested: who is signed in, which records it reads, that it counts each stand and tip once, and what it saves and sends. Of a report's rows they cover whose cents they are and how many, but not the times, roles, weights or tip counts beside them. They don't show that a report or a pay run finishes, and one can run out of time or memory (REVIEWS.md has a case). They also take three of the code's lookups on trust: a role's weight, a record's times and a worker's total.
 
 Checked by the compiler:
 - Only the six report handlers, which save nothing, and `POST /pay-runs` reach the function that reads every register's tips.
@@ -124,7 +124,7 @@ Checked by the database at each commit, whichever route makes it, and not proved
 - A tip, an agreement or a line of history is never changed or removed. A register has one tip for each order.
 - An assignment or a supply is never removed, only its times change, and the last line of its history has its current times.
 - Every new line of history names who recorded it. None comes from an assignment's own worker, or from a token that they're an issuer of.
-- A pay run has all of its lines, none pays less than 0, and their pay adds up to its own. Neither it nor a line is ever changed or removed. No two runs follow the same one.
+- A pay run has all of its lines, and at most one for each person. None pays less than 0, and their pay adds up to the run's. Neither a run nor a line is ever changed or removed. No two runs follow the same one.
 - All that the runs have paid, less what the newest leaves overpaid, is its tipped cents less its pooled cents.
 
 Only tested:
