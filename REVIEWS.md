@@ -30,3 +30,40 @@ The owner has already accepted these two, which still hold: a manager gave hours
 - `kill -9` during tips and a clock-out of 3,000 people. The clock-out saved nothing, and after a restart and retries each tip counted once.
 - Twenty of test/season.py's seasons, with their rosters and 20 million tips, were paid in 75 s. A run with 12,000 lines took 1.2 s.
 - No tip took over 0.3 s during a 45-second pay run, 48 clock-outs at once, or a clock-out of 9,000 people. That one fitted in this database's locks, so README.md's 503 wasn't seen.
+
+## 8 January 2027, a second review, at 8f18160
+One bug: another way for pay runs to stop, this time with kitchens of an ordinary size. No wrong share, lost tip or double pay turned up. The code hasn't changed since the review above, so its bug is still open.
+
+### Bug: if stands change kitchens between matches, pay runs take ten times as long, and then stop
+**Input.** This is test/season.py's stadium and roster, loaded by SQL as it is there: 100 stands, 20 kitchens and 1,500 workers, with about 12 at each place. There are two changes. The kitchens rotate, so at match n a supply's kitchen is `101 + (stand + half + n) % 20`. And each stand takes only 10 tips a match, ten minutes apart, in place of 400. Matches are weekly from 15:00 on 2 January 2010, with 25 to a season. A manager sends `POST /pay-runs` through the midnight after the last one, to an idle server on four cores.
+
+**Right answer.** Ten seasons get 201, in about 11 s. That's what they take without the `+ n`, with just as many supplies, assignments and tips. README.md gives the limit as about 20 million tips, or twenty seasons of a large stadium, and kitchens that supply different stands are what SPEC.md is about.
+
+**What it did.**
+
+| Seasons | Tips | Kitchens rotate | They don't |
+|-|-|-|-|
+| 1 | 25,000 | 201 in 17 s | 201 in 1.3 s |
+| 4 | 100,000 | 201 in 51 s | |
+| 8 | 200,000 | 201 in 111 s | |
+| 10 | 250,000 | **503 after 120 s** | 201 in 11 s |
+
+The run through 2014-10-12 said "it can't be done now" and saved nothing. It did the same after a restart, so the latest matches can't be paid. Reports are slow too: `/payouts` took 16 s for the first season, but 3 s in all for its 25 matches one at a time.
+
+### Gaps for the owner to decide
+NOTES.md or README.md allows each of these, and each was tried. The worst is first.
+1. **A manager who also works can pay themselves more, by backdating the weights.** Ann, a cashier, and Mo, a manager who cooked, were paid 600 and 400 of a 1,000-cent tip. Mo backdated a cashier's weight to 0 and made a run, which paid him 600 more. The admin restored the weights and revoked him. That leaves 1,600 paid for the tip, and his 600 can only come out of later pay. Should a backdated agreement need a second manager?
+2. **A move that's recorded after a clock-out silently shortens the shift.** Ann went from North to South at 17:00, and worked there with Bo until 19:00. North was clocked out at 18:00, and then her move was recorded, so her time at South ended at 18:00 too. South's clock-out at 19:00 passed her by, and the run gave Bo all of an 800-cent tip at 18:30.
+3. **An upgrade can stop all pay for good.** In the first build (bc234e7), the admin had an assignment with no end. README.md says to end it first, but the upgrade goes ahead without that. A run then got 409 `open_assignments`. Ending it got 404 for the admin, managers and a supervisor, the place's clock-out left it, and the old build refused to start again.
+4. **A misdated agreement can't be withdrawn.** One was entered for the 18th by mistake, and undone by entering the old weights, 3 to 2, for the same time. Equal weights were then agreed from the 10th. A 1,000-cent tip was paid 500 and 500 on the 12th, but 600 and 400 on the 19th.
+5. **A register whose clock has reset isn't told.** Its tip of 700 cents dated 1970 got 201, and was pooled as `no_agreement`. Sending it again with the right time got 409 `order_reused`.
+6. **Workers who give no period crowd out other readers.** With ten seasons saved and a rush of tips under way, 400 asked for `/statement` at once and ten for `/pool`. Of the 400, 389 got 503. So did another worker's statement for one match, and a manager's pool for one match.
+
+### What else was tried, and was right
+- Upgrades of databases that were filled by real builds of bc234e7 and 847a6f7. Payouts were the same to the cent, old tokens worked, and an old tip that was sent again got its old receipt.
+- Cutting the database's connections 84 times during 6,000 tips, assignments, reports and pay runs. After retries each tip and assignment was saved once, no report gave a partial total, and everyone's pay matched their shares.
+- A database with London's time zone, day-first dates and repeatable read as its default, on the night that the clocks go back.
+- 18,000 one-cent tips at the same microsecond, which is several of a report's batches. Each counted once, and each of seven people got within 60 cents of their exact part.
+- Paging five lists one item at a time, bad cursors and limits, the largest ids, malformed times, repeated JSON names and bad UTF-8. A move to an unknown place left no trace.
+- 1,500 statements for one match, 900 at once. A pay run during gap 6's crowd got 201, as did all 58,395 tips, none taking over 0.7 s. One supervisor's 1,500 assignments, 300 at once, held up no tip.
+- Hanging up on reports didn't hold up the next. A pay run that was hung up on, and sent again with its key, was saved once.
