@@ -1,51 +1,15 @@
 #!/usr/bin/env python3
 """Reads each report over a large stadium's season: 25 matches, 100 stands, 20 kitchens, 1,500
 workers who each move once a match, and a million tips. Then it pays them."""
-import os
-import subprocess
 from concurrent.futures import ThreadPoolExecutor
 
-from stadium import WEIGHTS, call, check_settled, minute, server, timed
-
-SEASON = f"""
-create temporary view match as
-  select n, timestamptz '{minute(0)}' + n * interval '168 hours' as kickoff
-  from generate_series(0, 24) n;
-
-insert into place (name, kind)
-  select n, case when n <= 100 then 'stand' else 'kitchen' end from generate_series(1, 120) n;
-insert into account (name, access) select n, 'worker' from generate_series(2, 1501) n;
-insert into account (name, access, stand_id) select n, 'register', n from generate_series(1, 100) n;
-
-insert into supply (stand_id, kitchen_id, starts_at, ends_at)
-  select stand, 101 + (stand + half) % 20,
-    kickoff + half * interval '1 hour', kickoff + (half + 1) * interval '1 hour'
-  from match, generate_series(1, 100) stand, generate_series(0, 1) half;
-insert into supply_version (supply_id, starts_at, ends_at, recorded_by, token_issuers)
-  select id, starts_at, ends_at, 1, array[]::bigint[] from supply;
-
-insert into assignment (worker_id, place_id, role, starts_at, ends_at)
-  select worker, 1 + (worker + 7 * n + half) % 120,
-    (array['cashier', 'cashier', 'runner', 'cook', 'cook', 'prep', 'supervisor'])[1 + worker % 7],
-    kickoff + worker * interval '1 second' + half * interval '50 minutes',
-    kickoff + worker * interval '1 second' + (half + 1) * interval '50 minutes'
-  from match, generate_series(2, 1501) worker, generate_series(0, 1) half order by n, worker, half;
-insert into assignment_version (assignment_id, starts_at, ends_at, reason, recorded_by)
-  select id, starts_at, ends_at, 'assigned', 1 from assignment;
-
--- Checking a million tips' keys would take longer than the reports, which don't use them.
-alter table tip drop constraint tipped_once,
-  drop constraint tip_register_id_fkey, drop constraint tip_stand_id_fkey;
-insert into tip (register_id, order_id, stand_id, ordered_at, cents)
-  select 1501 + stand, n * 400 + sale, stand, kickoff + sale * interval '15 seconds', 100
-  from match, generate_series(0, 399) sale, generate_series(1, 100) stand;
-analyze place, account, supply, assignment, tip;
-"""
+import large_stadium
+from stadium import KICKOFF, WEIGHTS, call, check_settled, minute, server, timed
 
 with server():
     call("/agreements", {"starts_at": minute(0), "weights": WEIGHTS})
     with timed("loading"):
-        subprocess.run(["psql", "-qX", os.environ["DATABASE_URL"], "-c", SEASON], check=True)
+        large_stadium.load(KICKOFF, matches=25, sales=400, apart="15 seconds")
 
     for name, query, tipped in [("match", f"?to={minute(200)}", 4 * 10**6), ("season", "", 10**8)]:
         with timed(f"a {name}'s payouts"):

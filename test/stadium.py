@@ -7,6 +7,7 @@ import subprocess
 import time
 from collections import Counter
 from datetime import datetime, timedelta, timezone
+from types import SimpleNamespace
 
 ADMIN = "the-admin-token-for-scripts"
 PORT = int(os.environ["PORT"])
@@ -71,6 +72,7 @@ def server(port=PORT):
 
 @contextlib.contextmanager
 def timed(what):
-    began = time.monotonic()
-    yield
-    print(f"{what}: {time.monotonic() - began:.2f} s")
+    began, took = time.monotonic(), SimpleNamespace()
+    yield took
+    took.seconds = time.monotonic() - began
+    print(f"{what}: {took.seconds:.2f} s")

@@ -1,0 +1,56 @@
+"""Loads weekly matches at a stadium with 100 stands, 20 kitchens and 1,500 workers, who each move
+once a match."""
+from stadium import psql
+
+
+def weekly(first, matches):
+    return f"""
+    create temporary view match as
+      select n, timestamptz '{first}' + n * interval '168 hours' as kickoff
+      from generate_series(0, {matches - 1}) n;
+    """
+
+
+def load(first, matches, sales, apart):
+    """At each match, each stand takes `sales` tips, with the interval `apart` between them."""
+    psql(weekly(first, matches) + f"""
+    insert into place (name, kind)
+      select n, case when n <= 100 then 'stand' else 'kitchen' end from generate_series(1, 120) n;
+    insert into account (name, access) select n, 'worker' from generate_series(2, 1501) n;
+    insert into account (name, access, stand_id)
+      select n, 'register', n from generate_series(1, 100) n;
+
+    insert into assignment (worker_id, place_id, role, starts_at, ends_at)
+      select worker, 1 + (worker + 7 * n + half) % 120,
+        (array['cashier', 'cashier', 'runner', 'cook', 'cook', 'prep', 'supervisor'])[1 + worker % 7],
+        kickoff + worker * interval '1 second' + half * interval '50 minutes',
+        kickoff + worker * interval '1 second' + (half + 1) * interval '50 minutes'
+      from match, generate_series(2, 1501) worker, generate_series(0, 1) half
+      order by n, worker, half;
+    insert into assignment_version (assignment_id, starts_at, ends_at, reason, recorded_by)
+      select id, starts_at, ends_at, 'assigned', 1 from assignment;
+
+    -- Checking a million tips' keys would take longer than the reports, which don't use them.
+    alter table tip drop constraint tipped_once,
+      drop constraint tip_register_id_fkey, drop constraint tip_stand_id_fkey;
+    insert into tip (register_id, order_id, stand_id, ordered_at, cents)
+      select 1501 + stand, n * {sales} + sale, stand, kickoff + sale * interval '{apart}', 100
+      from match, generate_series(0, {sales - 1}) sale, generate_series(1, 100) stand;
+    analyze place, account, assignment, tip;
+    """)
+    replace_supplies(first, matches, rotate=False)
+
+
+def replace_supplies(first, matches, rotate):
+    """Cancels any supplies, and gives each stand a kitchen for each half. If they rotate, it has
+    others at the next match."""
+    psql(weekly(first, matches) + f"""
+    update supply set ends_at = starts_at;
+    insert into supply (stand_id, kitchen_id, starts_at, ends_at)
+      select stand, 101 + (stand + half + {"n" if rotate else 0}) % 20,
+        kickoff + half * interval '1 hour', kickoff + (half + 1) * interval '1 hour'
+      from match, generate_series(1, 100) stand, generate_series(0, 1) half;
+    insert into supply_version (supply_id, starts_at, ends_at, recorded_by, token_issuers)
+      select id, starts_at, ends_at, 1, array[]::bigint[] from supply;
+    analyze supply;
+    """)
