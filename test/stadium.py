@@ -7,6 +7,7 @@ import subprocess
 import time
 from collections import Counter
 from datetime import datetime, timedelta, timezone
+from pathlib import Path
 from types import SimpleNamespace
 
 ADMIN = "the-admin-token-for-scripts"
@@ -61,13 +62,18 @@ def server(port=PORT):
                 call("/places", port=port)
                 break
             time.sleep(0.1)
-        yield
+        yield process
     except BaseException:
         subprocess.run(["tail", f"{port}.log"])
         raise
     finally:
         process.terminate()
         process.wait()
+
+
+def cpu_seconds(process):
+    fields = Path(f"/proc/{process.pid}/stat").read_text().rpartition(")")[2].split()
+    return (int(fields[11]) + int(fields[12])) / os.sysconf("SC_CLK_TCK")
 
 
 @contextlib.contextmanager
