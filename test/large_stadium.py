@@ -1,5 +1,4 @@
-"""Loads weekly matches at a stadium with 100 stands, 20 kitchens and 1,500 workers, who each move
-once a match."""
+"""Loads large stadiums, which have a match each week."""
 from stadium import psql
 
 
@@ -12,7 +11,8 @@ def weekly(first, matches):
 
 
 def load(first, matches, sales, apart):
-    """At each match, each stand takes `sales` tips, with the interval `apart` between them."""
+    """There are 100 stands, 20 kitchens and 1,500 workers, who each move once a match. At each
+    match, each stand takes `sales` tips, with the interval `apart` between them."""
     psql(weekly(first, matches) + f"""
     insert into place (name, kind)
       select n, case when n <= 100 then 'stand' else 'kitchen' end from generate_series(1, 120) n;
@@ -53,4 +53,30 @@ def replace_supplies(first, matches, rotate):
     insert into supply_version (supply_id, starts_at, ends_at, recorded_by, token_issuers)
       select id, starts_at, ends_at, 1, array[]::bigint[] from supply;
     analyze supply;
+    """)
+
+
+def load_kitchen(first_day, matches):
+    """One kitchen supplies one stand. Its 150 cooks badge in and out in turn, twice a match, and
+    share one tip of 15,000 cents."""
+    psql(weekly(f"{first_day}T00:00:00Z", matches) + f"""
+    insert into place (name, kind) values ('North', 'stand'), ('Grill', 'kitchen');
+    insert into account (name, access) select n, 'worker' from generate_series(1, 150) n;
+    insert into account (name, access, stand_id) values ('North 1', 'register', 1);
+
+    insert into supply (stand_id, kitchen_id, starts_at) values (1, 2, '{first_day}T00:00:00Z');
+    insert into supply_version (supply_id, starts_at, ends_at, recorded_by, token_issuers)
+      select id, starts_at, ends_at, 1, array[]::bigint[] from supply;
+
+    insert into assignment (worker_id, place_id, role, starts_at, ends_at)
+      select 1 + cook, 2, 'cook',
+        kickoff + starts * interval '1 hour' + cook * interval '5 seconds',
+        kickoff + ends * interval '1 hour' + cook * interval '5 seconds'
+      from match, generate_series(1, 150) cook, (values (12, 14), (15, 18)) shift (starts, ends);
+    insert into assignment_version (assignment_id, starts_at, ends_at, reason, recorded_by)
+      select id, starts_at, ends_at, 'assigned', 1 from assignment;
+
+    insert into tip (register_id, order_id, stand_id, ordered_at, cents)
+      select 152, n, 1, kickoff + interval '16 hours', 15000 from match;
+    analyze place, account, supply, assignment, tip;
     """)
