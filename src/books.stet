@@ -65,11 +65,12 @@ pub fn ledger(edit tx: Tx, stand: PlaceId, period: Span) -> Ledger {
     result.stand == stand
       and result.period == period
       and last roster(stand: stand, period: period) returned found
-      and result.roster == found
+      and last Roster.for_stand(found, stand) returned own
+      and result.roster == own
       and each_tip(stand: stand, period: period) returned _
   }
 
-  var filled = Ledger(roster(edit tx, stand, period), stand, period)
+  var filled = Ledger(roster(edit tx, stand, period).for_stand(stand), stand, period)
   each_tip(edit tx, stand, period, tip => filled.add(tip))
   filled
 }

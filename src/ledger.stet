@@ -1,6 +1,5 @@
 // Shares out one stand's tips for a period, stretch by stretch.
-import error
-import tasks
+import ./pace { give_way }
 import ./roster { AccountId, PlaceId, Roster, crew_lasts, trimming_keeps_crew }
 import ./span { Span, is_during }
 import ./stretch { Stretch, Tip, is_share, pooled_part }
@@ -157,13 +156,6 @@ fn Ledger.position_of(self, at: Moment) -> Int {
   }
 
   @stretches.partition_point(stretch => stretch.span.starts_at <= at) - 1
-}
-
-// A long report mustn't hold up the registers whose requests share its core.
-fn give_way() {
-  if not tasks.yield_now() {
-    fail error.stopped("the report was canceled or ran out of time")
-  }
 }
 
 // ## The terms of the claims

@@ -50,3 +50,14 @@ test "ledgers agree with sharing each tip by itself" (seed: Int, from: Minutes, 
 
   expect earned == played.earnings(workers, period)
 }
+
+test "a stand's own roster gives the same stretches as the whole stadium's" (seed: Int) {
+  (whole, period) = (model.random_match(seed, [ann, bo, cy]).roster, minutes(0, none))
+  for stand in [north, south] {
+    own = whole.for_stand(stand)
+    expect Ledger(own, stand, period).stretches
+        .map(each => (each.span, each.crew, each.pool_reason))
+      == Ledger(whole, stand, period).stretches
+        .map(each => (each.span, each.crew, each.pool_reason))
+  }
+}

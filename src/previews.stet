@@ -72,7 +72,7 @@ fn compare(
 
   var before = Totals(), after = Totals()
   for stand in books.stands_served_from(edit tx, places, period) {
-    var stand_roster = books.roster(edit tx, stand, period)
+    var stand_roster = books.roster(edit tx, stand, period).for_stand(stand)
     var as_is = Ledger(stand_roster, stand, period)
 
     // All of the worker's assignments are replaced. If the corrected one was canceled, the roster

@@ -1,6 +1,7 @@
 // Who works where and when, and so who shares a tip.
 import json { Json }
 import sql { Row }
+import ./pace { give_way }
 import ./span { Span, is_during }
 import ./split { Weight }
 
@@ -135,6 +136,30 @@ fn add_once(edit members: List<Member>, new: Member) {
 }
 
 fn Member.rank(self) -> (Int, Int) { (@weight, -Int(@role)) }
+
+// Returns just the records that bear on a stand's crew: the work at its counter, or in a kitchen
+// while that supplies it, and any supervising that overlaps such work. A ledger works out the crew
+// again at each change in its roster, so any other record would only slow it down.
+pub fn Roster.for_stand(self, stand: PlaceId) -> Roster {
+  supplies = @supplies.filter(supply => supply.stand_id == stand)
+  kitchens = Set.of(supplies.map(supply => supply.kitchen_id))
+  serving = @assignments.filter(job => {
+    if job.role == :supervisor { return false }
+    if job.place_id == stand { return true }
+    if not kitchens.has(job.place_id) { return false }
+    give_way()
+    supplies.any(supply => supply.kitchen_id == job.place_id and supply.span().overlaps(job.span()))
+  })
+
+  sharers = Set.of(serving.map(job => job.worker_id))
+  supervising = @assignments.filter(job => {
+    if job.role != :supervisor or not sharers.has(job.worker_id) { return false }
+    give_way()
+    serving.any(other => other.worker_id == job.worker_id and other.span().overlaps(job.span()))
+  })
+
+  Roster { assignments: serving + supervising, supplies, agreements: @agreements }
+}
 
 // Returns each moment when anything on the roster starts or ends, in no order.
 pub fn Roster.changes(self) -> List<Moment> {

@@ -58,3 +58,23 @@ test "the latest agreement to have started applies, and on a tie the last record
   expect roster.weights_at(minute(44)) == usual_weights
   expect roster.weights_at(minute(45)) == third
 }
+
+test "a stand's roster has a kitchen's work only while that supplies it, and supervising only then" {
+  kept = [
+    works(ann, north, :cashier, 0, 30),
+    works(bo, grill, :cook, 40, 46),
+    works(cy, fryer, :cook, 0, none),
+    works(ann, fryer, :supervisor, 29, 40),
+  ]
+
+  dropped = [
+    works(ann, south, :cashier, 0, 90),
+    works(bo, grill, :cook, 45, 90),
+    works(bo, fryer, :cook, 0, 45),
+    works(ann, north, :supervisor, 30, 90),
+  ]
+
+  supplies = [supplied(north, grill, 0, 45), supplied(north, fryer, 45, 90)]
+  whole = roster_of(dropped[..] + kept, supplies[..] + [supplied(south, grill, 0, 90)])
+  expect whole.for_stand(north) == roster_of(kept, supplies)
+}
