@@ -53,38 +53,94 @@ pub fn other_assignments(edit tx: Tx, job: Assignment, period: Span) -> List<Ass
 }
 
 // Adds up every stand's shares.
-pub fn all_shares(edit tx: Tx, period: Span) -> Totals {
+pub fn all_shares(edit tx: Tx, period: Span, sizes: Sizes = Sizes {}) -> Totals {
   var sums = Totals()
-  for stand in stands(edit tx) { sums.add(ledger(edit tx, stand, period)) }
+  all = stands(edit tx)
+  each_part(edit tx, all, period, sizes, (same, part) => sums.add(part.ledger(edit same)))
   sums
 }
 
+// Some of one stand's time, with all that decides who shares its tips then.
+pub type Part {
+  pub readonly stand: PlaceId,
+  pub readonly period: Span,
+  pub readonly roster: read Roster,
+}
+
+// How much of a roster is in memory at once. This has no effect on any share.
+pub data Sizes { starts_per_read: Int = 20_000 }
+
+// Divides each stand's period into parts, and visits them in order of time. The stands' roster is
+// read for all of them together, so a kitchen's rows come once however many stands it has supplied.
+pub fn each_part(
+  edit tx: Tx,
+  stands: [PlaceId],
+  period: Span,
+  sizes: Sizes,
+  visit: fn(edit Tx, Part) fails error.Error,
+) {
+  for window in period.split_at(every_nth_start(edit tx, period, sizes.starts_per_read)) {
+    whole = roster(edit tx, stands, window)
+    for stand in stands {
+      own = whole.for_stand(stand)
+      visit(edit tx, Part { stand, period: window, roster: own })
+    }
+  }
+}
+
+fn every_nth_start(edit tx: Tx, period: Span, n: Int) -> List<Moment> {
+  tx.all<Moment>("""
+    with record as (
+      select starts_at from {access.assignments_during(period)}
+      union all select starts_at from {access.supplies_during(period)}
+      union all select starts_at from {agreements_during(period)}
+    ), numbered as (
+      select starts_at, row_number() over (order by starts_at) as position from record
+    )
+    select starts_at from numbered where position % {n} = 0 order by starts_at
+    """)
+}
+
+pub fn Part.ledger(self, edit tx: Tx) -> Ledger {
+  // The tips are read for the same stand and period as the ledger's.
+  claim if succeeds {
+    result.stand == @stand
+      and result.period == @period
+      and result.roster == @roster
+      and each_tip(stand: @stand, period: @period) returned _
+  }
+
+  var filled = Ledger(@roster, @stand, @period)
+  each_tip(edit tx, @stand, @period, tip => filled.add(tip))
+  filled
+}
+
+// Returns a ledger of the whole period, which takes memory for each stretch in it.
 pub fn ledger(edit tx: Tx, stand: PlaceId, period: Span) -> Ledger {
   // The roster and the tips are read for the same stand and period as the ledger's.
   claim if succeeds {
     result.stand == stand
       and result.period == period
-      and last roster(stand: stand, period: period) returned found
+      and last roster(stands: [stand], period: period) returned found
       and last Roster.for_stand(found, stand) returned own
       and result.roster == own
       and each_tip(stand: stand, period: period) returned _
   }
 
-  var filled = Ledger(roster(edit tx, stand, period).for_stand(stand), stand, period)
-  each_tip(edit tx, stand, period, tip => filled.add(tip))
-  filled
+  own = roster(edit tx, [stand], period).for_stand(stand)
+  Part { stand, period, roster: own }.ledger(edit tx)
 }
 
-// Returns all that decides who shares a stand's tips in a period. That includes any supervising
-// that its people do elsewhere.
-pub fn roster(edit tx: Tx, stand: PlaceId, period: Span) -> Roster {
+// Returns all that decides who shares these stands' tips in a period. That includes any supervising
+// that their people do elsewhere.
+pub fn roster(edit tx: Tx, stands: [PlaceId], period: Span) -> Roster {
   // Places are compared as ranges of one id, as they are in the indexes that also have the times.
   supplies = tx.all<Supply>("""
-    select * from {access.supplies_during(period)}
-    where int8range(stand_id, stand_id, '[]') = int8range({stand}, {stand}, '[]')
+    select * from {access.supplies_during(period)} where int8range(stand_id, stand_id, '[]')
+      = any(array(select int8range(id, id, '[]') from unnest({stands}::bigint[]) id))
     """)
 
-  places = Set.of(supplies.map(supply => supply.kitchen_id) + [stand])
+  places = Set.of(supplies.map(supply => supply.kitchen_id) + stands)
 
   rows = access.assignments_during(period)
   here = tx.all<Assignment>("""
@@ -98,8 +154,19 @@ pub fn roster(edit tx: Tx, stand: PlaceId, period: Span) -> Roster {
     where role = 'supervisor' and worker_id = any({sharers}) and place_id <> all({places})
     """)
 
-  agreements = tx.all<Agreement>("select * from {access.agreements()}")
+  agreements = tx.all<Agreement>("select * from {agreements_during(period)}")
   Roster { assignments: here + elsewhere, supplies, agreements }
+}
+
+// Those that start in the period, and the one that was in force before it.
+fn agreements_during(period: Span) -> sql.Rows<access.Agreements> {
+  rows = access.agreements()
+  rows.where("""
+    starts_at <@ tstzrange({period.starts_at}, {period.ends_at})
+    or id = (
+      select id from {rows} where agreement.starts_at < {period.starts_at}
+      order by agreement.starts_at desc, agreement.id desc limit 1)
+    """)
 }
 
 const batch_size = 5000

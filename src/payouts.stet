@@ -1,12 +1,14 @@
 // Where the whole stadium's tips went: to each worker, or to the unassigned pool.
 import json { Json }
+import server/db { Tx }
 import server/http
 import server/verbs { Verbs }
 import ./access { Identity, Manager, Worker }
 import ./api { Period }
-import ./books
+import ./books { Sizes }
 import ./ledger { Ledger }
 import ./roster { AccountId, PlaceId }
+import ./span { Span }
 import ./stretch { PoolReason, Stretch }
 import ./totals { Totals }
 
@@ -54,28 +56,36 @@ PoolLine is Json { writes_null = true }
 
 fn show_pool(_: Worker, period: Period) -> Pool {
   span = period.span()
-  books.run_report(:pool, tx => {
-    var lines = List<PoolLine>()
-    for stand in books.stands(edit tx) {
-      lines.append(pool_lines(books.ledger(edit tx, stand, span)))
-    }
-
-    lines.sort_by(line => (line.starts_at, line.stand_id))
-    Pool { pooled_cents: lines.sum(line => line.pooled_cents), stretches: lines }
-  })
+  books.run_report(:pool, tx => pool(edit tx, span))
 }
 
-fn pool_lines(ledger: Ledger) -> List<PoolLine> {
-  claim result.sum(line => line.pooled_cents) == ledger.pooled_cents()
+fn pool(edit tx: Tx, period: Span, sizes: Sizes = Sizes {}) -> Pool {
+  var by_stand = Map<PlaceId, List<PoolLine>>()
+  stands = books.stands(edit tx)
+  books.each_part(edit tx, stands, period, sizes, (same, part) => {
+    add_lines(edit by_stand.get_or_insert(part.stand, []), part.ledger(edit same))
+  })
 
-  ledger.stretches.filter_map(stretch => pool_line(ledger.stand, stretch))
+  var lines = by_stand.values().flat_map(own => own.filter(line => line.pooled_cents > 0))
+  lines.sort_by(line => (line.starts_at, line.stand_id))
+  Pool { pooled_cents: lines.sum(line => line.pooled_cents), stretches: lines }
+}
+
+// Adds a line for each stretch that has no crew, even if it had no tips. It may have begun in the
+// stand's last ledger, or go on in the next.
+fn add_lines(edit lines: List<PoolLine>, ledger: Ledger) {
+  // No pooled cent is hidden.
+  claim lines.sum(line => line.pooled_cents)
+    == (old lines).sum(line => line.pooled_cents) + ledger.pooled_cents()
+
+  for stretch in ledger.stretches {
+    if pool_line(ledger.stand, stretch) is some(line) { continue_with(edit lines, line) }
+  }
 }
 
 fn pool_line(stand_id: PlaceId, stretch: Stretch) -> PoolLine? {
-  // No pooled cent is hidden.
   claim (result?.pooled_cents else 0) == stretch.pooled_cents
 
-  if stretch.pooled_cents == 0 { return none }
   PoolLine {
     starts_at: stretch.span.starts_at,
     ends_at: stretch.span.ends_at,
@@ -83,5 +93,17 @@ fn pool_line(stand_id: PlaceId, stretch: Stretch) -> PoolLine? {
     reason: try stretch.pool_reason,
     tip_count: stretch.tip_count,
     pooled_cents: stretch.pooled_cents,
+  }
+}
+
+fn continue_with(edit lines: List<PoolLine>, next: PoolLine) {
+  if edit lines.last() is some(last)
+      and last.ends_at == next.starts_at
+      and last.reason == next.reason {
+    last.ends_at = next.ends_at
+    last.tip_count += next.tip_count
+    last.pooled_cents += next.pooled_cents
+  } else {
+    lines.push(next)
   }
 }

@@ -1,6 +1,7 @@
 import keys
 import tasks
 import server/scenarios
+import server/test_db
 import ./model
 import ./roster { Weights }
 import ./samples { minute, minutes, north, south }
@@ -59,6 +60,28 @@ test "payouts, statements and the pool agree with sharing each tip by itself" {
 
       expect payouts.pooled_cents == pooled
       expect admin().get("/pool{query}").int_at("pooled_cents") == pooled
+    }
+  })
+}
+
+test "payouts and the pool are the same, stretch for stretch, however their period is divided" {
+  set_time_limit(5m)
+  seed = each(0..8)
+  with_stadium(() => {
+    ids = ["ann", "bo", "cy"].map(name => AccountId(hire(name, :worker).id))
+    scene.play(model.random_match(seed, ids))
+
+    for (from, to) in [(-5, none), (4, some(12))] {
+      query = "?from={minute(from)}" + (to.map(end => "&to={minute(end)}") else "")
+      expected = (admin().get("/payouts{query}").body, admin().get("/pool{query}").body)
+      for n in [1, 3] {
+        (period, sizes) = (minutes(from, to), Sizes { starts_per_read: n })
+        with db.Pool = db.new_pool(), db.Db = test_db.of_scene() {
+          payouts = db.snapshot(tx => Payouts(books.all_shares(edit tx, period, sizes)))
+          pooled = db.snapshot(tx => pool(edit tx, period, sizes))
+          expect (json.encode(payouts), json.encode(pooled)) == expected
+        }
+      }
     }
   })
 }

@@ -69,26 +69,27 @@ fn compare(
 ) -> (Totals, Totals) {
   // A change to when someone supervises one place changes their shares wherever else they work.
   places = own_jobs.map(each => each.place_id)
+  stands = books.stands_served_from(edit tx, places, period)
 
   var before = Totals(), after = Totals()
-  for stand in books.stands_served_from(edit tx, places, period) {
-    var stand_roster = books.roster(edit tx, stand, period).for_stand(stand)
-    var as_is = Ledger(stand_roster, stand, period)
+  books.each_part(edit tx, stands, period, books.Sizes {}, (same, part) => {
+    var as_is = Ledger(part.roster, part.stand, part.period)
 
     // All of the worker's assignments are replaced. If the corrected one was canceled, the roster
     // doesn't have the worker at all, and so wouldn't know that they were supervising elsewhere.
-    stand_roster.assignments.retain(each => each.worker_id != worker)
-    stand_roster.assignments.extend(own_jobs)
-    var as_corrected = Ledger(stand_roster, stand, period)
+    var corrected = copy part.roster
+    corrected.assignments.retain(each => each.worker_id != worker)
+    corrected.assignments.extend(own_jobs)
+    var as_corrected = Ledger(corrected, part.stand, part.period)
 
-    books.each_tip(edit tx, stand, period, tip => {
+    books.each_tip(edit same, part.stand, part.period, tip => {
       as_is.add(tip)
       as_corrected.add(tip)
     })
 
     before.add(as_is)
     after.add(as_corrected)
-  }
+  })
 
   (before, after)
 }

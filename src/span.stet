@@ -29,6 +29,20 @@ pub fn Span.extended_to(self, other: Span) -> Span {
   Span { starts_at: min(@starts_at, other.starts_at), ends_at }
 }
 
+// Divides it at each of those moments that's inside it, and later than the cuts before.
+pub fn Span.split_at(self, cuts: [Moment]) -> List<Span> {
+  var parts = List<Span>(), rest = self
+  for cut in cuts {
+    if rest.starts_at < cut and rest.has(cut) {
+      parts.push(Span { ..rest, ends_at: cut })
+      rest.starts_at = cut
+    }
+  }
+
+  parts.push(rest)
+  parts
+}
+
 // Claims use this in place of `has`, so that they don't share its mistakes.
 pub spec fn is_during(span: Span, at: Moment) -> Bool {
   span.starts_at <= at and (span.ends_at is none or (span.ends_at is some(end) and at < end))
