@@ -67,8 +67,10 @@ pub type Part {
   pub readonly roster: read Roster,
 }
 
-// How much of a roster is in memory at once. This has no effect on any share.
-pub data Sizes { starts_per_read: Int = 20_000 }
+// These bound what's in memory at once, however long the period is, and have no effect on any
+// share. A ledger keeps a whole crew for each change in its roster, so it gets far less than is
+// read.
+pub data Sizes { starts_per_read: Int = 20_000, changes_per_part: Int = 1000 }
 
 // Divides each stand's period into parts, and visits them in order of time. The stands' roster is
 // read for all of them together, so a kitchen's rows come once however many stands it has supplied.
@@ -83,7 +85,9 @@ pub fn each_part(
     whole = roster(edit tx, stands, window)
     for stand in stands {
       own = whole.for_stand(stand)
-      visit(edit tx, Part { stand, period: window, roster: own })
+      for span in window.split_at(every_nth_change(own, sizes.changes_per_part)) {
+        visit(edit tx, Part { stand, period: span, roster: own })
+      }
     }
   }
 }
@@ -99,6 +103,11 @@ fn every_nth_start(edit tx: Tx, period: Span, n: Int) -> List<Moment> {
     )
     select starts_at from numbered where position % {n} = 0 order by starts_at
     """)
+}
+
+fn every_nth_change(own: Roster, n: Int) -> List<Moment> {
+  changes = own.changes().sorted()
+  List.filled_by(changes.size / n, i => changes[(i + 1) * n - 1])
 }
 
 pub fn Part.ledger(self, edit tx: Tx) -> Ledger {

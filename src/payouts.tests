@@ -74,8 +74,8 @@ test "payouts and the pool are the same, stretch for stretch, however their peri
     for (from, to) in [(-5, none), (4, some(12))] {
       query = "?from={minute(from)}" + (to.map(end => "&to={minute(end)}") else "")
       expected = (admin().get("/payouts{query}").body, admin().get("/pool{query}").body)
-      for n in [1, 3] {
-        (period, sizes) = (minutes(from, to), Sizes { starts_per_read: n })
+      for (starts_per_read, changes_per_part) in [(1, 99), (3, 2), (99, 1)] {
+        (period, sizes) = (minutes(from, to), Sizes { starts_per_read, changes_per_part })
         with db.Pool = db.new_pool(), db.Db = test_db.of_scene() {
           payouts = db.snapshot(tx => Payouts(books.all_shares(edit tx, period, sizes)))
           pooled = db.snapshot(tx => pool(edit tx, period, sizes))
