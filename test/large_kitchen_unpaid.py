@@ -1,9 +1,5 @@
 #!/usr/bin/env python3
 """A first run pays a kitchen of 150 cooks for 500 matches."""
-import sys
-from pathlib import Path
-
-sys.path.append(str(Path(__file__).resolve().parent.parent / "test"))
 import large_stadium
 from stadium import WEIGHTS, call, server, timed
 
