@@ -8,7 +8,7 @@ import server/slots
 import ./access
 import ./ledger { Ledger }
 import ./roster { AccountId, Agreement, Assignment, PlaceId, Roster, Supply }
-import ./span { Span }
+import ./span { Span, is_during }
 import ./stretch { Tip }
 import ./totals { Totals }
 
@@ -67,6 +67,8 @@ pub type Part {
   pub readonly roster: read Roster,
 }
 
+fn Part.new(stand: PlaceId, period: Span, roster: Roster) -> Part { Part { stand, period, roster } }
+
 // These bound what's in memory at once, however long the period is, and have no effect on any
 // share. A ledger keeps a whole crew for each change in its roster, so it gets far less than is
 // read.
@@ -81,12 +83,22 @@ pub fn each_part(
   sizes: Sizes,
   visit: fn(edit Tx, Part) fails error.Error,
 ) {
+  // Each part's roster was read for its stand, and for a time that includes its own.
+  claim before Part.new(stand, span, own) {
+    last roster(stands: stands, period: window) returned whole
+      and stands.has(stand)
+      and own.is_narrowed_from(whole, stand)
+      and every at: Moment {
+        if is_during(span, at) { is_during(window, at) }
+      }
+  }
+
   for window in period.split_at(every_nth_start(edit tx, period, sizes.starts_per_read)) {
     whole = roster(edit tx, stands, window)
     for stand in stands {
       own = whole.for_stand(stand)
       for span in window.split_at(every_nth_change(own, sizes.changes_per_part)) {
-        visit(edit tx, Part { stand, period: span, roster: own })
+        visit(edit tx, Part(stand, span, own))
       }
     }
   }
@@ -131,13 +143,12 @@ pub fn ledger(edit tx: Tx, stand: PlaceId, period: Span) -> Ledger {
     result.stand == stand
       and result.period == period
       and last roster(stands: [stand], period: period) returned found
-      and last Roster.for_stand(found, stand) returned own
-      and result.roster == own
+      and result.roster.is_narrowed_from(found, stand)
       and each_tip(stand: stand, period: period) returned _
   }
 
   own = roster(edit tx, [stand], period).for_stand(stand)
-  Part { stand, period, roster: own }.ledger(edit tx)
+  Part(stand, period, own).ledger(edit tx)
 }
 
 // Returns all that decides who shares these stands' tips in a period. That includes any supervising

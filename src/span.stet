@@ -31,8 +31,19 @@ pub fn Span.extended_to(self, other: Span) -> Span {
 
 // Divides it at each of those moments that's inside it, and later than the cuts before.
 pub fn Span.split_at(self, cuts: [Moment]) -> List<Span> {
+  // Whatever the cuts are, each of its moments is in just one part, and no other is in any.
+  claim every at: Moment {
+    result.count(part => is_during(part, at)) == if is_during(self, at) { 1 } else { 0 }
+  }
+
   var parts = List<Span>(), rest = self
   for cut in cuts {
+    invariant rest.ends_at == @ends_at and @starts_at <= rest.starts_at
+    invariant every at: Moment {
+      parts.count(part => is_during(part, at))
+        == if is_during(self, at) and at < rest.starts_at { 1 } else { 0 }
+    }
+
     if rest.starts_at < cut and rest.has(cut) {
       parts.push(Span { ..rest, ends_at: cut })
       rest.starts_at = cut
