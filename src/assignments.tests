@@ -375,3 +375,81 @@ test "a clock-out that has to wait goes by the moves and corrections that were s
     expect history_sizes() == [2, 2, 1, 2, 2, 3, 2, 2, 2, 1]
   })
 }
+
+// ## Moves that are recorded late
+
+fn move(id: Int, at: Int, place: PlaceId, more: Str = "", by: TestClient = admin()) -> Reply {
+  by.post("/assignments/{id}/move", "\{\"at\":\"{minute(at)}\",\"place_id\":{Int(place)}{more}}")
+}
+
+// For a move's `more`.
+fn until(end: Int?) -> Text { `,"ends_at":` + json.encode(end.map(minute)) }
+
+fn clock_out_one(id: Int, at: Moment, by: TestClient = admin()) -> Reply {
+  by.post("/assignments/{id}/end", json.object().put("at", at).finish())
+}
+
+fn expect_refused(status: Int, code: Str, request: fn() -> Reply) {
+  saved = test_db.read_rows()
+  reply = request()
+  expect reply.status() == status and reply.text_at("code") == code
+  expect test_db.read_rows() == saved
+}
+
+fn new_times(reply: Reply) -> Span {
+  expect reply.status() == 201
+  json.decode<Assignment>(reply.body).span()
+}
+
+test "a move that's recorded after its stand's clock-out has to give its own end" {
+  end: Int? = each(none, some(19))
+  with_stadium(() => {
+    scene.agree(december(1))
+    _ = assign(hire("Ann", :worker), north, :cashier, hour(14), none)
+    _ = assign(hire("Bo", :worker), south, :cashier, hour(14), none)
+    sue = hire("Sue", :supervisor).client
+    expect scene.tip(scene.add_register(south), "a", hour(18) + 30, 800).status() == 201
+    expect close(sue, north) == [anns_job]
+
+    expect_refused(409, "end_needed", () => move(anns_job, hour(17), south, by: sue))
+    saved = test_db.read_rows()
+    for too_early in [hour(17), hour(16)] {
+      expect move(anns_job, hour(17), south, until(too_early), sue).status() == 400
+    }
+
+    expect test_db.read_rows() == saved
+    expect move(anns_job, hour(17), south, until(end.map(hour)), sue).status() == 201
+    expect all_times() == [hours(14, 17), hours(14, none), hours(17, end)]
+
+    ended = ended_by(scene.clock_out(sue, south, hour(19)))
+    expect ended.map(job => job.id) == if end is none { [bos_job, 3] } else { [bos_job] }
+    expect payroll.lines_of(payroll.pay(december(6))).map(((name, amounts)) => (name, amounts.3))
+      == [("Ann", 400), ("Bo", 400)]
+  })
+}
+
+test "a move needs an end only if it's to another place, and a clock-out last changed the end" {
+  with_stadium(() => {
+    _ = assign(hire("Ann", :worker), north, :cashier, hour(14), hour(18))
+    for name in ["Bo", "Cy", "Di"] {
+      id = assign(hire(name, :worker), north, :cashier, hour(14), none)
+      expect clock_out_one(id, minute(hour(18))).status() == 200
+    }
+
+    dis_end = minute(hour(18) + 30)
+    expect scene.correct(cys_job, hours(13, 18)).status() == 200
+    expect scene.correct(dis_job, Span { ..hours(14, 18), ends_at: dis_end }).status() == 200
+
+    expect new_times(move(anns_job, hour(17), south)) == hours(17, 18)
+    for id in [bos_job, cys_job] {
+      expect_refused(409, "end_needed", () => move(id, hour(17), south))
+    }
+
+    expect_refused(409, "not_on_duty", () => move(bos_job, hour(18), south))
+    expect_refused(400, "no_such_place", () => move(bos_job, hour(17), PlaceId(99)))
+    expect new_times(move(dis_job, hour(17), south)).ends_at == dis_end
+
+    to_runner = json.object().put("at", minute(hour(17))).put("role", "runner").finish()
+    expect new_times(admin().post("/assignments/{bos_job}/move", to_runner)) == hours(17, 18)
+  })
+}
