@@ -453,3 +453,95 @@ test "a move needs an end only if it's to another place, and a clock-out last ch
     expect new_times(admin().post("/assignments/{bos_job}/move", to_runner)) == hours(17, 18)
   })
 }
+
+// Tries a move to a random place, time and end. `is_clocked_out` says whether a clock-out gave the
+// assignment its end.
+fn check_random_move(edit rng: random.Rng, job: Assignment, is_clocked_out: Bool) {
+  (at, place) = (rng.below(12), [north, south, grill][rng.below(3)])
+  given: Int?? = [none, none, some(none), some(some(at + 1 + rng.below(9)))][rng.below(4)]
+  request = given.map(until) else ""
+  if not job.span().has(minute(at)) {
+    return expect_refused(409, "not_on_duty", () => move(job.id, at, place, request))
+  }
+
+  if is_clocked_out and place != job.place_id and given is none {
+    return expect_refused(409, "end_needed", () => move(job.id, at, place, request))
+  }
+
+  ends_at = if given is some(end) { end.map(minute) } else { job.ends_at }
+  expect new_times(move(job.id, at, place, request)) == Span { starts_at: minute(at), ends_at }
+  expect scene.listed_assignments()[job.id - 1].ends_at == minute(at)
+}
+
+test "after any edits, a move never takes a clock-out's end to another place, and takes any other" {
+  set_time_limit(5m)
+  seed = each(0..8)
+  with_stadium(() => {
+    for name in ["Ann", "Bo", "Cy"] { _ = assign(hire(name, :worker), north, :cashier, 0, none) }
+
+    // Unlike the program, this watches each end change, and reads no history.
+    var rng = random.new(seed), clocked_out = Map<Int, Bool>(), jobs = scene.listed_assignments()
+    for _ in 0..50 {
+      (job, step) = (jobs[rng.below(jobs.size)], rng.below(8))
+      match step {
+        0 => _ = clock_out_one(job.id, minute(6 + rng.below(9)))
+        1 => _ = scene.clock_out(admin(), job.place_id, 6 + rng.below(9))
+        2 => _ = scene.correct(job.id, Span { ..job.span(), starts_at: minute(rng.below(6)) })
+        3 => _ = scene.correct(job.id, Span { ..job.span(), ends_at: minute(6 + rng.below(9)) })
+        else => check_random_move(edit rng, job, clocked_out.get(job.id) == true)
+      }
+
+      after = scene.listed_assignments()
+      for i, before in jobs {
+        if after[i].ends_at != before.ends_at { clocked_out[before.id] = step <= 1 }
+      }
+
+      jobs = after
+    }
+  })
+}
+
+test "a move and a clock-out that come at once act as if one had come first" {
+  is_whole_place = each(false, true)
+  with_open_stands(sue => {
+    (moved, clocked_out) = simulate(
+      only: [],
+      () => tasks.all(
+        () => move(anns_job, hour(17), south, by: sue.client),
+        () => if is_whole_place {
+          scene.clock_out(admin(), north, hour(18))
+        } else {
+          clock_out_one(anns_job, minute(hour(18)))
+        },
+      ),
+    )
+
+    anns = scene.listed_assignments("?worker_id=2").map(job => job.span())
+    if moved.status() == 201 {
+      expect anns == [hours(14, 17), hours(17, none)]
+      if is_whole_place {
+        expect ended_by(clocked_out).map(job => job.id) == [bos_job]
+      } else {
+        expect clocked_out.text_at("code") == "not_on_duty"
+      }
+    } else {
+      expect moved.text_at("code") == "end_needed" and clocked_out.status() == 200
+      expect anns == [hours(14, 18)]
+    }
+  })
+}
+
+test "whatever fails, a move is saved whole or not at all" {
+  with_open_stands(sue => {
+    _ = close(sue.client, north)
+    first = simulate(() => move(anns_job, hour(17), south, until(hour(19)), sue.client))
+    again = move(anns_job, hour(17), south, until(hour(19)), sue.client)
+    if first.end is :status(201) or again.status() != 201 {
+      expect again.text_at("code") == "not_on_duty"
+    }
+
+    expect scene.listed_assignments("?worker_id=2").map(job => job.span())
+      == [hours(14, 17), hours(17, 19)]
+    expect history_sizes() == [3, 2, 1, 1, 1]
+  })
+}
