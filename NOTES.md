@@ -1,6 +1,7 @@
 # Notes
 
 ## Open questions
+- **Should a clock-out's end still need confirming after a change of role?** Bo is clocked out of North at 18:00, and then recorded as a runner there from 17:00. That new assignment got its end from a move, so moving it to South at 17:30 gets 201 and ends at 18:00, with no `end_needed`. The ticket says that every other move is as before, so it's left that way.
 - **Should clocking out a place end the caller's own assignment there?** The ticket says each assignment, but rule 7 says that nobody changes their own hours. So it ends the others, and leaves the caller's and their token's issuers' out of `ended`. Until someone else ends those, they go on earning, and one with no end stops a pay run.
 
 ## Rules that must always hold
@@ -21,6 +22,7 @@
 15. A register never waits for a pay run.
 16. Clocking out a place changes nobody's share of an order that was made before its `at`.
 17. A place's clock-out is saved whole or not at all, and `ended` lists just what it changed, even when moves, corrections and other clock-outs arrive at the same time.
+18. A move is saved whole or not at all. When a move and a clock-out arrive together, they act as if one had come first.
 
 ## Other rules
 - No period is ever closed. Shares follow the roster as it's now recorded, so a late tip, a late assignment, a correction or a backdated agreement changes a statement that was read earlier, even of a time that's been paid. The next pay run settles the difference.
@@ -38,6 +40,7 @@
 - An assignment with no end goes on earning, even at later matches, until someone ends it.
 - Clocking out a place goes by the roster at one moment. Someone who's assigned or moved there afterward isn't clocked out, even from an earlier time.
 - A place can be clocked out at a time that's in the future, or that's been paid. Unlike a single clock-out, it never cancels an assignment, since one that starts at `at` stays.
+- A move's `ends_at` that isn't after its `at` gets 400 before the assignment is looked at. `not_on_duty` and `no_such_place` come before `end_needed`. A correction that leaves a clock-out's end as it was doesn't count as changing it.
 - An assignment or a supply is canceled by making it end at its start, and is still listed in any period that has that start. An `ends_at` that's null, or empty in a preview, reopens it.
 - An assignment's neighbors are its worker's others, unless canceled, that end exactly at its start or start exactly at its end. A correction cuts back each neighbor that it would overlap, to meet the new times, and adds a line with the same reason to its history. A neighbor is never lengthened.
 - A canceled assignment has neighbors too, so restoring one side of a move cuts back the other. But one in the supervisor role is never its neighbor.

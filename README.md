@@ -63,7 +63,7 @@ Each account is a `register`, a `worker`, a `supervisor` or a `manager`, and sen
 | | `GET /assignments/:id/history` | | Who changed its times, why, and who had handed out their token |
 | | `GET /places`, `GET /agreements` | | Lists them. An agreement says who recorded it, and when |
 | supervisor | `POST /assignments` | worker_id, place_id, role, starts_at, ends_at? | Assigns a `cashier`, `runner`, `cook`, `prep` or `supervisor` |
-| | `POST /assignments/:id/move` | at, place_id?, role? | Ends it, and starts another for the rest of its time |
+| | `POST /assignments/:id/move` | at, place_id?, role?, ends_at? | Ends it, and starts another for the rest of its time, or until `ends_at`, which is null for no end |
 | | `POST /assignments/:id/end` | at | Clocks the worker out |
 | | `POST /places/:id/clock-out` | at | Ends each assignment there that starts before that time and goes on past it, and lists them as `ended`. It leaves the caller's own, and those of their token's issuers |
 | | `POST /supplies` | stand_id, kitchen_id, starts_at, ends_at? | Says which kitchen supplies a stand |
@@ -86,6 +86,9 @@ Each account is a `register`, a `worker`, a `supervisor` or a `manager`, and sen
 | anyone | `GET /healthz` | | Says whether the server is up |
 
 Times are RFC 3339. A span includes its start but not its end, and without `from` and `to` a report covers all time. A list has up to 200 `items`, or up to `limit`, and a `next` to pass as `after`. On every route but `/healthz`, a query name that it doesn't take gets a 400 that names it.
+
+## Moves and clock-outs
+A move to another place needs `ends_at` if the last change to the assignment's end was a clock-out, of one person or of a place. Without it the move gets 409 `end_needed`, since that clock-out says nothing of when they left the new place.
 
 ## Pay runs
 A run has a line for each person with anything to settle. Their `pay_cents` is their `new_cents` (shares since the last run's `through`), plus `adjustment_cents` (the change in their earlier shares), less `overpaid_before_cents`. If that's below 0 they're paid nothing, and the rest is carried to the next run as `overpaid_after_cents`. Pooled cents stay unpaid until the roster gives them to someone.

@@ -75,31 +75,44 @@ fn clock_out_place(
 }
 
 fn end_at(edit tx: Tx, editor: Identity, job: Assignment, at: Moment) -> Assignment {
-  set_times(edit tx, editor, job, cut_short(job, at), "clocked out")
+  set_times(edit tx, editor, job, cut_short(job, at), history.clocked_out)
 }
 
-data Move is Json { at: Time, place_id: PlaceId?, role: Role? }
+data Move is Json { at: Time, place_id: PlaceId?, role: Role?, ends_at: Time?? }
 
-// Ends an assignment, and gives the rest of its time to a new one.
+// Ends an assignment and starts another, which has the rest of its time unless it's given an end.
 fn move_worker(
   supervisor: WritingSupervisor,
   edit tx: Tx,
   id: Int,
   move: Move,
 ) -> Created<Assignment> {
+  if move.ends_at is some(end) { _ = api.nonempty_span(move.at, end) }
+
   editor = supervisor.caller.id
   job = lock(edit tx, editor, id)
-  _ = set_times(edit tx, editor, job, cut_short(job, move.at), "moved")
-
+  kept = cut_short(job, move.at)
+  place_id = move.place_id else job.place_id
   rest = NewAssignment {
     worker_id: job.worker_id,
-    place_id: move.place_id else job.place_id,
+    place_id,
     role: move.role else job.role,
     starts_at: move.at,
-    ends_at: job.ends_at,
+    ends_at: move.ends_at else inherited_end(edit tx, job, place_id),
   }
 
+  _ = set_times(edit tx, editor, job, kept, "moved")
   Created(insert(edit tx, editor, rest, "moved"))
+}
+
+// A clock-out says when work ended at one place, and nothing of someone who had gone to another.
+fn inherited_end(edit tx: Tx, job: Assignment, new_place: PlaceId) -> Moment? {
+  if new_place != job.place_id and history.is_ended_by_clock_out(edit tx, job) {
+    places.check_exists(edit tx, new_place)
+    fail error.conflict("the assignment was clocked out, so give ends_at", code: "end_needed")
+  }
+
+  job.ends_at
 }
 
 fn cut_short(job: Assignment, at: Moment) -> Span {

@@ -39,3 +39,18 @@ pub fn record(edit tx: Tx, editor: Identity, job: Assignment, reason: Str) {
       {editor.account}, {editor.token_issuers}::bigint[])
     """)
 }
+
+// The reason that both kinds of clock-out record. No correction's can be just this.
+pub const clocked_out: Str = "clocked out"
+
+// Whether the last change to its end was a clock-out. A later line may have changed only its start.
+pub fn is_ended_by_clock_out(edit tx: Tx, job: Assignment) -> Bool {
+  lines = access.versions_of(job)
+  last_change = tx.one<Text>("""
+    select reason from (
+      select id, reason, ends_at, lag(ends_at) over (order by id) as ended_before from {lines}) line
+    where ends_at is distinct from ended_before order by id desc limit 1
+    """)
+
+  last_change == clocked_out
+}
