@@ -545,3 +545,27 @@ test "whatever fails, a move is saved whole or not at all" {
     expect history_sizes() == [3, 2, 1, 1, 1]
   })
 }
+
+// ## Clock-outs in the future
+
+fn clock_out_all(place: PlaceId, at: Moment, by: TestClient = admin()) -> Reply {
+  by.post("/places/{Int(place)}/clock-out", json.object().put("at", at).finish())
+}
+
+test "a clock-out can be 23 hours ahead of the server's clock, but not 25" {
+  with_stadium(() => {
+    for name in ["Ann", "Bo"] {
+      _ = assign(hire(name, :worker), north, :cashier, hour(14), none)
+    }
+
+    sue = hire("Sue", :supervisor).client
+
+    expect_refused(400, "future_clock_out", () => clock_out_one(anns_job, Clock.now() + 25h, sue))
+    expect_refused(400, "future_clock_out", () => clock_out_all(north, Clock.now() + 25h, sue))
+    expect_refused(409, "open_assignments", () => payroll.pay(december(6)))
+
+    at = Clock.now() + 23h
+    expect clock_out_one(anns_job, at, sue).status() == 200
+    expect ended_by(clock_out_all(north, at, sue)).map(job => job.id) == [bos_job]
+  })
+}
