@@ -38,6 +38,13 @@ claim never uses access.tips_during except [
   pay_runs.add_run,
 ]
 
+// No route records a clock-out that's more than a day ahead of the server's clock.
+claim before history.record(_, _, job, reason) {
+  if reason == history.clocked_out {
+    any Clock.now() returned now { job.ends_at is some(end) and end <= now + 24h }
+  }
+}
+
 fn add_routes(edit router: http.Router<Identity>) {
   accounts.add_routes(edit router)
   places.add_routes(edit router)
