@@ -39,7 +39,8 @@
 - A stand has one kitchen at a time, so end one supply before adding the next.
 - An assignment with no end goes on earning, even at later matches, until someone ends it.
 - Clocking out a place goes by the roster at one moment. Someone who's assigned or moved there afterward isn't clocked out, even from an earlier time.
-- A place can be clocked out at a time that's in the future, or that's been paid. Unlike a single clock-out, it never cancels an assignment, since one that starts at `at` stays.
+- `future_clock_out` comes before the assignment or the place is looked at, so it's given even if nobody is there.
+- A place can be clocked out at a time that's been paid. Unlike a single clock-out, it never cancels an assignment, since one that starts at `at` stays.
 - A move's `ends_at` that isn't after its `at` gets 400 before the assignment is looked at. `not_on_duty` and `no_such_place` come before `end_needed`. A correction that leaves a clock-out's end as it was doesn't count as changing it.
 - An assignment or a supply is canceled by making it end at its start, and is still listed in any period that has that start. An `ends_at` that's null, or empty in a preview, reopens it.
 - An assignment's neighbors are its worker's others, unless canceled, that end exactly at its start or start exactly at its end. A correction cuts back each neighbor that it would overlap, to meet the new times, and adds a line with the same reason to its history. A neighbor is never lengthened.

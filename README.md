@@ -90,6 +90,8 @@ Times are RFC 3339. A span includes its start but not its end, and without `from
 ## Moves and clock-outs
 A move to another place needs `ends_at` if the last change to the assignment's end was a clock-out, of one person or of a place. Without it the move gets 409 `end_needed`, since that clock-out says nothing of when they left the new place.
 
+Either kind of clock-out gets 400 `future_clock_out` if its `at` is more than 24 hours ahead of the server's clock. **A wrong end that's given when assigning, moving or correcting isn't caught.** It may be any time, so one in the wrong year goes on earning, and doesn't stop a pay run.
+
 ## Pay runs
 A run has a line for each person with anything to settle. Their `pay_cents` is their `new_cents` (shares since the last run's `through`), plus `adjustment_cents` (the change in their earlier shares), less `overpaid_before_cents`. If that's below 0 they're paid nothing, and the rest is carried to the next run as `overpaid_after_cents`. Pooled cents stay unpaid until the roster gives them to someone.
 
@@ -111,8 +113,9 @@ Proved of how a correction cuts back its neighbors, which are the worker's assig
 - The cuts are refused just if the new times cross a neighbor's far end, or remove the end when a neighbor follows.
 - Restoring a canceled assignment never cuts an assignment in the supervisor role.
 
-Proved of the new times that a clock-out works out for an assignment:
-- It keeps all of the time that it had before `at`, and has no other.
+Proved of clock-outs:
+- The new times that one works out for an assignment keep all of the time that it had before `at`, and have no other.
+- No route records one that's more than 24 hours ahead of the server's clock. That an earlier one is accepted is only tested.
 
 Proved of a pay run's lines, from the people, shares and earlier pay that it has read:
 - A person's earlier pay plus their line's pay, less what they're left overpaid, equals their own shares. Whoever has no line has been paid exactly their shares already.

@@ -53,7 +53,15 @@ fn add_assignment(
 
 data ClockOut is Json { at: Time }
 
+// An end in the wrong year would go on earning, and unlike a missing one, wouldn't stop a pay run.
+fn ClockOut.check_time(self) {
+  if @at > Clock.now() + 24h {
+    fail error.bad_request("that time is over 24 hours from now", code: "future_clock_out")
+  }
+}
+
 fn clock_out(supervisor: WritingSupervisor, edit tx: Tx, id: Int, request: ClockOut) -> Assignment {
+  request.check_time()
   editor = supervisor.caller.id
   end_at(edit tx, editor, lock(edit tx, editor, id), request.at)
 }
@@ -67,6 +75,7 @@ fn clock_out_place(
   id: PlaceId,
   request: ClockOut,
 ) -> ClockedOut {
+  request.check_time()
   if places.kind_of(edit tx, id) is none { fail error.not_found("no place has that id") }
 
   editor = supervisor.caller.id

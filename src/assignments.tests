@@ -273,18 +273,17 @@ test "a place can be clocked out at a time that's been paid, and the next run se
   })
 }
 
-test "a place can be clocked out at any time from 1970 to 9999, to the microsecond" {
+test "a place can be clocked out at any time from 1970 to a day from now, to the microsecond" {
   with_open_stands(sue => {
     start = minute(hour(14))
     for (at, count) in [
       (Moment.epoch(), 0),
       (start, 0),
-      (Moment.from_seconds(253_402_300_800) - 1us, 2),
+      (Clock.now() + 24h, 2),
       (start + 2us, 2),
       (start + 1us, 2),
     ] {
-      body = json.object().put("at", at).finish()
-      ended = ended_by(sue.client.post("/places/{Int(north)}/clock-out", body))
+      ended = ended_by(clock_out_all(north, at, sue.client))
       expect ended.map(job => job.ends_at) == List.filled(count, some(at))
     }
 
@@ -567,5 +566,23 @@ test "a clock-out can be 23 hours ahead of the server's clock, but not 25" {
     at = Clock.now() + 23h
     expect clock_out_one(anns_job, at, sue).status() == 200
     expect ended_by(clock_out_all(north, at, sue)).map(job => job.id) == [bos_job]
+  })
+}
+
+test "a clock-out that's over a day ahead is refused even if it would end nothing, unlike other ends" {
+  with_open_stands(sue => {
+    last = Moment.from_seconds(253_402_300_800) - 1us
+    for at in [Clock.now() + 24h + 1m, last] {
+      expect_refused(400, "future_clock_out", () => clock_out_one(anns_job, at, sue.client))
+      for place in [north, samples.fryer] {
+        expect_refused(400, "future_clock_out", () => clock_out_all(place, at, sue.client))
+      }
+    }
+
+    next_year = december(365)
+    expect new_times(move(anns_job, next_year, south, until(next_year + 1)))
+      == minutes(next_year, next_year + 1)
+    expect scene.correct(bos_job, Span { ..hours(14, none), ends_at: last }).status() == 200
+    _ = assign(sue, north, :cashier, hour(14), next_year)
   })
 }
