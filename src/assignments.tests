@@ -586,3 +586,35 @@ test "a clock-out that's over a day ahead is refused even if it would end nothin
     _ = assign(sue, north, :cashier, hour(14), next_year)
   })
 }
+
+// ## Whom a place's clock-out leaves on duty
+
+fn left_by(reply: Reply) -> List<Assignment> {
+  json.decode<List<Assignment>>(reply.json_at("left"))
+}
+
+test "a place's clock-out lists the assignments that it left because of whose they are" {
+  with_stadium(() => {
+    people = [
+      hire("Ann", :worker),
+      hire("Bo", :worker),
+      hire("Sue", :supervisor),
+      hire("Mo", :manager),
+    ]
+    for person in people { _ = assign(person, north, :cashier, hour(14), hour(20)) }
+    _ = assign(people[2], north, :cashier, hour(21), hour(22))
+    _ = assign(people[2], south, :cashier, hour(14), none)
+    (sue, theirs) = (people[2].with_token_from(people[3]), copy scene.listed_assignments()[2..4])
+
+    for expected in [[anns_job, bos_job].list(), []] {
+      reply = scene.clock_out(sue.client, north, hour(18))
+      expect ended_by(reply).map(job => job.id) == expected and left_by(reply) == theirs
+      expect all_times()[2..4] == [hours(14, 20), hours(14, 20)]
+      expect history_sizes() == [2, 2, 1, 1, 1, 1]
+    }
+
+    reply = scene.clock_out(admin(), north, hour(18))
+    expect ended_by(reply) == theirs.map(job => job.with_span(hours(14, 18)))
+    expect reply.json_at("left") == "[]"
+  })
+}
