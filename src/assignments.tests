@@ -618,3 +618,46 @@ test "a place's clock-out lists the assignments that it left because of whose th
     expect reply.json_at("left") == "[]"
   })
 }
+
+test "on any match, whoever is on duty at a place's clock-out is in just one of ended and left" {
+  set_time_limit(5m)
+  seed = each(0..6)
+  with_stadium(() => {
+    (mo, meg) = (hire("mo", :manager), hire("meg", :manager))
+    deputy = meg.with_token_from(mo)
+    sue = hire("sue", :supervisor).with_token_from(deputy)
+    ids = [mo.id, meg.id, sue.id, hire("ann", :worker).id].map(id => AccountId(id))
+    scene.play(model.random_match(seed, ids))
+
+    var rng = random.new(seed)
+    for at in reverse 1..16 {
+      // Each of these tokens came through those before it.
+      (place, nth) = ([north, south, grill, samples.fryer][rng.below(4)], rng.below(3))
+      (sender, spared) = ([mo, deputy, sue][nth], ids[..=nth])
+
+      before = scene.listed_assignments()
+      all_ended = model.after_clock_out(before, place, minute(at))
+      on_duty = before.filter(job => not all_ended.has(job))
+
+      reply = scene.clock_out(sender.client, place, at)
+      (ended, after) = (ended_by(reply), scene.listed_assignments())
+      expect left_by(reply) == on_duty.filter(job => spared.has(job.worker_id))
+      expect ended.map(job => job.id)
+        == on_duty.filter(job => not spared.has(job.worker_id)).map(job => job.id)
+      expect ended == after.filter(job => not before.has(job))
+    }
+  })
+}
+
+test "when two who work at a place clock it out at once, only the first is told that they're left" {
+  with_stadium(() => {
+    senders = [hire("Sue", :supervisor), hire("Sam", :supervisor)]
+    for person in senders { _ = assign(person, north, :cashier, hour(14), none) }
+    replies = simulate(only: [], () => {
+      tasks.map(senders, each => scene.clock_out(each.client, north, hour(18)))
+    })
+
+    expect replies.map(reply => ended_by(reply).map(job => job.id)) == [[2], [1]]
+    expect replies.map(reply => left_by(reply).size).sorted() == [0, 1]
+  })
+}
