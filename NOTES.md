@@ -2,7 +2,6 @@
 
 ## Open questions
 - **Should a clock-out's end still need confirming after a change of role?** Bo is clocked out of North at 18:00, and then recorded as a runner there from 17:00. That new assignment got its end from a move, so moving it to South at 17:30 gets 201 and ends at 18:00, with no `end_needed`. The ticket says that every other move is as before, so it's left that way.
-- **Should clocking out a place end the caller's own assignment there?** The ticket says each assignment, but rule 7 says that nobody changes their own hours. So it ends the others, and leaves the caller's and their token's issuers' out of `ended`. Until someone else ends those, they go on earning, and one with no end stops a pay run.
 
 ## Rules that must always hold
 1. Every tipped cent goes to a worker or to the unassigned pool, where staff can see it.
@@ -23,6 +22,7 @@
 16. Clocking out a place changes nobody's share of an order that was made before its `at`.
 17. A place's clock-out is saved whole or not at all, and `ended` lists just what it changed, even when moves, corrections and other clock-outs arrive at the same time.
 18. A move is saved whole or not at all. When a move and a clock-out arrive together, they act as if one had come first.
+19. Each of a place's assignments that starts before its clock-out's `at`, and goes on past it, is in just one of `ended` and `left`.
 
 ## Other rules
 - No period is ever closed. Shares follow the roster as it's now recorded, so a late tip, a late assignment, a correction or a backdated agreement changes a statement that was read earlier, even of a time that's been paid. The next pay run settles the difference.
@@ -38,7 +38,7 @@
 - Of two agreements with the same start, the one that was recorded later applies.
 - A stand has one kitchen at a time, so end one supply before adding the next.
 - An assignment with no end goes on earning, even at later matches, until someone ends it.
-- Clocking out a place goes by the roster at one moment. Someone who's assigned or moved there afterward isn't clocked out, even from an earlier time.
+- Clocking out a place goes by the roster at one moment, and `ended` and `left` are both in order of id. Someone who's assigned or moved there afterward isn't clocked out, even from an earlier time.
 - `future_clock_out` comes before the assignment or the place is looked at, so it's given even if nobody is there.
 - A place can be clocked out at a time that's been paid. Unlike a single clock-out, it never cancels an assignment, since one that starts at `at` stays.
 - A move's `ends_at` that isn't after its `at` gets 400 before the assignment is looked at. `not_on_duty` and `no_such_place` come before `end_needed`. A correction that leaves a clock-out's end as it was doesn't count as changing it.

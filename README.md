@@ -65,7 +65,7 @@ Each account is a `register`, a `worker`, a `supervisor` or a `manager`, and sen
 | supervisor | `POST /assignments` | worker_id, place_id, role, starts_at, ends_at? | Assigns a `cashier`, `runner`, `cook`, `prep` or `supervisor` |
 | | `POST /assignments/:id/move` | at, place_id?, role?, ends_at? | Ends it, and starts another for the rest of its time, or until `ends_at`, which is null for no end |
 | | `POST /assignments/:id/end` | at | Clocks the worker out |
-| | `POST /places/:id/clock-out` | at | Ends each assignment there that starts before that time and goes on past it, and lists them as `ended`. It leaves the caller's own, and those of their token's issuers |
+| | `POST /places/:id/clock-out` | at | Ends each assignment there that starts before that time and goes on past it, and lists them as `ended`. The caller's own, and those of their token's issuers, stay as they are and are listed as `left` |
 | | `POST /supplies` | stand_id, kitchen_id, starts_at, ends_at? | Says which kitchen supplies a stand |
 | | `PATCH /supplies/:id` | starts_at?, ends_at? | Ends a supply, or changes its times |
 | | `GET /supplies` | from?, to?, stand_id? | Lists them |
@@ -89,6 +89,8 @@ Times are RFC 3339. A span includes its start but not its end, and without `from
 
 ## Moves and clock-outs
 A move to another place needs `ends_at` if the last change to the assignment's end was a clock-out, of one person or of a place. Without it the move gets 409 `end_needed`, since that clock-out says nothing of when they left the new place.
+
+Someone in a clock-out's `left` goes on earning, so have another supervisor or the admin clock them out.
 
 Either kind of clock-out gets 400 `future_clock_out` if its `at` is more than 24 hours ahead of the server's clock. **A wrong end that's given when assigning, moving or correcting isn't caught.** It may be any time, so one in the wrong year goes on earning, and doesn't stop a pay run.
 

@@ -232,6 +232,10 @@ pub fn assignments_seen_by(worker: Worker) -> sql.Rows<Assignments> {
 
 pub fn all_assignments(_: Manager) -> sql.Rows<Assignments> { Assignments.rows().read_only() }
 
+pub fn assignments_seen_while_writing(_: WritingSupervisor) -> sql.Rows<Assignments> {
+  Assignments.rows().read_only()
+}
+
 // Nobody records or changes their own hours, even with a token that they got for someone else.
 pub fn assignments_edited_by(editor: Identity) -> sql.Writable<Assignments, sql.Everyone> {
   Assignments.rows().restrict_to("worker_id <> all({editor.possible_senders()})")

@@ -66,7 +66,7 @@ fn clock_out(supervisor: WritingSupervisor, edit tx: Tx, id: Int, request: Clock
   end_at(edit tx, editor, lock(edit tx, editor, id), request.at)
 }
 
-data ClockedOut is Json { ended: List<Assignment> }
+data ClockedOut is Json { ended: List<Assignment>, left: List<Assignment> }
 
 // Nobody changes their own hours, so this leaves those of anyone who could be sending the request.
 fn clock_out_place(
@@ -79,8 +79,17 @@ fn clock_out_place(
   if places.kind_of(edit tx, id) is none { fail error.not_found("no place has that id") }
 
   editor = supervisor.caller.id
-  jobs = lock_place(edit tx, editor, id, request.at)
-  ClockedOut { ended: jobs.map(job => end_at(edit tx, editor, job, request.at)) }
+  senders = editor.possible_senders()
+  var ended = List<Assignment>(), left = List<Assignment>()
+  for job in lock_place(edit tx, supervisor, id, request.at) {
+    if senders.has(job.worker_id) {
+      left.push(job)
+    } else {
+      ended.push(end_at(edit tx, editor, job, request.at))
+    }
+  }
+
+  ClockedOut { ended, left }
 }
 
 fn end_at(edit tx: Tx, editor: Identity, job: Assignment, at: Moment) -> Assignment {
@@ -168,9 +177,16 @@ pub fn lock(edit tx: Tx, editor: Identity, id: Int) -> Assignment {
     else fail error.not_found("that isn't an assignment of someone else's")
 }
 
-// Like `lock`, for the assignments at a place that start before `at` and go on past it.
-fn lock_place(edit tx: Tx, editor: Identity, place: PlaceId, at: Moment) -> List<Assignment> {
-  rows = access.assignments_edited_by(editor)
+// Like `lock`, for the assignments at a place that start before `at` and go on past it. That
+// includes the caller's own, or two people who clock each other out could both be told they're
+// left.
+fn lock_place(
+  edit tx: Tx,
+  caller: WritingSupervisor,
+  place: PlaceId,
+  at: Moment,
+) -> List<Assignment> {
+  rows = access.assignments_seen_while_writing(caller)
 
   // The place is compared as a range of one id, as it is in the index that also has the times.
   on_duty = rows.where("""
@@ -181,7 +197,7 @@ fn lock_place(edit tx: Tx, editor: Identity, place: PlaceId, at: Moment) -> List
   loop {
     locked = tx.savepoint(same => {
       seen = same.all<Assignment>("select * from {on_duty}")
-      lock_workers(edit same, rows.where("id = any({seen.map(job => job.id)})").read_only())
+      lock_workers(edit same, rows.where("id = any({seen.map(job => job.id)})"))
       jobs = same.all<Assignment>("select * from {on_duty} order by id")
       workers = Set.of(seen.map(job => job.worker_id))
       if jobs.all(job => workers.has(job.worker_id)) { return some(jobs) }
