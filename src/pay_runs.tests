@@ -189,6 +189,19 @@ test "a repeat of an idempotency key gets the same run, as on the other routes" 
   })
 }
 
+test "an empty idempotency key is refused, and saves nothing" {
+  with_first_match(_ => {
+    // HTTP trims the space. With no value at all, the test's client would leave the header out.
+    refused = pay(december(6), by: admin().with_header("idempotency-key", " "))
+    expect refused.status() == 400 and refused.text_at("code") == "odd_key"
+    expect admin().get("/pay-runs").json_at("items") == "[]"
+
+    sender = admin().with_header("idempotency-key", "a")
+    (first, again) = (pay(december(6), by: sender), pay(december(6), by: sender))
+    expect first.status() == 201 and again.status() == 201 and again.body == first.body
+  })
+}
+
 test "a run that's overtaken by an earlier one is worked out again" {
   has_keys = each(false, true)
   with_first_match(stadium => {
