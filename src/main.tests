@@ -89,3 +89,22 @@ test "each route takes all the names that README.md gives it" {
     }
   })
 }
+
+// A tip has its order_id in place of a key, and a new token can't be sent twice.
+test "every route that takes an idempotency key refuses an empty one in the same way" {
+  with_records(() => {
+    sender = admin().with_header("idempotency-key", " ")
+    (usual, saved) = (sender.post("/places", "\{}"), test_db.read_rows())
+    expect usual.text_at("code") == "odd_key"
+    for (method, pattern) in scenarios.served_routes() {
+      if method == "GET" or "{method} {pattern}" is "POST /tips" | "POST /accounts/:id/token" {
+        continue
+      }
+
+      reply = sender.call(method, pattern.replace(":id", "1"), "\{}")
+      expect (method, pattern, reply.status(), reply.body) == (method, pattern, 400, usual.body)
+    }
+
+    expect test_db.read_rows() == saved
+  })
+}
