@@ -97,7 +97,7 @@ Either kind of clock-out gets 400 `future_clock_out` if its `at` is more than 24
 ## Pay runs
 A run has a line for each person with anything to settle. Their `pay_cents` is their `new_cents` (shares since the last run's `through`), plus `adjustment_cents` (the change in their earlier shares), less `overpaid_before_cents`. If that's below 0 they're paid nothing, and the rest is carried to the next run as `overpaid_after_cents`. Pooled cents stay unpaid until the roster gives them to someone.
 
-A run is refused with 400 if `through` is missing or in the future. Then it gets 409 `already_paid` if that isn't after the last run's, `open_assignments` if someone hasn't been clocked out, and `preview_changed` if the fingerprint is out of date.
+A run is refused with 400 if `through` is missing or in the future, or with 400 `odd_key` if its `idempotency-key` header is empty. Then it gets 409 `already_paid` if that isn't after the last run's, `open_assignments` if someone hasn't been clocked out, and `preview_changed` if the fingerprint is out of date.
 
 A paid period is never closed, so each run and preview shares all earlier tips again, and takes as long as `GET /payouts` does for all time. **That limits a database to about 20 million tips,** or twenty seasons of a large stadium, since a run is stopped after two minutes. It then gets 503 and saves nothing. Paying more often doesn't help, as it's all the tips before `through` that count. On four cores a run took 5 s with a million tips and 102 s with 20 million, and was stopped with 30 million.
 

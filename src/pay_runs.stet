@@ -58,10 +58,9 @@ data Overtaken {}
 fn add_run(manager: Manager, request: http.Request, body: http.Later<NewRun>) -> Created<Run> {
   // As on any route that writes, a token that has ended is refused before the body is looked at.
   _ = db.transaction(tx => access.admit_to_write(edit tx, manager))
+  sent = sent_key(request)
   new = body.read()
-  key = request.header("idempotency-key").map(text => {
-    repeats.key(request, whose: manager.caller.owner(), text, compared: new)
-  })
+  key = sent.map(text => repeats.key(request, whose: manager.caller.owner(), text, compared: new))
 
   loop {
     drafted = draft(manager, new.through)
@@ -78,6 +77,18 @@ fn add_run(manager: Manager, request: http.Request, body: http.Later<NewRun>) ->
 
     return Created(run)
   }
+}
+
+// The library refuses the same keys on a `change` route, but a handler can't call its check.
+fn sent_key(request: http.Request) -> Str? {
+  text = request.header("idempotency-key") catch error.Error { status: 400, .. } { fail odd_key() }
+  if text == "" { fail odd_key() }
+  text
+}
+
+fn odd_key() -> error.Error {
+  refusal = error.bad_request("must be sent once, and can't be empty", code: "odd_key")
+  error.with_field(refusal, "idempotency-key")
 }
 
 fn approved(found: Draft?, fingerprint: Text?) -> Draft {
