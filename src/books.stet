@@ -152,30 +152,42 @@ pub fn ledger(edit tx: Tx, stand: PlaceId, period: Span) -> Ledger {
 }
 
 // Returns all that decides who shares these stands' tips in a period. That includes any supervising
-// that their people do elsewhere.
+// that their people do, wherever it is.
 pub fn roster(edit tx: Tx, stands: [PlaceId], period: Span) -> Roster {
-  // Places are compared as ranges of one id, as they are in the indexes that also have the times.
-  supplies = tx.all<Supply>("""
-    select * from {access.supplies_during(period)} where int8range(stand_id, stand_id, '[]')
-      = any(array(select int8range(id, id, '[]') from unnest({stands}::bigint[]) id))
-    """)
-
-  places = Set.of(supplies.map(supply => supply.kitchen_id) + stands)
+  supplies = tx.all<Supply>("select * from {supplies_of(stands, period)}")
 
   rows = access.assignments_during(period)
-  here = tx.all<Assignment>("""
-    select * from {rows} where int8range(place_id, place_id, '[]')
-      = any(array(select int8range(id, id, '[]') from unnest({places}::bigint[]) id))
+  work = tx.all<Assignment>("""
+    with source as (
+      select unnest({stands}::bigint[]) as place_id, tstzmultirange(tstzrange(null, null)) as times
+      union all
+      select kitchen_id, range_agg(tstzrange(starts_at, ends_at))
+      from {supplies_of(stands, period)} group by kitchen_id
+    )
+    select job.* from source, lateral (
+      select * from {rows}
+      where int8range(place_id, place_id, '[]') = int8range(source.place_id, source.place_id, '[]')
+        and during && source.times and role <> 'supervisor'
+      offset 0) job
     """)
 
-  sharers = Set.of(here.filter(job => job.role != :supervisor).map(job => job.worker_id))
-  elsewhere = tx.all<Assignment>("""
-    select * from {rows}
-    where role = 'supervisor' and worker_id = any({sharers}) and place_id <> all({places})
-    """)
+  sharers = Set.of(work.map(job => job.worker_id))
+  supervising = tx.all<Assignment>(
+    "select * from {rows} where role = 'supervisor' and worker_id = any({sharers})"
+  )
 
   agreements = tx.all<Agreement>("select * from {agreements_during(period)}")
-  Roster { assignments: here + elsewhere, supplies, agreements }
+  Roster { assignments: work + supervising, supplies, agreements }
+}
+
+// Here and in `roster`, a place is compared as a range of one id, as it is in the indexes that also
+// have the times. `offset 0` makes Postgres look up each place, and not scan them all by time.
+fn supplies_of(stands: [PlaceId], period: Span) -> sql.Rows<Supply> {
+  """
+    select own.* from unnest({stands}::bigint[]) stand (id), lateral (
+      select * from {access.supplies_during(period)}
+      where int8range(stand_id, stand_id, '[]') = int8range(stand.id, stand.id, '[]') offset 0) own
+    """
 }
 
 // Those that start in the period, and the one that was in force before it.

@@ -80,3 +80,21 @@ test "the earliest tip is shared by a shift that ends at the latest time" {
     expect earned(ann) == 500
   })
 }
+
+test "a kitchen's work is read only while it supplies the stand, but supervising there at any time" {
+  with_stadium(() => {
+    (ann, bo) = (hire("ann", :worker), hire("bo", :worker))
+    for (from, to) in [(10, 20), (40, 50)] { _ = scene.supply(north, grill, from, to) }
+    wanted = [
+      assign(ann, north, :cashier, 0, 90),
+      assign(ann, grill, :supervisor, 25, 35),
+      assign(bo, grill, :cook, 15, 45),
+    ]
+
+    for (from, to) in [(0, 10), (20, 40), (50, 90)] { _ = assign(bo, grill, :cook, from, to) }
+    with db.Pool = db.new_pool(), db.Db = test_db.of_scene() {
+      found = db.snapshot(tx => roster(edit tx, [north], samples.minutes(0, none)))
+      expect found.assignments.map(job => job.id).sorted() == wanted
+    }
+  })
+}
