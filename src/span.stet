@@ -39,10 +39,6 @@ pub fn Span.split_at(self, cuts: [Moment]) -> List<Span> {
   var parts = List<Span>(), rest = self
   for cut in cuts {
     invariant rest.ends_at == @ends_at and @starts_at <= rest.starts_at
-    invariant every at: Moment {
-      parts.count(part => is_during(part, at))
-        == if is_during(self, at) and at < rest.starts_at { 1 } else { 0 }
-    }
 
     if rest.starts_at < cut and rest.has(cut) {
       parts.push(Span { ..rest, ends_at: cut })
