@@ -66,9 +66,15 @@ fn pool(edit tx: Tx, period: Span, sizes: Sizes = Sizes {}) -> Pool {
     add_lines(edit by_stand.get_or_insert(part.stand, []), part.ledger(edit same))
   })
 
-  var lines = by_stand.values().flat_map(own => own.filter(line => line.pooled_cents > 0))
+  var lines = by_stand.values().flat_map(own => with_cents(own))
   lines.sort_by(line => (line.starts_at, line.stand_id))
   Pool { pooled_cents: lines.sum(line => line.pooled_cents), stretches: lines }
+}
+
+fn with_cents(lines: [PoolLine]) -> List<PoolLine> {
+  claim result.sum(line => line.pooled_cents) == lines.sum(line => line.pooled_cents)
+
+  lines.filter(line => line.pooled_cents != 0)
 }
 
 // Adds a line for each stretch that has no crew, even if it had no tips. It may have begun in the
