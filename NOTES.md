@@ -23,6 +23,7 @@
 17. A place's clock-out is saved whole or not at all, and `ended` lists just what it changed, even when moves, corrections and other clock-outs arrive at the same time.
 18. A move is saved whole or not at all. When a move and a clock-out arrive together, they act as if one had come first.
 19. Each of a place's assignments that starts before its clock-out's `at`, and goes on past it, is in just one of `ended` and `left`.
+20. More matches never make a pay run or its preview run out of memory. Only assignments that are never ended pile up.
 
 ## Other rules
 - No period is ever closed. Shares follow the roster as it's now recorded, so a late tip, a late assignment, a correction or a backdated agreement changes a statement that was read earlier, even of a time that's been paid. The next pay run settles the difference.
@@ -34,7 +35,7 @@
 - A tip's odd cents go by a draw that its id fixes, in proportion to the fractions owed. So they even out, and never move between readings.
 - A tip is pooled if no agreement has started (`no_agreement`), or if nobody can share it (`nobody_eligible`). If only the counter or only the kitchen is staffed, those people share all of it.
 - Money leaves the pool only when the missing assignment, supply or agreement is recorded. A tip can't be refunded.
-- A statement includes stretches that had no tips. One that's too large, such as five seasons in a very large kitchen, gets 507 and needs a shorter period.
+- A statement includes stretches that had no tips. One that's too large, such as many seasons in a very large kitchen, gets 507 and needs a shorter period.
 - Of two agreements with the same start, the one that was recorded later applies.
 - A stand has one kitchen at a time, so end one supply before adding the next.
 - An assignment with no end goes on earning, even at later matches, until someone ends it.
@@ -56,6 +57,7 @@
 - A read that has signed in is still answered if its token is then revoked.
 - A register belongs to one stand, and may never reuse an order_id. The same id with another amount or time gets 409.
 - A tip is from 1 cent to $1,000,000. One whose order is over five minutes in the future is refused, but there's no limit on how late it may arrive.
+- A pay run's `idempotency-key` gets 400 `odd_key` if it's sent twice or isn't UTF-8, as an empty one does, and before the body is looked at.
 - A pay run's `through` can't be ahead of the server's clock at all, or before 1970. An order at exactly that time belongs to the next run.
 - Any assignment with no end that starts before `through` stops a run, even one that earns nothing, such as supervising. A supply with no end doesn't.
 - A run goes by the data at the moment when it began to read, and so do its refusals. What arrives while it's being worked out is left for the next run. If another run is saved first, it's worked out again.

@@ -99,7 +99,24 @@ A run has a line for each person with anything to settle. Their `pay_cents` is t
 
 A run is refused with 400 if `through` is missing or in the future, or with 400 `odd_key` if its `idempotency-key` header is empty. Then it gets 409 `already_paid` if that isn't after the last run's, `open_assignments` if someone hasn't been clocked out, and `preview_changed` if the fingerprint is out of date.
 
-A paid period is never closed, so each run and preview shares all earlier tips again, and takes as long as `GET /payouts` does for all time. **That limits a database to about 20 million tips,** or twenty seasons of a large stadium, since a run is stopped after two minutes. It then gets 503 and saves nothing. Paying more often doesn't help, as it's all the tips before `through` that count. On four cores a run took 5 s with a million tips and 102 s with 20 million, and was stopped with 30 million.
+A paid period is never closed, so each run and preview shares all earlier tips again, and takes as long as `GET /payouts` does for all time. **A run is stopped after two minutes, and that limits both the tips and the roster that a database can have.** It then gets 503 and saves nothing. Paying more often doesn't help, as it's everything before `through` that counts.
+
+These are the times to work out a run on four cores, which varied by about a third. Everyone has two assignments a match, and they start and end at different moments.
+
+| Stadium | Matches | Assignments | Tips | Time | Memory |
+|-|-:|-:|-:|-|-|
+| 100 stands, 20 kitchens that rotate, 1,500 workers | 250 | 750,000 | 250,000 | 10 s | 23 MB |
+| | 500 | 1.5 million | 20 million | 45 s | 22 MB |
+| | 500 | 1.5 million | 60 million | 85 s | 22 MB |
+| | 2,000 | 6 million | 2 million | 90 s | 22 MB |
+| 150 cooks, who supply one stand | 2,900 | 870,000 | 2,900 | 18 s | 25 MB |
+| 150 cooks, who supply 40 stands | 500 | 150,000 | 20,000 | 85 to 120 s | 25 MB |
+| 1,500 cooks, who supply one stand | 25 | 75,000 | 25 | 45 s | 75 MB |
+| | 50 | 150,000 | 50 | stopped | 75 MB |
+
+So with about a dozen people at each place, allow for 60 million tips or 6 million assignments, but not both. **Large crews reach the limit far sooner,** since each start or end takes time by the square of the crew's size, at each stand that the crew serves. 150 cooks who supply 40 stands reach it at about 500 matches.
+
+A run's memory goes by how many people are on duty at once, and not by the number of matches. An assignment that was never ended counts as on duty at every later match.
 
 ## What's proved, and what's tested
 Proved of shares, for any roster and tips that a report has read:
@@ -107,7 +124,8 @@ Proved of shares, for any roster and tips that a report has read:
 - The crew is just those who are working at the stand or in the kitchen that supplies it, in a role whose agreed weight is then above 0. It leaves out anyone who is supervising then, and has nobody twice.
 - Each of the crew gets their part of each tip by weight, to within a cent. Nobody else gets any of it, and nobody loses by it.
 - The workers' cents and the pool's add up to the cents that were tipped, in each stretch of time and in the payouts.
-- When shares are added up into the rows of payouts, previews and statements, each worker keeps their own cents. The pool's rows for a stand add up to all that it pooled.
+- When shares are added up into the rows of payouts, previews and statements, each worker keeps their own cents. Making the pool's rows for a stand, joining them and dropping the empty ones loses no pooled cent.
+- Leaving out the records that don't bear on a stand changes none of its crews. When a period is divided to save memory, each moment is in just one piece.
 - `GET /statement` asks only for its caller's statement. That the reply has nobody else's rows is only tested.
 
 Proved of how a correction cuts back its neighbors, which are the worker's assignments that meet the corrected one, such as the other side of a move:
@@ -123,7 +141,7 @@ Proved of a pay run's lines, from the people, shares and earlier pay that it has
 - A person's earlier pay plus their line's pay, less what they're left overpaid, equals their own shares. Whoever has no line has been paid exactly their shares already.
 - No line pays less than 0, or more than its person is still owed. That nobody has two lines in a run is checked by the database, and not proved.
 
-Those proofs are of the calculations. Whether a route uses them rightly is only tested: who is signed in, which records it reads, that it counts each stand and tip once, and what it saves and sends. Of a report's rows they cover whose cents they are and how many, but not the times, roles, weights or tip counts beside them. They don't show that a report or a pay run finishes, and one can run out of time or memory (REVIEWS.md has a case). They also take three of the code's lookups on trust: a role's weight, a record's times and a worker's total.
+Those proofs are of the calculations. Whether a route uses them rightly is only tested: who is signed in, which records it reads, that it counts each stand, piece of time and tip once, and what it saves and sends. Of a report's rows they cover whose cents they are and how many, but not the times, roles, weights or tip counts beside them. They don't show that a report or a pay run finishes, or how much time and memory it takes. They also take three of the code's lookups on trust: a role's weight, a record's times and a worker's total.
 
 Checked by the compiler:
 - Only the six report handlers, which save nothing, and `POST /pay-runs` reach the function that reads every register's tips.
@@ -137,20 +155,26 @@ Checked by the database at each commit, whichever route makes it, and not proved
 
 Only tested:
 - Reading the right roster and tips from the database, counting each tip once, those three lookups, and putting the stands together in a reply. These are compared with a plain model on random matches, and tried on microseconds, ties and far dates.
+- That payouts and the pool are the same, stretch for stretch, however their period is divided.
 - That odd cents even out, and never move between readings.
 - That a preview matches what its correction then does.
 - That a correction finds its neighbors, and saves their times and histories with its own or not at all, through races and crashes.
 - That clocking out a place finds the right assignments, saves those times, and changes no share of an earlier order. It's compared with a plain model on random matches.
-- That it's saved whole or not at all, and that `ended` lists just what it changed, through races and crashes.
+- That it's saved whole or not at all, and that `ended` lists just what it changed, through races and crashes. That everyone else who was on duty is in `left`, on random matches and in a race.
+- Which end a move gives, and when it needs one, after random edits. That a move is saved whole or not at all, through crashes, and takes its turn with a clock-out.
 - That a tip counts once, through repeats, races and crashes.
 - That a pay run reads the right shares and earlier pay. It's compared with a plain model on random matches, with late tips and corrections between runs.
 - That a run sees one moment, holds up no tip, and pays nothing twice through repeats, races and crashes.
 - When a run is refused, when its fingerprint changes, and that payslips have only their caller's lines.
 - Who may call each route. The test fails until a new route is listed with its rank.
-- That no route ignores a misspelled name in its query. The test takes its routes from the server.
+- That no route ignores a misspelled name in its query, and that each one that takes an idempotency key refuses an empty one. The tests take their routes from the server.
 - That a revoked or replaced token can't write, on any route, and that no race undoes a revocation.
 - That a revocation ends just the tokens that it should, on random chains of handouts, and while more are being handed out.
 - That a token names all of its issuers, and that no route changes the hours of its sender, even with a borrowed token. The search takes its routes from the server.
 - That no reply to a worker or a supervisor depends on the size of a tip that only someone else shares. Every route is compared, on one match. NOTES.md says what they can still work out.
 
-test/rush.py sends a half-time rush to two copies of the server, and test/payday.py sends them pay runs, tips and corrections at once. test/closing_time.py races places' clock-outs with moves and corrections, and clocks out 1,500 people at one stand, which took 0.3 s. test/season.py reports on and pays a million tips and 1,500 workers. On four cores, a match's payouts took 0.2 s and the season's 2 s, in under 30 MB. test/seasons_pile_up.py checks that the rows which a report reads grow with the matches that it covers, and hardly with the rest.
+test/rush.py sends a half-time rush to two copies of the server, and test/payday.py sends them pay runs, tips and corrections at once. test/closing_time.py races places' clock-outs with moves and corrections, and clocks out 1,500 people at one stand, which took 0.3 s. test/season.py reports on and pays a million tips and 1,500 workers. On four cores, a match's payouts took 0.1 s and the season's 2 s, in under 30 MB. test/seasons_pile_up.py checks that the rows which a report reads grow with the matches that it covers, and hardly with the rest. test/reshuffled.py checks that a season's reports cost about what its matches do one at a time, with kitchens, places and roles drawn at random. test/memory.py checks that more matches take no more memory, and test/large_kitchen.py and test/large_kitchen_unpaid.py pay 150 cooks for 164 and 500 matches.
+
+slow/rotating_kitchens.py pays ten seasons whose kitchens rotate. It takes a few minutes, so the gate leaves it out. After `stet build`, run it on a new database:
+
+    DATA=$(mktemp -d) PORT=8080 PROGRAM=tmp/main kit/bin/with-database slow/rotating_kitchens.py
