@@ -4,6 +4,7 @@ are moved, corrected and clocked out one at a time. Then one stand has a whole s
 import random
 from collections import Counter
 from concurrent.futures import ThreadPoolExecutor
+from functools import partial
 
 from stadium import PORT, call, minute, psql, server, timed
 
@@ -17,7 +18,22 @@ def add_account(access):
 
 def assign(worker, stand, start):
     job = {"worker_id": worker, "place_id": stand, "role": "cashier", "starts_at": minute(start)}
-    return call("/assignments", job)["id"]
+    return call("/assignments", job)
+
+
+def move(job, body, token, port):
+    """Expects the move to need an end just if it's to another place and a clock-out came first."""
+    path = f"/assignments/{job['id']}"
+    new = call(f"{path}/move", body, token, port, unless="end_needed")
+    was_refused = new is None
+    if was_refused:
+        new = call(f"{path}/move", {**body, "ends_at": None}, token, port)
+
+    *_, before, _ = call(f"{path}/history")["items"]
+    if body["place_id"] == job["place_id"]:
+        assert not was_refused and new["ends_at"] == before["ends_at"]
+    else:
+        assert was_refused == (before["reason"] == "clocked out") and new["ends_at"] is None
 
 
 def race(pool, managers, stands, workers):
@@ -26,27 +42,27 @@ def race(pool, managers, stands, workers):
     for start in range(0, 100 * ROUNDS, 100):
         jobs = [assign(worker, stand, start) for worker in workers for stand in rng.sample(stands, 2)]
         requests = [
-            (f"/places/{stand}/clock-out", {"at": minute(start + at)}, None)
+            (call, f"/places/{stand}/clock-out", {"at": minute(start + at)})
             for stand in stands for at in (50, 50, 60)
         ]
         for job in jobs:
-            move = {"at": minute(start + 40), "place_id": rng.choice(stands)}
+            path = f"/assignments/{job['id']}"
             correction = {"starts_at": minute(start + 5), "reason": "came late"}
             requests.append(rng.choice([
-                (f"/assignments/{job}/move", move, None),
-                (f"/assignments/{job}/corrections", correction, None),
-                (f"/assignments/{job}/end", {"at": minute(start + 55)}, "not_on_duty"),
+                (move, job, {"at": minute(start + 40), "place_id": rng.choice(stands)}),
+                (call, f"{path}/corrections", correction),
+                (partial(call, unless="not_on_duty"), f"{path}/end", {"at": minute(start + 55)}),
             ]))
         rng.shuffle(requests)
         sent = [
-            (path, pool.submit(call, path, body, rng.choice(managers), rng.choice(PORTS), unless))
-            for path, body, unless in requests
+            (target, pool.submit(send, target, body, rng.choice(managers), rng.choice(PORTS)))
+            for send, target, body in requests
         ]
-        for path, request in sent:
+        for target, request in sent:
             reply = request.result()
-            if path.endswith("/clock-out"):
+            if reply and target.endswith("/clock-out"):
                 ended += reply["ended"]
-            elif path.endswith("/end") and reply:
+            elif reply and target.endswith("/end"):
                 ended.append(reply)
 
         # Someone may have been moved to a stand after its last clock-out.
@@ -77,7 +93,7 @@ with server(), server(PORT + 1), ThreadPoolExecutor(32) as pool:
     crowd = list(pool.map(lambda _: assign(add_account("worker"), stands[0], -20), range(CROWD)))
     with timed(f"clocking out {CROWD} people"):
         ended = call(f"/places/{stands[0]}/clock-out", {"at": minute(-10)})["ended"]
-    assert [job["id"] for job in ended] == sorted(crowd)
+    assert [job["id"] for job in ended] == sorted(job["id"] for job in crowd)
 
 # A deadlock is retried, so no reply would show one. The servers report theirs as they disconnect.
 assert psql("select deadlocks from pg_stat_database where datname = current_database()") == "0\n"
