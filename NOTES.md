@@ -1,8 +1,5 @@
 # Notes
 
-## Open questions
-- **Should a clock-out's end still need confirming after a change of role?** Bo is clocked out of North at 18:00, and then recorded as a runner there from 17:00. That new assignment got its end from a move, so moving it to South at 17:30 gets 201 and ends at 18:00, with no `end_needed`. The ticket says that every other move is as before, so it's left that way.
-
 ## Rules that must always hold
 1. Every tipped cent goes to a worker or to the unassigned pool, where staff can see it.
 2. Nobody shares in a tip while acting as a supervisor.
@@ -43,6 +40,7 @@
 - `future_clock_out` comes before the assignment or the place is looked at, so it's given even if nobody is there.
 - A place can be clocked out at a time that's been paid. Unlike a single clock-out, it never cancels an assignment, since one that starts at `at` stays.
 - A move's `ends_at` that isn't after its `at` gets 400 before the assignment is looked at. `not_on_duty` and `no_such_place` come before `end_needed`. A correction that leaves a clock-out's end as it was doesn't count as changing it.
+- An assignment that a move starts gets its end from that move, even if the end came from a clock-out. So after a change of role, a later move takes the clock-out's end with no `end_needed`.
 - An assignment or a supply is canceled by making it end at its start, and is still listed in any period that has that start. An `ends_at` that's null, or empty in a preview, reopens it.
 - An assignment's neighbors are its worker's others, unless canceled, that end exactly at its start or start exactly at its end. A correction cuts back each neighbor that it would overlap, to meet the new times, and adds a line with the same reason to its history. A neighbor is never lengthened.
 - A canceled assignment has neighbors too, so restoring one side of a move cuts back the other. But one in the supervisor role is never its neighbor.
