@@ -5,8 +5,10 @@ import tasks
 import server/scenarios { Reply, TestClient }
 import server/test_db
 import ./model
-import ./payroll { december }
-import ./samples { grill, minute, minutes, north, south }
+import ./payroll
+import ./samples {
+  december, end_of_9999, grill, hour, hours, minute, minutes, next_december, north, south,
+}
 import ./scene { Person, admin, assign, hire, with_stadium }
 
 with scenarios, Keys, keys.KeyChecks = scene.fake_keys()
@@ -108,10 +110,6 @@ test "a supervisor can't end their own supervising, or move themselves" {
 }
 
 // ## Clocking out a place
-
-fn hour(n: Int) -> Int { december(5, n) }
-
-fn hours(from: Int, to: Int?) -> Span { minutes(hour(from), to.map(hour)) }
 
 const anns_job = 1
 const bos_job = 2
@@ -571,19 +569,17 @@ test "a clock-out can be 23 hours ahead of the server's clock, but not 25" {
 
 test "a clock-out that's over a day ahead is refused even if it would end nothing, unlike other ends" {
   with_open_stands(sue => {
-    last = Moment.from_seconds(253_402_300_800) - 1us
-    for at in [Clock.now() + 24h + 1m, last] {
+    for at in [Clock.now() + 24h + 1m, end_of_9999] {
       expect_refused(400, "future_clock_out", () => clock_out_one(anns_job, at, sue.client))
       for place in [north, samples.fryer] {
         expect_refused(400, "future_clock_out", () => clock_out_all(place, at, sue.client))
       }
     }
 
-    next_year = december(365)
-    expect new_times(move(anns_job, next_year, south, until(next_year + 1)))
-      == minutes(next_year, next_year + 1)
-    expect scene.correct(bos_job, Span { ..hours(14, none), ends_at: last }).status() == 200
-    _ = assign(sue, north, :cashier, hour(14), next_year)
+    expect new_times(move(anns_job, next_december, south, until(next_december + 1)))
+      == minutes(next_december, next_december + 1)
+    expect scene.correct(bos_job, Span { ..hours(14, none), ends_at: end_of_9999 }).status() == 200
+    _ = assign(sue, north, :cashier, hour(14), next_december)
   })
 }
 

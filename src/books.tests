@@ -66,7 +66,7 @@ test "tips with the same time each count once, though they fill more than a batc
 
 test "the earliest tip is shared by a shift that ends at the latest time" {
   with_stadium(() => {
-    (first, last) = (Moment.epoch(), Moment.from_seconds(253_402_300_800) - 1us)
+    (first, last) = (Moment.epoch(), samples.end_of_9999)
     ann = hire("ann", :worker)
     for (starts_at, cashier) in [(first, 1), (last, 0)] {
       weights = Weights { ..samples.usual_weights, cashier }

@@ -1,8 +1,8 @@
 import keys
 import server/scenarios
 import server/test_db
-import ./payroll { december, even_lines, lines_of, preview, totals_of, with_first_match }
-import ./samples { minute, minutes, north, south }
+import ./payroll { even_lines, lines_of, preview, totals_of, with_first_match }
+import ./samples { december, minute, minutes, north, south }
 import ./scene { admin, assign, tip }
 
 with scenarios, Keys, keys.KeyChecks = scene.fake_keys()

@@ -4,11 +4,9 @@ import tasks
 import server/scenarios { Reply }
 import server/test_db
 import ./model
-import ./payroll {
-  Stadium, december, even_lines, lines_of, pay, preview, totals_of, with_first_match,
-}
+import ./payroll { Stadium, even_lines, lines_of, pay, preview, totals_of, with_first_match }
 import ./roster { Weights }
-import ./samples { minute, minutes, north, south }
+import ./samples { december, minute, minutes, north, south }
 import ./scene { Person, admin, assign, hire, tip, with_stadium }
 import ./stretch { Tip }
 
@@ -139,7 +137,7 @@ test "refusals come in order" {
   with_first_match(stadium => {
     _ = pay(december(6))
     _ = assign(stadium.cy, north, :cashier, december(1), none)
-    expect pay(december(365), "wrong").status() == 400
+    expect pay(samples.next_december, "wrong").status() == 400
     expect_conflict("already_paid", () => pay(december(6), "wrong"))
     expect_conflict("open_assignments", () => pay(december(7), "wrong"))
   })

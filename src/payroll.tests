@@ -1,15 +1,10 @@
 // Helpers for the tests of pay runs, and the match that most of them start from.
 import json
 import server/scenarios { Reply, TestClient }
-import ./samples { Amounts, minute, north, south }
+import ./samples { Amounts, december, minute, north, south }
 import ./scene { Person, add_register, admin, hire }
 import ./roster { PlaceId }
 import ./settlement { Line }
-
-// A time in December 2026, in the minutes that the other helpers take.
-pub fn december(day: Int, hour: Int = 0) -> Int { ((day - 90) * 24 + hour - 15) * 60 }
-
-expect "{minute(december(5, 14))}".starts_with("2026-12-05T14:00:00")
 
 // Returns the assignment's id.
 pub fn work_shift(person: Person, stand: PlaceId, day: Int) -> Int {

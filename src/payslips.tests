@@ -1,6 +1,7 @@
 import keys
 import server/scenarios
-import ./payroll { december, pay, with_first_match }
+import ./payroll { pay, with_first_match }
+import ./samples { december }
 import ./scene
 
 with scenarios, Keys, keys.KeyChecks = scene.fake_keys()

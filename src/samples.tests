@@ -1,4 +1,5 @@
 // A small stadium, for tests. Times are in minutes after the kickoff.
+import time { Date }
 import ./roster { AccountId, Agreement, Assignment, PlaceId, Role, Supply, Weights }
 import ./settlement { Line }
 import ./span { Span }
@@ -14,14 +15,37 @@ pub const fryer = PlaceId(4)
 
 pub const usual_weights = Weights { cashier: 3, runner: 1, cook: 2, prep: 0 }
 
-// 15:00 UTC on 2027-02-28, which is the day before a scene begins.
-const kickoff = Moment.from_seconds(1_803_826_800)
+pub fn utc(year: Int, month: Int, day: Int, hour: Int = 0) -> Moment {
+  date = Date.of(year, month, day) else panic("there's no such date")
+  date.start_of_day() + 1h * hour
+}
+
+// This is the day before a scene begins.
+const kickoff = utc(2027, 2, 28, hour: 15)
+
+// The last time that the API accepts.
+pub const end_of_9999 = utc(9999, 12, 31, hour: 24) - 1us
 
 pub fn minute(n: Int) -> Moment { kickoff + 1m * n }
+
+pub fn to_minute(at: Moment) -> Int { (at - kickoff).seconds() / 60 }
 
 pub fn minutes(from: Int, to: Int?) -> Span {
   Span { starts_at: minute(from), ends_at: to.map(minute) }
 }
+
+// A time in December 2026, in the minutes that the other helpers take.
+pub fn december(day: Int, hour: Int = 0) -> Int { to_minute(utc(2026, 12, day, hour)) }
+
+expect "{minute(december(5, 14))}".starts_with("2026-12-05T14:00:00")
+
+// This is months ahead of a scene's clock.
+pub const next_december = to_minute(utc(2027, 12, 1))
+
+// These two take the hours of 5 December 2026.
+pub fn hour(n: Int) -> Int { december(5, n) }
+
+pub fn hours(from: Int, to: Int?) -> Span { minutes(hour(from), to.map(hour)) }
 
 // Every span that starts before minute `last`, and ends by then or never. Some are canceled.
 pub fn all_spans(last: Int) -> List<(Int, Int?)> {

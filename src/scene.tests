@@ -11,7 +11,7 @@ import ./database
 import ./main as server
 import ./model { Match }
 import ./roster { AccountId, Assignment, PlaceId, Role, Weights }
-import ./samples { fryer, grill, minute, north, south, usual_weights }
+import ./samples { fryer, grill, minute, north, south, to_minute, usual_weights }
 import ./span { Span }
 
 const admin_token: Str = "the admin's token for tests"
@@ -148,5 +148,3 @@ pub fn play(played: Match) {
       == each.id
   }
 }
-
-fn to_minute(at: Moment) -> Int { (at - minute(0)).seconds() / 60 }
