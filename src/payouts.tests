@@ -3,8 +3,9 @@ import tasks
 import server/scenarios
 import server/test_db
 import ./model
+import ./payroll
 import ./roster { Weights }
-import ./samples { minute, minutes, north, south }
+import ./samples { hour, minute, minutes, north, south }
 import ./scene { add_register, admin, agree, assign, hire, tip, with_stadium }
 
 with scenarios, Keys, keys.KeyChecks = scene.fake_keys()
@@ -33,6 +34,42 @@ test "workers see why tips are in the pool, until the roster is put right" {
     _ = assign(ann, north, :cashier, 20, 30)
     expect ann.client.get("/pool").body == `{"pooled_cents":0,"stretches":[]}`
     expect admin().get("/payouts").int_at("workers.0.earned_cents") == 450
+  })
+}
+
+test "the pool's stretches are in order of their starts, and a new agreement doesn't divide one" {
+  scene.with_agreed_weights(() => {
+    _ = assign(hire("Ann", :worker), north, :cashier, hour(14), hour(15))
+    agree(hour(16), Weights { cashier: 4, runner: 2, cook: 2, prep: 1 })
+    north_register = add_register(north)
+    _ = tip(north_register, "a", hour(15) + 30, 100)
+    _ = tip(north_register, "b", hour(17), 200)
+    _ = tip(add_register(south), "a", hour(17), 400)
+
+    (noon, evening) = (minute(hour(12)), minute(hour(20)))
+    pool = json.decode<Pool>(admin().get("/pool?from={noon}&to={evening}").body)
+    expect pool.pooled_cents == 700
+    expect pool.stretches.all(line => line.reason == :nobody_eligible and line.ends_at == evening)
+    expect pool.stretches.map(
+      line => (line.stand_id, line.starts_at, line.tip_count, line.pooled_cents)
+    ) == [(south, noon, 1, 400), (north, minute(hour(15)), 2, 300)]
+  })
+}
+
+test "payouts list someone whose stand took no tips, but not a supervisor, and a run pays neither" {
+  scene.with_agreed_weights(() => {
+    (ann, bo, cy) = (hire("Ann", :worker), hire("Bo", :worker), hire("Cy", :worker))
+    _ = assign(ann, north, :cashier, hour(14), hour(18))
+    _ = assign(bo, south, :cashier, hour(14), hour(18))
+    _ = assign(cy, north, :supervisor, hour(14), hour(18))
+    _ = tip(add_register(north), "a", hour(15), 500)
+
+    rows = json.decode<Payouts>(admin().get("/payouts").body).workers
+    expect rows.map(row => (Int(row.worker_id), row.earned_cents)) == [(ann.id, 500), (bo.id, 0)]
+
+    run = payroll.pay(hour(24))
+    expect run.int_at("lines.size") == 1 and run.int_at("lines.0.worker_id") == ann.id
+    expect run.int_at("lines.0.pay_cents") == 500
   })
 }
 

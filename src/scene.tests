@@ -48,14 +48,30 @@ pub fn Person.with_token_from(self, issuer: Person) -> Person {
   Person { id: @id, client: with_new_token(@client.name, issuer.client, @id) }
 }
 
+fn add_place(name: Str, kind: Str) -> PlaceId {
+  body = json.object().put("name", name).put("kind", kind).finish()
+  PlaceId(admin().post("/places", body).int_at("id"))
+}
+
+fn add_first_places() {
+  expect add_place("North", "stand") == north and add_place("South", "stand") == south
+  expect add_place("Grill", "kitchen") == grill
+}
+
 // Starts the server with the stands and kitchens of samples.tests.
 pub fn with_stadium(scene: fn()) {
   with_server(() => {
-    for (id, kind) in [(north, "stand"), (south, "stand"), (grill, "kitchen"), (fryer, "kitchen")] {
-      body = json.object().put("name", "{kind} {Int(id)}").put("kind", kind).finish()
-      expect admin().post("/places", body).int_at("id") == Int(id)
-    }
+    add_first_places()
+    expect add_place("Fryer", "kitchen") == fryer
+    scene()
+  })
+}
 
+// Starts it with just North, South and the Grill, and with weights that were agreed in August 2026.
+pub fn with_agreed_weights(scene: fn()) {
+  with_server(() => {
+    add_first_places()
+    agree(to_minute(samples.utc(2026, 8, 1)), Weights { cashier: 3, runner: 2, cook: 2, prep: 1 })
     scene()
   })
 }

@@ -1,6 +1,6 @@
 import keys
 import server/scenarios
-import ./samples { grill, minute, north, south }
+import ./samples { grill, hour, minute, north, south }
 import ./scene { Person, add_register, admin, agree, assign, hire, supply, tip, with_stadium }
 
 with scenarios, Keys, keys.KeyChecks = scene.fake_keys()
@@ -66,6 +66,25 @@ test "overlapping assignments show a tip once, and supervising elsewhere leaves 
     for at in [20, 30, 40] { _ = tip(register, "order {at}", at, 100) }
 
     expect statement_of(bo).summary() == [(minute(0), north, 100), (minute(40), north, 100)]
+  })
+}
+
+test "of two roles with the same weight, a statement shows the one that's listed first" {
+  scene.with_agreed_weights(() => {
+    (ann, bo, register) = (hire("Ann", :worker), hire("Bo", :worker), add_register(north))
+    _ = supply(north, grill, hour(14), none)
+    _ = assign(ann, north, :cashier, hour(14), hour(18))
+    _ = assign(bo, grill, :cook, hour(14), hour(18))
+    _ = assign(bo, north, :runner, hour(16), hour(18))
+    _ = tip(register, "a", hour(15), 500)
+    _ = tip(register, "b", hour(17), 1000)
+
+    lines = statement_of(bo).stretches
+    expect lines.map(line => Span { starts_at: line.starts_at, ends_at: line.ends_at })
+      == [samples.hours(14, 16), samples.hours(16, 18)]
+    expect lines.map(line => (line.role, line.earned_cents)) == [(:cook, 200), (:runner, 400)]
+    expect lines.all(line => line.weight == 2 and line.crew_weight == 5)
+    expect statement_of(ann).earned_cents == 900
   })
 }
 
