@@ -219,6 +219,21 @@ fn lock_workers(edit tx: Tx, jobs: sql.Rows<access.Assignments>) {
     """)
 }
 
+// Returns those of `rows` that `job`'s worker has in the period, besides that one.
+pub fn others(
+  edit tx: Tx,
+  rows: sql.Rows<access.Assignments>,
+  job: Assignment,
+  period: Span,
+) -> List<Assignment> {
+  tx.all<Assignment>("""
+    select * from {rows}
+    where worker_id = {job.worker_id} and id <> {job.id}
+      and during && tstzrange({period.starts_at}, {period.ends_at})
+    order by id
+    """)
+}
+
 // `job` has to be read after its worker was locked, in this transaction.
 pub fn set_times(
   edit tx: Tx,

@@ -3,33 +3,12 @@
 import error
 import sql { Row }
 import server/db { Tx }
-import server/marks
-import server/slots
 import ./access
 import ./ledger { Ledger }
 import ./roster { AccountId, Agreement, Assignment, PlaceId, Roster, Supply }
 import ./span { Span, is_during }
 import ./stretch { Tip }
 import ./totals { Totals }
-
-// Each kind of report has its own queue, so a crowd that's waiting for one doesn't hold up the
-// others. Together they leave half of the database's 16 connections for registers and supervisors.
-pub table Queue | at_once: Int {
-  statements    | 4
-  pool          | 2
-  managers      | 2
-}
-
-// Runs a report on the data as it is at one moment, once it's the caller's turn.
-pub fn run_report<R>(queue: Queue, report: marks.Snapshot<Tx, R, error.Error>) -> R {
-  slots.run_when_free(
-    queue.name,
-    () => queue.at_once,
-    30s,
-    max_per_tenant: 1,
-    () => db.snapshot(report),
-  ) else fail error.unavailable("too many reports are waiting")
-}
 
 pub fn stands(edit tx: Tx) -> List<PlaceId> {
   tx.all<PlaceId>("select id from {access.places()} where kind = 'stand' order by id")
@@ -41,14 +20,6 @@ pub fn stands_served_from(edit tx: Tx, places: [PlaceId], period: Span) -> List<
     select id from {access.places()} where id = any({places}) and kind = 'stand'
     union
     select stand_id from {access.supplies_during(period)} where kitchen_id = any({places})
-    """)
-}
-
-// Returns the assignments that `job`'s worker has besides that one.
-pub fn other_assignments(edit tx: Tx, job: Assignment, period: Span) -> List<Assignment> {
-  tx.all<Assignment>("""
-    select * from {access.assignments_during(period)}
-    where worker_id = {job.worker_id} and id <> {job.id} order by id
     """)
 }
 

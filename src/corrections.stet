@@ -6,7 +6,6 @@ import server/verbs { Verbs }
 import ./access { Identity, WritingManager }
 import ./api { Time }
 import ./assignments
-import ./books
 import ./neighbors
 import ./roster { Assignment }
 
@@ -25,7 +24,8 @@ fn correct(manager: WritingManager, edit tx: Tx, id: Int, correction: Correction
   span = api.revised_span(job.span(), correction.starts_at, correction.ends_at)
   reason = "corrected: {correction.reason}"
 
-  others = books.other_assignments(edit tx, job, job.span().extended_to(span))
+  rows = access.assignments_edited_by(editor).read_only()
+  others = assignments.others(edit tx, rows, job, job.span().extended_to(span))
   for cut in neighbors.cuts(job, span, others) {
     _ = assignments.set_times(edit tx, editor, cut.neighbor, cut.kept, reason)
   }

@@ -11,6 +11,7 @@ import ./access { Identity, Manager, WritingManager }
 import ./api { Added, Paging, Time }
 import ./books
 import ./drafts { Draft, Figures }
+import ./reports
 import ./roster { AccountId }
 import ./settlement { Line }
 
@@ -41,7 +42,7 @@ fn show_preview(manager: Manager, proposal: Proposal) -> Draft {
 
 fn draft(manager: Manager, through: Moment) -> Draft? {
   if through > Clock.now() { fail error.bad_request("through can't be in the future") }
-  books.run_report(:managers, tx => drafts.work_out(edit tx, manager, through))
+  reports.run(:managers, tx => drafts.work_out(edit tx, manager, through))
 }
 
 fn already_paid() -> error.Error {

@@ -7,6 +7,7 @@ import ./access { Identity, Manager, Worker }
 import ./api { Period }
 import ./books { Sizes }
 import ./ledger { Ledger }
+import ./reports
 import ./roster { AccountId, PlaceId }
 import ./span { Span }
 import ./stretch { PoolReason, Stretch }
@@ -22,7 +23,7 @@ data Payout { worker_id: AccountId, earned_cents: Int }
 
 fn show_payouts(_: Manager, period: Period) -> Payouts {
   span = period.span()
-  books.run_report(:managers, tx => Payouts(books.all_shares(edit tx, span)))
+  reports.run(:managers, tx => Payouts(books.all_shares(edit tx, span)))
 }
 
 fn Payouts.new(sums: Totals) -> Payouts {
@@ -56,7 +57,7 @@ PoolLine is Json { writes_null = true }
 
 fn show_pool(_: Worker, period: Period) -> Pool {
   span = period.span()
-  books.run_report(:pool, tx => pool(edit tx, span))
+  reports.run(:pool, tx => pool(edit tx, span))
 }
 
 fn pool(edit tx: Tx, period: Span, sizes: Sizes = Sizes {}) -> Pool {

@@ -1,9 +1,9 @@
 // Helpers for the tests of pay runs, and the match that most of them start from.
 import json
 import server/scenarios { Reply, TestClient }
+import ./roster { PlaceId }
 import ./samples { Amounts, december, minute, north, south }
 import ./scene { Person, add_register, admin, hire }
-import ./roster { PlaceId }
 import ./settlement { Line }
 
 // Returns the assignment's id.

@@ -7,9 +7,11 @@ import server/http
 import server/verbs { Verbs }
 import ./access { Identity, Manager }
 import ./api { Time }
+import ./assignments
 import ./books
 import ./ledger { Ledger }
 import ./neighbors
+import ./reports
 import ./roster { AccountId, Assignment, PlaceId }
 import ./span { Span }
 import ./totals { Totals }
@@ -39,11 +41,12 @@ fn Change.new(before_cents: Int, after_cents: Int) -> Change {
 }
 
 fn show_preview(manager: Manager, id: Int, proposal: Proposal) -> Preview {
-  books.run_report(:managers, tx => {
-    job = error.found(tx.find<Assignment>(access.all_assignments(manager), id))
+  reports.run(:managers, tx => {
+    rows = access.all_assignments(manager)
+    job = error.found(tx.find<Assignment>(rows, id))
     span = api.revised_span(job.span(), proposal.starts_at, proposal.ends_at)
     period = job.span().extended_to(span)
-    others = books.other_assignments(edit tx, job, period)
+    others = assignments.others(edit tx, rows, job, period)
 
     corrected = job.with_span(span)
     adjusted = neighbors.cuts(job, span, others).map(cut => cut.neighbor.with_span(cut.kept))

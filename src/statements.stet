@@ -8,6 +8,7 @@ import ./access { Identity, Manager, Worker }
 import ./api { Period }
 import ./books
 import ./ledger { Ledger }
+import ./reports
 import ./roster { AccountId, PlaceId, Role }
 import ./span { Span }
 import ./stretch { Stretch }
@@ -39,11 +40,11 @@ fn show_own(worker: Worker, period: Period) -> Statement {
   claim before statement(_, worker_id, _) { worker_id == worker.caller.id.account }
   claim never uses access.tips_during except [statement]
 
-  books.run_report(:statements, tx => statement(edit tx, worker.caller.id.account, period.span()))
+  reports.run(:statements, tx => statement(edit tx, worker.caller.id.account, period.span()))
 }
 
 fn show_to_manager(_: Manager, id: AccountId, period: Period) -> Statement {
-  books.run_report(:statements, tx => {
+  reports.run(:statements, tx => {
     if not access.is_person(edit tx, id) { fail error.not_found() }
     statement(edit tx, id, period.span())
   })
