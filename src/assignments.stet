@@ -9,6 +9,7 @@ import server/verbs { Verbs }
 import ./access { Identity, Worker, WritingSupervisor }
 import ./api { Paging, Period, Time }
 import ./history
+import ./place_index
 import ./places
 import ./roster { AccountId, Assignment, PlaceId, Role }
 import ./span { Span, is_during }
@@ -187,12 +188,8 @@ fn lock_place(
   at: Moment,
 ) -> List<Assignment> {
   rows = access.assignments_seen_while_writing(caller)
-
-  // The place is compared as a range of one id, as it is in the index that also has the times.
-  on_duty = rows.where("""
-    int8range(place_id, place_id, '[]') = int8range({place}, {place}, '[]')
-    and during @> {at}::timestamptz and starts_at < {at}
-    """)
+  on_duty =
+    rows.where(place_index.is_at(place)).where("during @> {at}::timestamptz and starts_at < {at}")
 
   loop {
     locked = tx.savepoint(same => {

@@ -5,6 +5,7 @@ import sql { Row }
 import server/db { Tx }
 import ./access
 import ./ledger { Ledger }
+import ./place_index
 import ./roster { AccountId, Agreement, Assignment, PlaceId, Roster, Supply }
 import ./span { Span, is_during }
 import ./stretch { Tip }
@@ -126,38 +127,49 @@ pub fn ledger(edit tx: Tx, stand: PlaceId, period: Span) -> Ledger {
 // that their people do, wherever it is.
 pub fn roster(edit tx: Tx, stands: [PlaceId], period: Span) -> Roster {
   supplies = tx.all<Supply>("select * from {supplies_of(stands, period)}")
-
-  rows = access.assignments_during(period)
-  work = tx.all<Assignment>("""
-    with source as (
-      select unnest({stands}::bigint[]) as place_id, tstzmultirange(tstzrange(null, null)) as times
-      union all
-      select kitchen_id, range_agg(tstzrange(starts_at, ends_at))
-      from {supplies_of(stands, period)} group by kitchen_id
-    )
-    select job.* from source, lateral (
-      select * from {rows}
-      where int8range(place_id, place_id, '[]') = int8range(source.place_id, source.place_id, '[]')
-        and during && source.times and role <> 'supervisor'
-      offset 0) job
-    """)
-
+  work = work_serving(edit tx, stands, period)
   sharers = Set.of(work.map(job => job.worker_id))
-  supervising = tx.all<Assignment>(
-    "select * from {rows} where role = 'supervisor' and worker_id = any({sharers})"
-  )
+  supervising = tx.all<Assignment>("""
+    select * from {access.assignments_during(period)}
+    where role = 'supervisor' and worker_id = any({sharers})
+    """)
 
   agreements = tx.all<Agreement>("select * from {agreements_during(period)}")
   Roster { assignments: work + supervising, supplies, agreements }
 }
 
-// Here and in `roster`, a place is compared as a range of one id, as it is in the indexes that also
-// have the times. `offset 0` makes Postgres look up each place, and not scan them all by time.
+// This ends a lateral subquery. It skips no row, but it stops Postgres from turning the subquery
+// into a join, which would scan every place's records by time and not look up each place.
+const one_place_at_a_time: Sql = "offset 0"
+
+// A set of spans that has every moment, since a null bound is no bound.
+const all_times: Sql = "tstzmultirange(tstzrange(null, null))"
+
+const is_at_source = place_index.same_place("place_id", "source.place_id")
+
+// Work at a stand counts at all times, and work in a kitchen while that supplies one of the stands.
+fn work_serving(edit tx: Tx, stands: [PlaceId], period: Span) -> List<Assignment> {
+  tx.all<Assignment>("""
+    with source as (
+      select unnest({stands}::bigint[]) as place_id, {all_times} as times
+      union all
+      select kitchen_id, range_agg(tstzrange(starts_at, ends_at))
+      from {supplies_of(stands, period)} group by kitchen_id
+    )
+    select job.* from source, lateral (
+      select * from {access.assignments_during(period)}
+      where {is_at_source} and during && source.times and role <> 'supervisor'
+      {one_place_at_a_time}) job
+    """)
+}
+
+const supplies_the_stand = place_index.same_place("stand_id", "stand.id")
+
 fn supplies_of(stands: [PlaceId], period: Span) -> sql.Rows<Supply> {
   """
     select own.* from unnest({stands}::bigint[]) stand (id), lateral (
       select * from {access.supplies_during(period)}
-      where int8range(stand_id, stand_id, '[]') = int8range(stand.id, stand.id, '[]') offset 0) own
+      where {supplies_the_stand} {one_place_at_a_time}) own
     """
 }
 
