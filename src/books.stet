@@ -1,126 +1,18 @@
-// Reads rosters and tips into ledgers. Shares are never stored, so they can't fall behind the
-// roster, and every report gets them from here.
+// Reads the rosters and tips that shares are worked out from. Shares are never stored, so they
+// can't fall behind the roster. package.stet lets only this module read those rows with no caller.
+part postings
+
 import error
 import sql { Row }
 import server/db { Tx }
 import ./access
-import ./ledger { Ledger }
 import ./place_index
 import ./roster { AccountId, Agreement, Assignment, PlaceId, Roster, Supply }
-import ./span { Span, is_during }
+import ./span { Span }
 import ./stretch { Tip }
-import ./totals { Totals }
 
 pub fn stands(edit tx: Tx) -> List<PlaceId> {
   tx.all<PlaceId>("select id from {access.places()} where kind = 'stand' order by id")
-}
-
-// Returns the stands among the places, and those that the kitchens among them supply.
-pub fn stands_served_from(edit tx: Tx, places: [PlaceId], period: Span) -> List<PlaceId> {
-  tx.all<PlaceId>("""
-    select id from {access.places()} where id = any({places}) and kind = 'stand'
-    union
-    select stand_id from {access.supplies_during(period)} where kitchen_id = any({places})
-    """)
-}
-
-// Adds up every stand's shares.
-pub fn all_shares(edit tx: Tx, period: Span, sizes: Sizes = Sizes {}) -> Totals {
-  var sums = Totals()
-  all = stands(edit tx)
-  each_part(edit tx, all, period, sizes, (same, part) => sums.add(part.ledger(edit same)))
-  sums
-}
-
-// Some of one stand's time, with all that decides who shares its tips then.
-pub type Part {
-  pub readonly stand: PlaceId,
-  pub readonly period: Span,
-  pub readonly roster: read Roster,
-}
-
-fn Part.new(stand: PlaceId, period: Span, roster: Roster) -> Part { Part { stand, period, roster } }
-
-// These bound what's in memory at once, however long the period is, and have no effect on any
-// share. A ledger keeps a whole crew for each change in its roster, so it gets far less than is
-// read.
-pub data Sizes { starts_per_read: Int = 20_000, changes_per_part: Int = 1000 }
-
-// Divides each stand's period into parts, and visits them in order of time. The stands' roster is
-// read for all of them together, so a kitchen's rows come once however many stands it has supplied.
-pub fn each_part(
-  edit tx: Tx,
-  stands: [PlaceId],
-  period: Span,
-  sizes: Sizes,
-  visit: fn(edit Tx, Part) fails error.Error,
-) {
-  // Each part's roster was read for its stand, and for a time that includes its own.
-  claim before Part.new(stand, span, own) {
-    last roster(stands: stands, period: window) returned whole
-      and stands.has(stand)
-      and own.is_narrowed_from(whole, stand)
-      and every at: Moment {
-        if is_during(span, at) { is_during(window, at) }
-      }
-  }
-
-  for window in period.split_at(every_nth_start(edit tx, period, sizes.starts_per_read)) {
-    whole = roster(edit tx, stands, window)
-    for stand in stands {
-      own = whole.for_stand(stand)
-      for span in window.split_at(every_nth_change(own, sizes.changes_per_part)) {
-        visit(edit tx, Part(stand, span, own))
-      }
-    }
-  }
-}
-
-fn every_nth_start(edit tx: Tx, period: Span, n: Int) -> List<Moment> {
-  tx.all<Moment>("""
-    with record as (
-      select starts_at from {access.assignments_during(period)}
-      union all select starts_at from {access.supplies_during(period)}
-      union all select starts_at from {agreements_during(period)}
-    ), numbered as (
-      select starts_at, row_number() over (order by starts_at) as position from record
-    )
-    select starts_at from numbered where position % {n} = 0 order by starts_at
-    """)
-}
-
-fn every_nth_change(own: Roster, n: Int) -> List<Moment> {
-  changes = own.changes().sorted()
-  List.filled_by(changes.size / n, i => changes[(i + 1) * n - 1])
-}
-
-pub fn Part.ledger(self, edit tx: Tx) -> Ledger {
-  // The tips are read for the same stand and period as the ledger's.
-  claim if succeeds {
-    result.stand == @stand
-      and result.period == @period
-      and result.roster == @roster
-      and each_tip(stand: @stand, period: @period) returned _
-  }
-
-  var filled = Ledger(@roster, @stand, @period)
-  each_tip(edit tx, @stand, @period, tip => filled.add(tip))
-  filled
-}
-
-// Returns a ledger of the whole period, which takes memory for each stretch in it.
-pub fn ledger(edit tx: Tx, stand: PlaceId, period: Span) -> Ledger {
-  // The roster and the tips are read for the same stand and period as the ledger's.
-  claim if succeeds {
-    result.stand == stand
-      and result.period == period
-      and last roster(stands: [stand], period: period) returned found
-      and result.roster.is_narrowed_from(found, stand)
-      and each_tip(stand: stand, period: period) returned _
-  }
-
-  own = roster(edit tx, [stand], period).for_stand(stand)
-  Part(stand, period, own).ledger(edit tx)
 }
 
 // Returns all that decides who shares these stands' tips in a period. That includes any supervising
@@ -184,6 +76,21 @@ fn agreements_during(period: Span) -> sql.Rows<access.Agreements> {
     """)
 }
 
+// Returns every nth start of a record in the period, so that a long period's roster can be read
+// about n records at a time.
+pub fn every_nth_start(edit tx: Tx, period: Span, n: Int) -> List<Moment> {
+  tx.all<Moment>("""
+    with record as (
+      select starts_at from {access.assignments_during(period)}
+      union all select starts_at from {access.supplies_during(period)}
+      union all select starts_at from {agreements_during(period)}
+    ), numbered as (
+      select starts_at, row_number() over (order by starts_at) as position from record
+    )
+    select starts_at from numbered where position % {n} = 0 order by starts_at
+    """)
+}
+
 const batch_size = 5000
 
 // Tips are read in batches, so a long period takes little memory.
@@ -195,28 +102,4 @@ pub fn each_tip(edit tx: Tx, stand: PlaceId, period: Span, visit: fn(Tip) fails 
     for tip in batch.items { visit(tip) }
     wanted.after = batch.next else return
   }
-}
-
-pub data Posting { stand_id: PlaceId, span: Span }
-Posting is Row
-
-// Returns when a worker served each stand, at its counter or from a kitchen. One stand's postings
-// never overlap, even if the worker's assignments do, so no tip is in two of them.
-pub fn postings(edit tx: Tx, worker: AccountId, period: Span) -> List<Posting> {
-  jobs = access.assignments_during(period).where("worker_id = {worker}")
-  tx.all<Posting>("""
-    with served as (
-      select place.id as stand_id, assignment.during
-      from {jobs} join {access.places()} on place.id = assignment.place_id and place.kind = 'stand'
-      union all
-      select supply.stand_id, supply.during * assignment.during
-      from {jobs} join {access.supplies_during(period)}
-        on supply.kitchen_id = assignment.place_id and supply.during && assignment.during
-    ), merged as (
-      select stand_id,
-        unnest(range_agg(during * tstzrange({period.starts_at}, {period.ends_at}))) as during
-      from served group by stand_id
-    )
-    select stand_id, lower(during) as starts_at, upper(during) as ends_at from merged
-    """)
 }

@@ -6,7 +6,7 @@ import sha256
 import sql { Row }
 import server/db { Tx }
 import ./access { Manager }
-import ./books
+import ./parts
 import ./roster { Assignment }
 import ./settlement { Line, Payee }
 import ./span { Span }
@@ -43,8 +43,8 @@ pub fn work_out(edit tx: Tx, manager: Manager, through: Moment) -> Draft? {
 
   // Any order that's been paid for may have other shares by now, so all of them are shared again.
   start = from else Moment.epoch()
-  earlier = books.all_shares(edit tx, Span { starts_at: Moment.epoch(), ends_at: start })
-  new = books.all_shares(edit tx, Span { starts_at: start, ends_at: through })
+  earlier = parts.all_shares(edit tx, Span { starts_at: Moment.epoch(), ends_at: start })
+  new = parts.all_shares(edit tx, Span { starts_at: start, ends_at: through })
   lines = settlement.lines(payees(edit tx, manager), earlier, new)
   figures = Figures {
     from,

@@ -9,7 +9,6 @@ import server/repeats
 import server/verbs { Verbs }
 import ./access { Identity, Manager, WritingManager }
 import ./api { Added, Paging, Time }
-import ./books
 import ./drafts { Draft, Figures }
 import ./reports
 import ./roster { AccountId }

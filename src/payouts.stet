@@ -5,8 +5,9 @@ import server/http
 import server/verbs { Verbs }
 import ./access { Identity, Manager, Worker }
 import ./api { Period }
-import ./books { Sizes }
+import ./books
 import ./ledger { Ledger }
+import ./parts { Sizes }
 import ./reports
 import ./roster { AccountId, PlaceId }
 import ./span { Span }
@@ -23,7 +24,7 @@ data Payout { worker_id: AccountId, earned_cents: Int }
 
 fn show_payouts(_: Manager, period: Period) -> Payouts {
   span = period.span()
-  reports.run(:managers, tx => Payouts(books.all_shares(edit tx, span)))
+  reports.run(:managers, tx => Payouts(parts.all_shares(edit tx, span)))
 }
 
 fn Payouts.new(sums: Totals) -> Payouts {
@@ -60,10 +61,11 @@ fn show_pool(_: Worker, period: Period) -> Pool {
   reports.run(:pool, tx => pool(edit tx, span))
 }
 
+// Only tests pass `sizes`.
 fn pool(edit tx: Tx, period: Span, sizes: Sizes = Sizes {}) -> Pool {
   var by_stand = Map<PlaceId, List<PoolLine>>()
   stands = books.stands(edit tx)
-  books.each_part(edit tx, stands, period, sizes, (same, part) => {
+  parts.each_part(edit tx, stands, period, sizes, (same, part) => {
     add_lines(edit by_stand.get_or_insert(part.stand, []), part.ledger(edit same))
   })
 

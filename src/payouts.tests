@@ -114,7 +114,7 @@ test "payouts and the pool are the same, stretch for stretch, however their peri
       for (starts_per_read, changes_per_part) in [(1, 99), (3, 2), (99, 1)] {
         (period, sizes) = (minutes(from, to), Sizes { starts_per_read, changes_per_part })
         with db.Pool = db.new_pool(), db.Db = test_db.of_scene() {
-          payouts = db.snapshot(tx => Payouts(books.all_shares(edit tx, period, sizes)))
+          payouts = db.snapshot(tx => Payouts(parts.all_shares(edit tx, period, sizes)))
           pooled = db.snapshot(tx => pool(edit tx, period, sizes))
           expect (json.encode(payouts), json.encode(pooled)) == expected
         }

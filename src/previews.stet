@@ -11,6 +11,7 @@ import ./assignments
 import ./books
 import ./ledger { Ledger }
 import ./neighbors
+import ./parts
 import ./reports
 import ./roster { AccountId, Assignment, PlaceId }
 import ./span { Span }
@@ -75,7 +76,7 @@ fn compare(
   stands = books.stands_served_from(edit tx, places, period)
 
   var before = Totals(), after = Totals()
-  books.each_part(edit tx, stands, period, books.Sizes {}, (same, part) => {
+  parts.each_part(edit tx, stands, period, parts.Sizes {}, (same, part) => {
     var as_is = Ledger(part.roster, part.stand, part.period)
 
     // All of the worker's assignments are replaced. If the corrected one was canceled, the roster

@@ -8,6 +8,7 @@ import ./access { Identity, Manager, Worker }
 import ./api { Period }
 import ./books
 import ./ledger { Ledger }
+import ./parts
 import ./reports
 import ./roster { AccountId, PlaceId, Role }
 import ./span { Span }
@@ -53,7 +54,7 @@ fn show_to_manager(_: Manager, id: AccountId, period: Period) -> Statement {
 fn statement(edit tx: Tx, worker_id: AccountId, period: Span) -> Statement {
   var lines = List<Line>()
   for posting in books.postings(edit tx, worker_id, period) {
-    ledger = books.ledger(edit tx, posting.stand_id, posting.span)
+    ledger = parts.undivided_ledger(edit tx, posting.stand_id, posting.span)
     lines.append(lines_for(worker_id, ledger))
   }
 
