@@ -142,14 +142,14 @@ fn set_up_ranks(name: Str) -> Customer {
 
   scene.agree(0)
   for person in [manager, supervisor, worker] {
-    path = "/assignments/{scene.assign(person, north, :cashier, 10, 90)}"
+    id = scene.assign(person, north, :cashier, 10, 90)
     correction = json.object().put("starts_at", minute(0)).put("reason", name).finish()
-    _ = admin().post("{path}/corrections", correction)
-    _ = admin().post("{path}/move", json.object().put("at", minute(80)).finish())
-    _ = admin().post("{path}/end", json.object().put("at", minute(70)).finish())
+    _ = admin().post("/assignments/{id}/corrections", correction)
+    _ = scene.move(id, 80)
+    _ = scene.clock_out(id, 70)
   }
 
-  _ = scene.clock_out(admin(), north, 85)
+  _ = scene.clock_out_place(north, 85)
   _ = scene.tip(register, name, 45, 500)
   through = 90 + manager.id
   _ = payroll.pay(through, payroll.preview(through).text_at("fingerprint"), by: manager.client)
@@ -196,10 +196,8 @@ test "no reply to a worker or a supervisor depends on a tip that only others sha
 
     // The search can't find a time that these two routes accept.
     for outsider in outsiders {
-      for (action, at) in [("move", 60), ("end", 50)] {
-        body = json.object().put("at", minute(at)).finish()
-        _ = outsider.post("/assignments/{anns_job}/{action}", body)
-      }
+      _ = scene.move(anns_job, 60, by: outsider)
+      _ = scene.clock_out(anns_job, 50, by: outsider)
     }
   })
 }

@@ -268,13 +268,13 @@ test "a register belongs to a stand, and isn't a person who can be assigned" {
 
 // Returns the statuses of a new assignment for `person`, a correction, a move and a clock-out.
 fn edit_hours(editor: TestClient, person: Person) -> List<Int> {
-  path = "/assignments/{scene.assign(person, north, :cashier, 10, 90)}"
+  id = scene.assign(person, north, :cashier, 10, 90)
   correction = json.object().put("starts_at", minute(0)).put("reason", "came early").finish()
   [
     scene.record(editor, samples.works(AccountId(person.id), north, :cashier, 0, 90)),
-    editor.post("{path}/corrections", correction),
-    editor.post("{path}/move", json.object().put("at", minute(60)).finish()),
-    editor.post("{path}/end", json.object().put("at", minute(30)).finish()),
+    editor.post("/assignments/{id}/corrections", correction),
+    scene.move(id, 60, by: editor),
+    scene.clock_out(id, 30, by: editor),
   ].map(reply => Int(reply.status()))
 }
 

@@ -9,7 +9,9 @@ import ./payroll
 import ./samples {
   december, end_of_9999, grill, hour, hours, minute, minutes, next_december, north, south,
 }
-import ./scene { Person, admin, assign, hire, with_stadium }
+import ./scene {
+  Person, admin, assign, expect_refused, hire, history_of, move, payouts, with_stadium,
+}
 
 with scenarios, Keys, keys.KeyChecks = scene.fake_keys()
 
@@ -52,16 +54,12 @@ test "an assignment needs a person, a place and a start before its end" {
   })
 }
 
-fn move_body(at: Int, place: PlaceId) -> Text {
-  json.object().put("at", minute(at)).put("place_id", place).finish()
-}
-
 test "a move gives the rest of an assignment to the new stand" {
   with_stadium(() => {
     (ann, sue) = (hire("ann", :worker), hire("sue", :supervisor))
     id = assign(ann, north, :cashier, 0, 90)
-    expect sue.client.post("/assignments/{id}/move", move_body(30, PlaceId(99))).status() == 400
-    expect sue.client.post("/assignments/{id}/move", move_body(45, south)).status() == 201
+    expect move(id, 30, PlaceId(99), by: sue.client).status() == 400
+    expect move(id, 45, south, by: sue.client).status() == 201
 
     jobs = json.decode<List<Assignment>>(ann.client.get("/assignments").json_at("items"))
     expect jobs.map(job => (job.place_id, job.role, job.span()))
@@ -73,9 +71,9 @@ test "when two supervisors move a worker at once, the worker ends up in one plac
   with_stadium(() => {
     (ann, supervisors) =
       (hire("ann", :worker), [hire("sue", :supervisor), hire("sam", :supervisor)])
-    path = "/assignments/{assign(ann, north, :cashier, 0, none)}/move"
+    id = assign(ann, north, :cashier, 0, none)
     statuses = tasks.map_index(2, i => {
-      supervisors[i].client.post(path, move_body(45, [south, samples.grill][i])).status()
+      move(id, 45, [south, grill][i], by: supervisors[i].client).status()
     })
 
     expect statuses.sorted() == [201, 409]
@@ -87,7 +85,7 @@ test "a worker can see who clocked them out, and other workers can't" {
   with_stadium(() => {
     (ann, bo, sue) = (hire("ann", :worker), hire("bo", :worker), hire("sue", :supervisor))
     id = assign(ann, north, :cashier, 0, none)
-    ended = sue.client.post("/assignments/{id}/end", json.object().put("at", minute(90)).finish())
+    ended = scene.clock_out(id, 90, by: sue.client)
     expect ended.text_at("ends_at") == "{minute(90)}"
 
     versions = ann.client.get("/assignments/{id}/history")
@@ -102,10 +100,8 @@ test "a supervisor can't end their own supervising, or move themselves" {
   with_stadium(() => {
     sue = hire("sue", :supervisor)
     id = assign(sue, north, :supervisor, 0, none)
-    body = json.object().put("at", minute(45)).finish()
-    for action in ["end", "move"] {
-      expect sue.client.post("/assignments/{id}/{action}", body).status() == 404
-    }
+    expect scene.clock_out(id, 45, by: sue.client).status() == 404
+    expect move(id, 45, by: sue.client).status() == 404
   })
 }
 
@@ -144,31 +140,19 @@ fn ended_by(reply: Reply) -> List<Assignment> {
 
 // Clocks out a place at 18:00, and returns the ids of the assignments that it ended.
 fn close(supervisor: TestClient, place: PlaceId) -> List<Int> {
-  ended_by(scene.clock_out(supervisor, place, hour(18))).map(job => job.id)
+  ended_by(scene.clock_out_place(place, hour(18), by: supervisor)).map(job => job.id)
 }
 
 // These two have an item for each assignment, in order of id.
 fn all_times() -> List<Span> { scene.listed_assignments().map(job => job.span()) }
 
 fn history_sizes() -> List<Int> {
-  scene.listed_assignments().map(job => history_of(job.id).int_at("items.size"))
-}
-
-fn history_of(id: Int) -> Reply { admin().get("/assignments/{id}/history") }
-
-data Payout is Json { worker_id: Int, earned_cents: Int }
-
-// The name and cents of each person who has a share.
-fn payouts(query: Str = "") -> List<(Text, Int)> {
-  rows = json.decode<List<Payout>>(admin().get("/payouts{query}").json_at("workers"))
-  accounts = admin().get("/accounts")
-  earners = rows.filter(each => each.earned_cents != 0)
-  earners.map(each => (accounts.text_at("items.{each.worker_id - 1}.name"), each.earned_cents))
+  scene.listed_assignments().map(job => scene.history_size(job.id))
 }
 
 test "clocking out a stand ends its crew's assignments, and doing it again changes nothing" {
   with_open_stands(sue => {
-    ended = ended_by(scene.clock_out(sue.client, north, hour(18)))
+    ended = ended_by(scene.clock_out_place(north, hour(18), by: sue.client))
     expect ended.map(job => job.id) == [anns_job, bos_job]
     expect ended == scene.listed_assignments("?place_id={Int(north)}")
     expect all_times() == [hours(14, 18), hours(14, 18), hours(14, none), hours(14, none)]
@@ -220,8 +204,7 @@ test "clocking out a stand leaves the last shift, the next and a canceled one as
 
 test "clocking out a stand ends supervising there, but doesn't follow someone who has moved" {
   with_open_stands(sue => {
-    expect sue.client.post("/assignments/{bos_job}/move", move_body(hour(17), south)).status()
-      == 201
+    expect move(bos_job, hour(17), south, by: sue.client).status() == 201
     ivys_job = assign(hire("Ivy", :worker), north, :supervisor, hour(14), none)
 
     expect close(sue.client, north) == [anns_job, ivys_job]
@@ -235,10 +218,10 @@ test "clocking out a place needs a supervisor, a place and a time" {
     outsiders = [hire("Wes", :worker).client, scene.add_register(north)]
     saved = test_db.read_rows()
     for outsider in outsiders {
-      expect scene.clock_out(outsider, north, hour(18)).status() == 403
+      expect scene.clock_out_place(north, hour(18), by: outsider).status() == 403
     }
 
-    expect scene.clock_out(sue.client, PlaceId(99), hour(18)).status() == 404
+    expect scene.clock_out_place(PlaceId(99), hour(18), by: sue.client).status() == 404
     for body in [`{}`, `{"at":"six"}`, `{"at":null}`, `{"at":"1969-12-31T23:59:59Z"}`] {
       expect sue.client.post("/places/{Int(north)}/clock-out", body).status() == 400
     }
@@ -263,7 +246,7 @@ test "clocking out a place leaves the hours of the caller, and of whoever handed
 test "a place can be clocked out at a time that's been paid, and the next run settles that" {
   payroll.with_first_match(_ => {
     expect payroll.lines_of(payroll.pay(december(6))) == payroll.even_lines
-    expect ended_by(scene.clock_out(admin(), north, hour(15))).size == 2
+    expect ended_by(scene.clock_out_place(north, hour(15))).size == 2
 
     run = payroll.pay(december(7))
     expect payroll.totals_of(run) == (1400, 1400, 0)
@@ -281,7 +264,7 @@ test "a place can be clocked out at any time from 1970 to a day from now, to the
       (start + 2us, 2),
       (start + 1us, 2),
     ] {
-      ended = ended_by(clock_out_all(north, at, sue.client))
+      ended = ended_by(scene.clock_out_place(north, at, by: sue.client))
       expect ended.map(job => job.ends_at) == List.filled(count, some(at))
     }
 
@@ -302,7 +285,7 @@ test "on any match, a place's clock-out agrees with a plain model, and moves no 
       (before, earlier) = (scene.listed_assignments(), "/payouts?to={minute(at)}")
       shares = admin().get(earlier).body
 
-      ended = ended_by(scene.clock_out(admin(), place, at))
+      ended = ended_by(scene.clock_out_place(place, at))
       after = scene.listed_assignments()
       expect after == model.after_clock_out(before, place, minute(at))
       expect ended == after.filter(job => not before.has(job))
@@ -313,7 +296,7 @@ test "on any match, a place's clock-out agrees with a plain model, and moves no 
 
 test "whatever fails, all of a place is clocked out or none of it is" {
   with_open_stands(sue => {
-    first = simulate(() => scene.clock_out(sue.client, north, hour(18)))
+    first = simulate(() => scene.clock_out_place(north, hour(18), by: sue.client))
     again = close(sue.client, north)
     expect again == [] or (again == [anns_job, bos_job] and first.end is not :status(200))
     expect all_times()[..2] == [hours(14, 18), hours(14, 18)] and history_sizes() == [2, 2, 1, 1]
@@ -357,7 +340,7 @@ test "a clock-out that has to wait goes by the moves and corrections that were s
     ended = close_after(sue, () => {
       // Di arrives before Bo leaves, so a clock-out that leaves Bo alone can't miss Di.
       for (id, place) in [(dis_job, north), (eves_job, north), (bos_job, south)] {
-        expect admin().post("/assignments/{id}/move", move_body(hour(17), place)).status() == 201
+        expect move(id, hour(17), place).status() == 201
       }
 
       expect scene.correct(fays_job, hours(14, 20)).status() == 200
@@ -374,24 +357,6 @@ test "a clock-out that has to wait goes by the moves and corrections that were s
 }
 
 // ## Moves that are recorded late
-
-fn move(id: Int, at: Int, place: PlaceId, more: Str = "", by: TestClient = admin()) -> Reply {
-  by.post("/assignments/{id}/move", "\{\"at\":\"{minute(at)}\",\"place_id\":{Int(place)}{more}}")
-}
-
-// For a move's `more`.
-fn until(end: Int?) -> Text { `,"ends_at":` + json.encode(end.map(minute)) }
-
-fn clock_out_one(id: Int, at: Moment, by: TestClient = admin()) -> Reply {
-  by.post("/assignments/{id}/end", json.object().put("at", at).finish())
-}
-
-fn expect_refused(status: Int, code: Str, request: fn() -> Reply) {
-  saved = test_db.read_rows()
-  reply = request()
-  expect reply.status() == status and reply.text_at("code") == code
-  expect test_db.read_rows() == saved
-}
 
 fn new_times(reply: Reply) -> Span {
   expect reply.status() == 201
@@ -411,14 +376,14 @@ test "a move that's recorded after its stand's clock-out has to give its own end
     expect_refused(409, "end_needed", () => move(anns_job, hour(17), south, by: sue))
     saved = test_db.read_rows()
     for too_early in [hour(17), hour(16)] {
-      expect move(anns_job, hour(17), south, until(too_early), sue).status() == 400
+      expect move(anns_job, hour(17), south, until: too_early, by: sue).status() == 400
     }
 
     expect test_db.read_rows() == saved
-    expect move(anns_job, hour(17), south, until(end.map(hour)), sue).status() == 201
+    expect move(anns_job, hour(17), south, until: some(end.map(hour)), by: sue).status() == 201
     expect all_times() == [hours(14, 17), hours(14, none), hours(17, end)]
 
-    ended = ended_by(scene.clock_out(sue, south, hour(19)))
+    ended = ended_by(scene.clock_out_place(south, hour(19), by: sue))
     expect ended.map(job => job.id) == if end is none { [bos_job, 3] } else { [bos_job] }
     expect payroll.lines_of(payroll.pay(december(6))).map(((name, amounts)) => (name, amounts.3))
       == [("Ann", 400), ("Bo", 400)]
@@ -430,7 +395,7 @@ test "a move needs an end only if it's to another place, and a clock-out last ch
     _ = assign(hire("Ann", :worker), north, :cashier, hour(14), hour(18))
     for name in ["Bo", "Cy", "Di"] {
       id = assign(hire(name, :worker), north, :cashier, hour(14), none)
-      expect clock_out_one(id, minute(hour(18))).status() == 200
+      expect scene.clock_out(id, hour(18)).status() == 200
     }
 
     dis_end = minute(hour(18) + 30)
@@ -446,8 +411,7 @@ test "a move needs an end only if it's to another place, and a clock-out last ch
     expect_refused(400, "no_such_place", () => move(bos_job, hour(17), PlaceId(99)))
     expect new_times(move(dis_job, hour(17), south)).ends_at == dis_end
 
-    to_runner = json.object().put("at", minute(hour(17))).put("role", "runner").finish()
-    expect new_times(admin().post("/assignments/{bos_job}/move", to_runner)) == hours(17, 18)
+    expect new_times(move(bos_job, hour(17), role: :runner)) == hours(17, 18)
   })
 }
 
@@ -456,17 +420,16 @@ test "a move needs an end only if it's to another place, and a clock-out last ch
 fn check_random_move(edit rng: random.Rng, job: Assignment, is_clocked_out: Bool) {
   (at, place) = (rng.below(12), [north, south, grill][rng.below(3)])
   given: Int?? = [none, none, some(none), some(some(at + 1 + rng.below(9)))][rng.below(4)]
-  request = given.map(until) else ""
   if not job.span().has(minute(at)) {
-    return expect_refused(409, "not_on_duty", () => move(job.id, at, place, request))
+    return expect_refused(409, "not_on_duty", () => move(job.id, at, place, until: given))
   }
 
   if is_clocked_out and place != job.place_id and given is none {
-    return expect_refused(409, "end_needed", () => move(job.id, at, place, request))
+    return expect_refused(409, "end_needed", () => move(job.id, at, place, until: given))
   }
 
   ends_at = if given is some(end) { end.map(minute) } else { job.ends_at }
-  expect new_times(move(job.id, at, place, request)) == Span { starts_at: minute(at), ends_at }
+  expect new_times(move(job.id, at, place, until: given)) == Span { starts_at: minute(at), ends_at }
   expect scene.listed_assignments()[job.id - 1].ends_at == minute(at)
 }
 
@@ -481,8 +444,8 @@ test "after any edits, a move never takes a clock-out's end to another place, an
     for _ in 0..50 {
       (job, step) = (jobs[rng.below(jobs.size)], rng.below(8))
       match step {
-        0 => _ = clock_out_one(job.id, minute(6 + rng.below(9)))
-        1 => _ = scene.clock_out(admin(), job.place_id, 6 + rng.below(9))
+        0 => _ = scene.clock_out(job.id, 6 + rng.below(9))
+        1 => _ = scene.clock_out_place(job.place_id, 6 + rng.below(9))
         2 => _ = scene.correct(job.id, Span { ..job.span(), starts_at: minute(rng.below(6)) })
         3 => _ = scene.correct(job.id, Span { ..job.span(), ends_at: minute(6 + rng.below(9)) })
         else => check_random_move(edit rng, job, clocked_out.get(job.id) == true)
@@ -506,9 +469,9 @@ test "a move and a clock-out that come at once act as if one had come first" {
       () => tasks.all(
         () => move(anns_job, hour(17), south, by: sue.client),
         () => if is_whole_place {
-          scene.clock_out(admin(), north, hour(18))
+          scene.clock_out_place(north, hour(18))
         } else {
-          clock_out_one(anns_job, minute(hour(18)))
+          scene.clock_out(anns_job, hour(18))
         },
       ),
     )
@@ -531,8 +494,8 @@ test "a move and a clock-out that come at once act as if one had come first" {
 test "whatever fails, a move is saved whole or not at all" {
   with_open_stands(sue => {
     _ = close(sue.client, north)
-    first = simulate(() => move(anns_job, hour(17), south, until(hour(19)), sue.client))
-    again = move(anns_job, hour(17), south, until(hour(19)), sue.client)
+    first = simulate(() => move(anns_job, hour(17), south, until: hour(19), by: sue.client))
+    again = move(anns_job, hour(17), south, until: hour(19), by: sue.client)
     if first.end is :status(201) or again.status() != 201 {
       expect again.text_at("code") == "not_on_duty"
     }
@@ -545,10 +508,6 @@ test "whatever fails, a move is saved whole or not at all" {
 
 // ## Clock-outs in the future
 
-fn clock_out_all(place: PlaceId, at: Moment, by: TestClient = admin()) -> Reply {
-  by.post("/places/{Int(place)}/clock-out", json.object().put("at", at).finish())
-}
-
 test "a clock-out can be 23 hours ahead of the server's clock, but not 25" {
   with_stadium(() => {
     for name in ["Ann", "Bo"] {
@@ -557,26 +516,38 @@ test "a clock-out can be 23 hours ahead of the server's clock, but not 25" {
 
     sue = hire("Sue", :supervisor).client
 
-    expect_refused(400, "future_clock_out", () => clock_out_one(anns_job, Clock.now() + 25h, sue))
-    expect_refused(400, "future_clock_out", () => clock_out_all(north, Clock.now() + 25h, sue))
+    expect_refused(
+      400,
+      "future_clock_out",
+      () => scene.clock_out(anns_job, Clock.now() + 25h, by: sue),
+    )
+    expect_refused(
+      400,
+      "future_clock_out",
+      () => scene.clock_out_place(north, Clock.now() + 25h, by: sue),
+    )
     expect_refused(409, "open_assignments", () => payroll.pay(december(6)))
 
     at = Clock.now() + 23h
-    expect clock_out_one(anns_job, at, sue).status() == 200
-    expect ended_by(clock_out_all(north, at, sue)).map(job => job.id) == [bos_job]
+    expect scene.clock_out(anns_job, at, by: sue).status() == 200
+    expect ended_by(scene.clock_out_place(north, at, by: sue)).map(job => job.id) == [bos_job]
   })
 }
 
 test "a clock-out that's over a day ahead is refused even if it would end nothing, unlike other ends" {
   with_open_stands(sue => {
     for at in [Clock.now() + 24h + 1m, end_of_9999] {
-      expect_refused(400, "future_clock_out", () => clock_out_one(anns_job, at, sue.client))
+      expect_refused(400, "future_clock_out", () => scene.clock_out(anns_job, at, by: sue.client))
       for place in [north, samples.fryer] {
-        expect_refused(400, "future_clock_out", () => clock_out_all(place, at, sue.client))
+        expect_refused(
+          400,
+          "future_clock_out",
+          () => scene.clock_out_place(place, at, by: sue.client),
+        )
       }
     }
 
-    expect new_times(move(anns_job, next_december, south, until(next_december + 1)))
+    expect new_times(move(anns_job, next_december, south, until: next_december + 1))
       == minutes(next_december, next_december + 1)
     expect scene.correct(bos_job, Span { ..hours(14, none), ends_at: end_of_9999 }).status() == 200
     _ = assign(sue, north, :cashier, hour(14), next_december)
@@ -603,13 +574,13 @@ test "a place's clock-out lists the assignments that it left because of whose th
     (sue, theirs) = (people[2].with_token_from(people[3]), copy scene.listed_assignments()[2..4])
 
     for expected in [[anns_job, bos_job].list(), []] {
-      reply = scene.clock_out(sue.client, north, hour(18))
+      reply = scene.clock_out_place(north, hour(18), by: sue.client)
       expect ended_by(reply).map(job => job.id) == expected and left_by(reply) == theirs
       expect all_times()[2..4] == [hours(14, 20), hours(14, 20)]
       expect history_sizes() == [2, 2, 1, 1, 1, 1]
     }
 
-    reply = scene.clock_out(admin(), north, hour(18))
+    reply = scene.clock_out_place(north, hour(18))
     expect ended_by(reply) == theirs.map(job => job.with_span(hours(14, 18)))
     expect reply.json_at("left") == "[]"
   })
@@ -635,7 +606,7 @@ test "on any match, whoever is on duty at a place's clock-out is in just one of 
       all_ended = model.after_clock_out(before, place, minute(at))
       on_duty = before.filter(job => not all_ended.has(job))
 
-      reply = scene.clock_out(sender.client, place, at)
+      reply = scene.clock_out_place(place, at, by: sender.client)
       (ended, after) = (ended_by(reply), scene.listed_assignments())
       expect left_by(reply) == on_duty.filter(job => spared.has(job.worker_id))
       expect ended.map(job => job.id)
@@ -650,7 +621,7 @@ test "when two who work at a place clock it out at once, only the first is told 
     senders = [hire("Sue", :supervisor), hire("Sam", :supervisor)]
     for person in senders { _ = assign(person, north, :cashier, hour(14), none) }
     replies = simulate(only: [], () => {
-      tasks.map(senders, each => scene.clock_out(each.client, north, hour(18)))
+      tasks.map(senders, each => scene.clock_out_place(north, hour(18), by: each.client))
     })
 
     expect replies.map(reply => ended_by(reply).map(job => job.id)) == [[2], [1]]

@@ -1,22 +1,13 @@
 // No proof sees which rows a statement returns, so these try the edges of what books.stet reads.
 import json
 import keys
-import server/scenarios { Reply, TestClient }
+import server/scenarios
 import server/test_db
 import ./roster { Weights }
 import ./samples { grill, minute, north }
-import ./scene { Person, add_register, admin, agree, assign, hire, with_stadium }
+import ./scene { add_register, admin, agree, assign, earned, hire, tip, with_stadium }
 
 with scenarios, Keys, keys.KeyChecks = scene.fake_keys()
-
-fn tip_at(register: TestClient, at: Moment, cents: Int) -> Reply {
-  order = json.object().put("order_id", "{at}").put("ordered_at", at)
-  register.post("/tips", order.put("cents", cents).finish())
-}
-
-fn earned(person: Person, query: Str = "") -> Int {
-  person.client.get("/statement{query}").int_at("earned_cents")
-}
 
 test "a microsecond decides which side of a change a tip is on" {
   (shift, supply) = each(((0, 90), (20, 30)), ((20, 30), (0, 90)))
@@ -31,7 +22,7 @@ test "a microsecond decides which side of a change a tip is on" {
     var cents = 1
     for change in [10, 20, 30] {
       for at in [minute(change) - 1us, minute(change)] {
-        expect tip_at(register, at, cents).status() == 201
+        expect tip(register, "{at}", at, cents).status() == 201
         cents *= 10
       }
     }
@@ -76,7 +67,7 @@ test "the earliest tip is shared by a shift that ends at the latest time" {
 
     job = samples.works(AccountId(ann.id), north, :cashier, 0, 90)
     _ = scene.record(admin(), job.with_span(Span { starts_at: first, ends_at: last }))
-    _ = tip_at(add_register(north), first, 500)
+    _ = tip(add_register(north), "a", first, 500)
     expect earned(ann) == 500
   })
 }

@@ -4,7 +4,9 @@ import server/scenarios { Reply, TestClient }
 import server/test_db
 import ./model
 import ./samples { grill, minute, minutes, north, south }
-import ./scene { add_register, admin, agree, assign, hire, tip, with_stadium }
+import ./scene {
+  add_register, admin, agree, assign, earned, hire, history_size, payouts, tip, with_stadium,
+}
 import ./span { Span }
 
 with scenarios, Keys, keys.KeyChecks = scene.fake_keys()
@@ -19,10 +21,10 @@ test "a corrected clock-in changes the statement, and shows in the history" {
     agree(0)
     id = assign(ann, north, :cashier, 50, 90)
     _ = tip(add_register(north), "a", 45, 200)
-    expect ann.client.get("/statement").int_at("earned_cents") == 0
+    expect earned(ann) == 0
 
     expect admin().post("/assignments/{id}/corrections", clock_in_at(40)).status() == 200
-    expect ann.client.get("/statement").int_at("earned_cents") == 200
+    expect earned(ann) == 200
     versions = ann.client.get("/assignments/{id}/history")
     expect versions.text_at("items.1.reason") == "corrected: the badge reader was down"
 
@@ -45,15 +47,12 @@ test "a manager can't correct their own clock-in" {
 test "a correction and a clock-out that come at once both count" {
   with_stadium(() => {
     id = assign(hire("ann", :worker), north, :cashier, 50, none)
-    calls = [
-      ("corrections", clock_in_at(40)),
-      ("end", json.object().put("at", minute(90)).finish()),
-    ]
-    statuses = tasks.map(
-      calls,
-      ((action, body)) => admin().post("/assignments/{id}/{action}", body).status(),
+    (corrected, ended) = tasks.all(
+      () => admin().post("/assignments/{id}/corrections", clock_in_at(40)),
+      () => scene.clock_out(id, 90),
     )
-    expect statuses == [200, 200]
+
+    expect (corrected.status(), ended.status()) == (200, 200)
 
     job = json.decode<Assignment>(admin().get("/assignments").json_at("items.0"))
     expect job.span() == samples.minutes(40, 90)
@@ -70,20 +69,13 @@ fn move_ann() -> Moved {
   at_north = assign(ann, north, :cashier, 0, 240)
   _ = assign(bo, north, :cashier, 0, 240)
   _ = assign(cy, south, :cashier, 0, 240)
-  move = json.object().put("at", minute(120)).put("place_id", south).finish()
-  at_south = admin().post("/assignments/{at_north}/move", move).int_at("id")
+  at_south = scene.move(at_north, 120, south).int_at("id")
 
   north_register = add_register(north)
   _ = tip(north_register, "a", 110, 600)
   _ = tip(add_register(south), "a", 110, 1000)
-  expect payouts() == [300, 300, 1000]
+  expect payouts() == [("ann", 300), ("bo", 300), ("cy", 1000)]
   Moved { at_north, at_south, north_register }
-}
-
-// Ann's, Bo's and Cy's.
-fn payouts() -> List<Int> {
-  paid = admin().get("/payouts")
-  List.filled_by(3, i => paid.int_at("workers.{i}.earned_cents"))
 }
 
 fn anns_times() -> List<Span> {
@@ -91,10 +83,6 @@ fn anns_times() -> List<Span> {
 }
 
 fn preview(id: Int, query: Str) -> Reply { admin().get("/assignments/{id}/preview?{query}") }
-
-fn history_size(id: Int) -> Int {
-  admin().get("/assignments/{id}/history").int_at("items.size")
-}
 
 test "someone who really moved earlier isn't paid at both counters" {
   with_stadium(() => {
@@ -108,9 +96,9 @@ test "someone who really moved earlier isn't paid at both counters" {
     expect adjusted.map(job => (job.id, job.span())) == [(at_north, minutes(0, 105))]
 
     expect admin().post("/assignments/{at_south}/corrections", clock_in_at(105)).status() == 200
-    expect payouts() == [500, 600, 500]
+    expect payouts() == [("ann", 500), ("bo", 600), ("cy", 500)]
     expect [at_north, at_south].map(history_size) == [3, 2]
-    expect admin().get("/assignments/{at_north}/history").text_at("items.2.reason")
+    expect scene.history_of(at_north).text_at("items.2.reason")
       == "corrected: the badge reader was down"
   })
 }
@@ -119,12 +107,12 @@ test "a later end to the first side of a move makes the second start later" {
   with_stadium(() => {
     Moved { at_north, north_register, .. } = move_ann()
     _ = tip(north_register, "b", 125, 400)
-    expect payouts() == [300, 700, 1000]
+    expect payouts() == [("ann", 300), ("bo", 700), ("cy", 1000)]
 
     body = json.object().put("ends_at", minute(130)).put("reason", "stayed on").finish()
     expect admin().post("/assignments/{at_north}/corrections", body).status() == 200
     expect anns_times() == [minutes(0, 130), minutes(130, 240)]
-    expect payouts() == [500, 500, 1000]
+    expect payouts() == [("ann", 500), ("bo", 500), ("cy", 1000)]
   })
 }
 
@@ -190,8 +178,7 @@ const layouts: List<List<(Int, Int?)>> = [
 fn assign_all(person: scene.Person, layout: [(Int, Int?)]) {
   for (from, to) in layout {
     id = assign(person, north, :cashier, from, none)
-    ending = json.object().put("at", minute(to else continue)).finish()
-    expect admin().post("/assignments/{id}/end", ending).status() == 200
+    if to is some(end) { expect scene.clock_out(id, end).status() == 200 }
   }
 }
 
@@ -254,12 +241,11 @@ test "two sides of a move that are corrected at once still meet" {
 test "a correction sees the neighbor that a move is making" {
   with_stadium(() => {
     Moved { at_north, at_south, .. } = move_ann()
-    to_grill = json.object().put("at", minute(110)).put("place_id", grill).finish()
     (correction, move) = simulate(
       only: [],
       () => tasks.all(
         () => scene.correct(at_south, minutes(105, 240)),
-        () => admin().post("/assignments/{at_north}/move", to_grill),
+        () => scene.move(at_north, 110, grill),
       ),
     )
 

@@ -1,5 +1,4 @@
 // No route tries to break a rule, so these tests write to the database as a faulty one might.
-import json
 import keys
 import sql
 import server/scenarios
@@ -64,8 +63,7 @@ test "an assignment can't be added, changed or removed without a trace in its hi
 
 test "going back to earlier times takes a new line, and a new line has to be true" {
   with_saved_rows(() => {
-    clock_out = json.object().put("at", samples.minute(90)).finish()
-    expect scene.admin().post("/assignments/1/end", clock_out).status() == 200
+    expect scene.clock_out(1, at: 90).status() == 200
     expect_refusal("history_ends_with_current_times", "update assignment set ends_at = null")
     expect_refusal("history_ends_with_current_times", open_ended_line(recorded_by: 1, issuers: []))
   })

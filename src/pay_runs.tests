@@ -7,17 +7,10 @@ import ./model
 import ./payroll { Stadium, even_lines, lines_of, pay, preview, totals_of, with_first_match }
 import ./roster { Weights }
 import ./samples { december, minute, minutes, north, south }
-import ./scene { Person, admin, assign, hire, tip, with_stadium }
+import ./scene { Person, admin, assign, expect_refused, hire, tip, with_stadium }
 import ./stretch { Tip }
 
 with scenarios, Keys, keys.KeyChecks = scene.fake_keys()
-
-fn expect_conflict(code: Str, request: fn() -> Reply) {
-  saved = test_db.read_rows()
-  reply = request()
-  expect reply.status() == 409 and reply.text_at("code") == code
-  expect test_db.read_rows() == saved
-}
 
 test "a run pays what its preview showed, and says who made it" {
   with_first_match(_ => {
@@ -95,8 +88,8 @@ test "of two managers who pay the same time at once, only one does" {
     expect refused.status() == 409 and refused.text_at("code") == "already_paid"
 
     for day in [5, 6] {
-      expect_conflict("already_paid", () => preview(december(day)))
-      expect_conflict("already_paid", () => pay(december(day)))
+      expect_refused(409, "already_paid", () => preview(december(day)))
+      expect_refused(409, "already_paid", () => pay(december(day)))
     }
 
     for body in [`{"through":"9000-01-01T00:00:00Z"}`, `{}`] {
@@ -111,10 +104,9 @@ test "a forgotten clock-out stops a run" {
   with_first_match(stadium => {
     _ = scene.correct(payroll.bos_shift, minutes(december(5, 14), none))
     expect preview(december(6)).int_at("open_assignments.0.id") == payroll.bos_shift
-    expect_conflict("open_assignments", () => pay(december(6)))
+    expect_refused(409, "open_assignments", () => pay(december(6)))
 
-    clock_out = json.object().put("at", minute(december(5, 18))).finish()
-    _ = admin().post("/assignments/{payroll.bos_shift}/end", clock_out)
+    _ = scene.clock_out(payroll.bos_shift, december(5, 18))
     _ = assign(stadium.cy, north, :cashier, december(6), none)
     expect lines_of(pay(december(6))) == even_lines
   })
@@ -124,8 +116,8 @@ test "a run with a fingerprint pays just what was checked" {
   with_first_match(stadium => {
     stale = preview(december(6)).text_at("fingerprint")
     payroll.correct_bos_start()
-    expect_conflict("preview_changed", () => pay(december(6), stale))
-    expect_conflict("preview_changed", () => pay(december(6), ""))
+    expect_refused(409, "preview_changed", () => pay(december(6), stale))
+    expect_refused(409, "preview_changed", () => pay(december(6), ""))
 
     fresh = preview(december(6)).text_at("fingerprint")
     _ = tip(stadium.north_register, "later", december(12, 15), 600)
@@ -138,8 +130,8 @@ test "refusals come in order" {
     _ = pay(december(6))
     _ = assign(stadium.cy, north, :cashier, december(1), none)
     expect pay(samples.next_december, "wrong").status() == 400
-    expect_conflict("already_paid", () => pay(december(6), "wrong"))
-    expect_conflict("open_assignments", () => pay(december(7), "wrong"))
+    expect_refused(409, "already_paid", () => pay(december(6), "wrong"))
+    expect_refused(409, "open_assignments", () => pay(december(7), "wrong"))
   })
 }
 
@@ -175,7 +167,7 @@ test "runs are listed oldest first, a page at a time, without their lines" {
 test "a repeat of an idempotency key gets the same run, as on the other routes" {
   with_first_match(_ => {
     sender = admin().with_header("idempotency-key", "first week")
-    expect_conflict("preview_changed", () => pay(december(6), "wrong", by: sender))
+    expect_refused(409, "preview_changed", () => pay(december(6), "wrong", by: sender))
 
     twins = simulate(only: [], () => tasks.map_index(2, _ => pay(december(6), by: sender)))
     expect pay(december(7)).int_at("id") == 2
@@ -183,7 +175,7 @@ test "a repeat of an idempotency key gets the same run, as on the other routes" 
       expect reply.status() == 201 and reply.body == admin().get("/pay-runs/1").body
     }
 
-    expect_conflict("key_reused", () => pay(december(8), by: sender))
+    expect_refused(409, "key_reused", () => pay(december(8), by: sender))
   })
 }
 

@@ -90,7 +90,7 @@ test "payouts, statements and the pool agree with sharing each tip by itself" {
 
       payouts = json.decode<Payouts>(admin().get("/payouts{query}").body)
       for i, person in people {
-        expect person.client.get("/statement{query}").int_at("earned_cents") == expected[i]
+        expect scene.earned(person, query) == expected[i]
         expect payouts.workers.filter(row => row.worker_id == ids[i]).sum(row => row.earned_cents)
           == expected[i]
       }

@@ -5,7 +5,7 @@ import server/test_db
 import ./model
 import ./roster { Role }
 import ./samples { grill, minute, minutes, north, south }
-import ./scene { add_register, admin, agree, assign, hire, supply, tip, with_stadium }
+import ./scene { add_register, admin, agree, assign, earned, hire, supply, tip, with_stadium }
 
 with scenarios, Keys, keys.KeyChecks = scene.fake_keys()
 
@@ -58,7 +58,7 @@ test "restoring a canceled assignment gives nothing to someone who was supervisi
     agree(0)
     supervising = assign(ann, south, :supervisor, start, 90)
     id = assign(ann, north, :cashier, 0, 90)
-    _ = admin().post("/assignments/{id}/end", json.object().put("at", minute(0)).finish())
+    _ = scene.clock_out(id, at: 0)
     _ = tip(add_register(north), "a", 45, 500)
 
     shown = preview(id, "ends_at=")
@@ -84,9 +84,8 @@ test "a preview shows just what the correction then does to statements and the p
     for job in scene.listed_assignments().last_items(6) {
       at = job.starts_at + 1m * (1 + rng.below(4))
       if not job.span().has(at) { continue }
-      move = json.object().put("at", at).put("place_id", [north, south, grill][rng.below(3)])
-      body = move.put("role", Role.all[rng.below(Role.all.size)]).finish()
-      next = admin().post("/assignments/{job.id}/move", body).int_at("id")
+      (place, role) = ([north, south, grill][rng.below(3)], Role.all[rng.below(Role.all.size)])
+      next = scene.move(job.id, at, place, role).int_at("id")
 
       shift = 1m * (1 + rng.below(3))
       if rng.chance(0.5) {
@@ -120,5 +119,4 @@ fn preview_and_correct(people: [scene.Person], id: Int, times: Span) {
   expect shown.overlaps == others.filter(job => model.share_a_minute(job.span(), times))
 }
 
-fn earned(person: scene.Person) -> Int { person.client.get("/statement").int_at("earned_cents") }
 fn pooled() -> Int { admin().get("/pool").int_at("pooled_cents") }

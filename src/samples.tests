@@ -30,6 +30,17 @@ pub fn minute(n: Int) -> Moment { kickoff + 1m * n }
 
 pub fn to_minute(at: Moment) -> Int { (at - kickoff).seconds() / 60 }
 
+// Most tests give a time in minutes, but one that needs a microsecond or the clock gives a Moment.
+pub trait When { moment(self) -> Moment }
+
+pub Int is When {
+  fn moment(self) -> Moment { minute(self) }
+}
+
+pub Moment is When {
+  fn moment(self) -> Moment { self }
+}
+
 pub fn minutes(from: Int, to: Int?) -> Span {
   Span { starts_at: minute(from), ends_at: to.map(minute) }
 }

@@ -11,7 +11,7 @@ import ./database
 import ./main as server
 import ./model { Match }
 import ./roster { AccountId, Assignment, PlaceId, Role, Weights }
-import ./samples { fryer, grill, minute, north, south, to_minute, usual_weights }
+import ./samples { When, fryer, grill, minute, north, south, to_minute, usual_weights }
 import ./span { Span }
 
 const admin_token: Str = "the admin's token for tests"
@@ -123,13 +123,38 @@ pub fn correct(id: Int, times: Span) -> Reply {
   admin().post("/assignments/{id}/corrections", body.put("reason", "misrecorded").finish())
 }
 
-pub fn clock_out(supervisor: TestClient, place: PlaceId, at: Int) -> Reply {
-  supervisor.post("/places/{Int(place)}/clock-out", json.object().put("at", minute(at)).finish())
+// Whatever is none is left out of the request. An `ends_at` that's `some(none)` is sent as null.
+data Move is json.Json { at: Moment, place_id: PlaceId?, role: Role?, ends_at: Moment?? }
+
+pub fn move(
+  id: Int,
+  at: any When,
+  place_id: PlaceId? = none,
+  role: Role? = none,
+  until: Int?? = none,
+  by: TestClient = admin(),
+) -> Reply {
+  body = Move { at: at.moment(), place_id, role, ends_at: until.map(end => end.map(minute)) }
+  by.post("/assignments/{id}/move", json.encode(body))
+}
+
+data ClockOut is json.Json { at: Moment }
+
+pub fn clock_out(id: Int, at: any When, by: TestClient = admin()) -> Reply {
+  by.post("/assignments/{id}/end", json.encode(ClockOut { at: at.moment() }))
+}
+
+pub fn clock_out_place(place: PlaceId, at: any When, by: TestClient = admin()) -> Reply {
+  by.post("/places/{Int(place)}/clock-out", json.encode(ClockOut { at: at.moment() }))
 }
 
 pub fn listed_assignments(query: Str = "") -> List<Assignment> {
   json.decode<List<Assignment>>(admin().get("/assignments{query}").json_at("items"))
 }
+
+pub fn history_of(id: Int) -> Reply { admin().get("/assignments/{id}/history") }
+
+pub fn history_size(id: Int) -> Int { history_of(id).int_at("items.size") }
 
 pub fn add_register(stand: PlaceId) -> TestClient { add_register_account(stand).client }
 
@@ -139,9 +164,32 @@ pub fn add_register_account(stand: PlaceId) -> Person {
   add_account(name, body)
 }
 
-pub fn tip(register: TestClient, order_id: Str, at: Int, cents: Int) -> Reply {
-  order = json.object().put("order_id", order_id).put("ordered_at", minute(at))
+pub fn tip(register: TestClient, order_id: Str, at: any When, cents: Int) -> Reply {
+  order = json.object().put("order_id", order_id).put("ordered_at", at.moment())
   register.post("/tips", order.put("cents", cents).finish())
+}
+
+// What the person's own statement adds up to.
+pub fn earned(person: Person, query: Str = "") -> Int {
+  person.client.get("/statement{query}").int_at("earned_cents")
+}
+
+data Payout is json.Json { worker_id: Int, earned_cents: Int }
+
+// The name and cents of each person who has a share, in order of id.
+pub fn payouts(query: Str = "") -> List<(Text, Int)> {
+  rows = json.decode<List<Payout>>(admin().get("/payouts{query}").json_at("workers"))
+  accounts = admin().get("/accounts")
+  earners = rows.filter(each => each.earned_cents != 0)
+  earners.map(each => (accounts.text_at("items.{each.worker_id - 1}.name"), each.earned_cents))
+}
+
+// Expects the request to get that refusal, and to change no row.
+pub fn expect_refused(status: Int, code: Str, request: fn() -> Reply) {
+  saved = test_db.read_rows()
+  reply = request()
+  expect reply.status() == status and reply.text_at("code") == code
+  expect test_db.read_rows() == saved
 }
 
 // Records a match's roster, and submits its tips. They go one at a time, so each gets the id that
@@ -160,7 +208,6 @@ pub fn play(played: Match) {
   (at_north, at_south) = (add_register(north), add_register(south))
   for (stand, each) in played.tips {
     register = if stand == north { at_north } else { at_south }
-    expect tip(register, "{each.id}", to_minute(each.ordered_at), each.cents).int_at("id")
-      == each.id
+    expect tip(register, "{each.id}", each.ordered_at, each.cents).int_at("id") == each.id
   }
 }

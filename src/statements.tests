@@ -94,8 +94,7 @@ test "a cashier who is moved into the supervisor's role shares nothing until the
     agree(0)
     var id = assign(ann, north, :cashier, 0, 90)
     for (at, role) in [(30, Role.supervisor), (60, :cashier)] {
-      move = json.object().put("at", minute(at)).put("role", role).finish()
-      id = admin().post("/assignments/{id}/move", move).int_at("id")
+      id = scene.move(id, at, role: role).int_at("id")
     }
 
     for at in [29, 30, 59, 60] { _ = tip(register, "order {at}", at, at) }
