@@ -3,7 +3,6 @@ import random
 import tasks
 import server/scenarios { TestClient, anonymous }
 import server/test_db
-import ./database
 import ./main as server
 import ./samples { minute, north }
 import ./scene { Person, admin, hire, with_new_token, with_server, with_stadium }
@@ -344,7 +343,7 @@ test "the admin can have no hours, since every token comes from them" {
 }
 
 test "a token from before issuers were recorded counts as handed out by every manager" {
-  first_release = database.Migrations.steps[..10]
+  first_release = scene.migrations_before("alter table account add token_issuers")
   rows: Sql = """
     insert into place (name, kind) values ('North', 'stand');
     insert into account (name, access, token_hash)

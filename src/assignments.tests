@@ -7,7 +7,7 @@ import server/test_db
 import ./model
 import ./payroll
 import ./samples {
-  december, end_of_9999, grill, hour, hours, minute, minutes, next_december, north, south,
+  Amounts, december, end_of_9999, grill, hour, hours, minute, minutes, next_december, north, south,
 }
 import ./scene {
   Person, admin, assign, expect_refused, hire, history_of, move, payouts, with_stadium,
@@ -182,7 +182,7 @@ test "a pay run can be made once each place has been clocked out" {
 
     run = payroll.pay(december(6))
     expect run.status() == 201 and payroll.totals_of(run) == (1600, 800, 800)
-    expect payroll.lines_of(run).map(((name, amounts)) => (name, amounts.3))
+    expect payroll.lines_of(run).map(((name, amounts)) => (name, amounts.pay))
       == [("Ann", 300), ("Bo", 300), ("Cy", 200)]
   })
 }
@@ -208,7 +208,7 @@ test "clocking out a stand ends supervising there, but doesn't follow someone wh
     ivys_job = assign(hire("Ivy", :worker), north, :supervisor, hour(14), none)
 
     expect close(sue.client, north) == [anns_job, ivys_job]
-    expect scene.listed_assignments("?worker_id=3").map(job => (job.place_id, job.span()))
+    expect scene.assignments_of("Bo").map(job => (job.place_id, job.span()))
       == [(north, hours(14, 17)), (south, hours(17, none))]
   })
 }
@@ -250,7 +250,10 @@ test "a place can be clocked out at a time that's been paid, and the next run se
 
     run = payroll.pay(december(7))
     expect payroll.totals_of(run) == (1400, 1400, 0)
-    expect payroll.lines_of(run) == [("Ann", (0, -500, 0, 0, 500)), ("Bo", (0, -500, 0, 0, 500))]
+    expect payroll.lines_of(run) == [
+      ("Ann", Amounts { adjustment: -500, overpaid_after: 500 }),
+      ("Bo", Amounts { adjustment: -500, overpaid_after: 500 }),
+    ]
   })
 }
 
@@ -313,6 +316,7 @@ test "when two people clock out a place at once, each assignment is ended by jus
 
 // Sue clocks out North, but has to wait for a change to Ann's hours until `meanwhile` is done.
 fn close_after(sue: Person, meanwhile: concurrent fn()) -> List<Int> {
+  anns_lock = " hours {scene.id_of("Ann")}"
   (ended, _) = tasks.all(
     () => {
       scenarios.wait(1s)
@@ -321,7 +325,7 @@ fn close_after(sue: Person, meanwhile: concurrent fn()) -> List<Int> {
     () => with db.Pool = db.new_pool(), db.Db = test_db.of_scene() {
       db.transaction_no_retry(tx => {
         _ = tx.execute_and_count(
-          "select pg_advisory_xact_lock(hashtextextended(current_schema() || ' hours 2', 0))"
+          "select pg_advisory_xact_lock(hashtextextended(current_schema() || {anns_lock}::text, 0))"
         )
         scenarios.wait(2s)
         meanwhile()
@@ -380,12 +384,14 @@ test "a move that's recorded after its stand's clock-out has to give its own end
     }
 
     expect test_db.read_rows() == saved
-    expect move(anns_job, hour(17), south, until: some(end.map(hour)), by: sue).status() == 201
+    moved = move(anns_job, hour(17), south, until: some(end.map(hour)), by: sue)
+    expect moved.status() == 201
     expect all_times() == [hours(14, 17), hours(14, none), hours(17, end)]
 
     ended = ended_by(scene.clock_out_place(south, hour(19), by: sue))
-    expect ended.map(job => job.id) == if end is none { [bos_job, 3] } else { [bos_job] }
-    expect payroll.lines_of(payroll.pay(december(6))).map(((name, amounts)) => (name, amounts.3))
+    expect ended.map(job => job.id)
+      == if end is none { [bos_job, moved.int_at("id")] } else { [bos_job] }
+    expect payroll.lines_of(payroll.pay(december(6))).map(((name, amounts)) => (name, amounts.pay))
       == [("Ann", 400), ("Bo", 400)]
   })
 }
@@ -476,7 +482,7 @@ test "a move and a clock-out that come at once act as if one had come first" {
       ),
     )
 
-    anns = scene.listed_assignments("?worker_id=2").map(job => job.span())
+    anns = scene.assignments_of("Ann").map(job => job.span())
     if moved.status() == 201 {
       expect anns == [hours(14, 17), hours(17, none)]
       if is_whole_place {
@@ -500,8 +506,7 @@ test "whatever fails, a move is saved whole or not at all" {
       expect again.text_at("code") == "not_on_duty"
     }
 
-    expect scene.listed_assignments("?worker_id=2").map(job => job.span())
-      == [hours(14, 17), hours(17, 19)]
+    expect scene.assignments_of("Ann").map(job => job.span()) == [hours(14, 17), hours(17, 19)]
     expect history_sizes() == [3, 2, 1, 1, 1]
   })
 }

@@ -78,9 +78,7 @@ fn move_ann() -> Moved {
   Moved { at_north, at_south, north_register }
 }
 
-fn anns_times() -> List<Span> {
-  scene.listed_assignments("?worker_id=2").map(job => job.span())
-}
+fn anns_times() -> List<Span> { scene.assignments_of("ann").map(job => job.span()) }
 
 fn preview(id: Int, query: Str) -> Reply { admin().get("/assignments/{id}/preview?{query}") }
 

@@ -2,18 +2,18 @@ import keys
 import server/scenarios { anonymous }
 import server/test_db
 import ./samples { grill, minute, north }
-import ./scene { admin, hire, with_stadium }
+import ./scene { Person, admin, hire, with_stadium }
 
 with scenarios, Keys, keys.KeyChecks = scene.fake_keys()
 
 test "a misspelled query is refused by name, and changes nothing" {
   with_stadium(() => {
-    meg = hire("meg", :manager).client
+    Person { id, client: meg } = hire("meg", :manager)
     saved = test_db.read_rows()
     for (name, reply) in [
       ("starts_at", meg.get("/payouts?starts_at=2026-12-26T00:00:00Z")),
       ("form", meg.get("/statement?form=2026-12-26T00:00:00Z")),
-      ("worker", meg.get("/assignments?worker=2")),
+      ("worker", meg.get("/assignments?worker={id}")),
       ("starts_at, ends_at", meg.get("/pool?starts_at&from={minute(0)}&ends_at=")),
       ("limit", meg.post("/places?limit=1", `{"name":"East","kind":"stand"}`)),
       ("x", meg.post("/places?x=1", `{"name":"East","kind":"stand"}`)),
@@ -23,7 +23,7 @@ test "a misspelled query is refused by name, and changes nothing" {
 
     expect test_db.read_rows() == saved
     expect anonymous().get("/payouts?x=1").status() == 401
-    for path in ["/payouts", "/assignments?worker_id=2&limit=1", "/healthz?x=1"] {
+    for path in ["/payouts", "/assignments?worker_id={id}&limit=1", "/healthz?x=1"] {
       expect meg.get(path).status() == 200
     }
   })
@@ -66,19 +66,20 @@ test "no route ignores a name in its query, however that's written" {
 test "each route takes all the names that README.md gives it" {
   with_records(() => {
     (period, paging) = ("from={minute(0)}&to={minute(90)}", "after=&limit=1")
+    ann = scene.id_of("ann")
     for path in [
       "/statement?{period}",
       "/pool?{period}",
-      "/assignments?{period}&worker_id=2&place_id=1&{paging}",
+      "/assignments?{period}&worker_id={ann}&place_id={Int(north)}&{paging}",
       "/assignments/1/history?{paging}",
       "/places?{paging}",
       "/agreements?{paging}",
-      "/supplies?{period}&stand_id=1&{paging}",
+      "/supplies?{period}&stand_id={Int(north)}&{paging}",
       "/supplies/1/history?{paging}",
       "/accounts?{paging}",
       "/assignments/1/preview?starts_at={minute(1)}&ends_at=",
       "/payouts?{period}",
-      "/accounts/2/statement?{period}",
+      "/accounts/{ann}/statement?{period}",
       "/pay-runs/preview?through={minute(100)}",
       "/pay-runs?{paging}",
       "/payslips?{paging}",

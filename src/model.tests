@@ -137,8 +137,15 @@ pub fn Match.pay_run(self, workers: [AccountId], last: PayRun, through: Moment) 
     (pay, overpaid) = if due < 0 { (0, -due) } else { (due, 0) }
     run.overpaid.push(overpaid)
 
-    amounts = (new, adjustment, last.overpaid[i], pay, overpaid)
-    if amounts != (0, 0, 0, 0, 0) { run.lines.push((worker, amounts)) }
+    amounts = Amounts {
+      new,
+      adjustment,
+      overpaid_before: last.overpaid[i],
+      pay,
+      overpaid_after: overpaid,
+    }
+
+    if amounts != Amounts {} { run.lines.push((worker, amounts)) }
   }
 
   run

@@ -6,7 +6,7 @@ import server/test_db
 import ./model
 import ./payroll { Stadium, even_lines, lines_of, pay, preview, totals_of, with_first_match }
 import ./roster { Weights }
-import ./samples { december, minute, minutes, north, south }
+import ./samples { Amounts, december, minute, minutes, north, south }
 import ./scene { Person, admin, assign, expect_refused, hire, tip, with_stadium }
 import ./stretch { Tip }
 
@@ -46,9 +46,9 @@ test "the next run settles late changes, even for someone who has left" {
     expect second.json_at("from") == first.json_at("through")
       and totals_of(second) == (2200, 0, 1400)
     expect lines_of(second) == [
-      ("Ann", (300, 700, 0, 1000, 0)),
-      ("Bo", (300, -500, 0, 0, 200)),
-      ("Cy", (0, 400, 0, 400, 0)),
+      ("Ann", Amounts { new: 300, adjustment: 700, pay: 1000 }),
+      ("Bo", Amounts { new: 300, adjustment: -500, overpaid_after: 200 }),
+      ("Cy", Amounts { adjustment: 400, pay: 400 }),
     ]
 
     expect [1, 2].map(id => admin().get("/pay-runs/{id}").body) == [first.body, second.body]
@@ -64,12 +64,16 @@ test "an overpayment comes out of that person's later pay" {
     _ = pay(december(6))
     change_the_past_and_play_again(stadium)
     _ = pay(december(13))
-    expect lines_of(pay(december(14))) == [("Bo", (0, 0, 200, 0, 200))]
+    expect lines_of(pay(december(14)))
+      == [("Bo", Amounts { overpaid_before: 200, overpaid_after: 200 })]
 
     stadium.play(19, 1000)
     last = pay(december(20))
     expect totals_of(last) == (3200, 0, 800)
-    expect lines_of(last) == [("Ann", (500, 0, 0, 500, 0)), ("Bo", (500, 0, 200, 300, 0))]
+    expect lines_of(last) == [
+      ("Ann", Amounts { new: 500, pay: 500 }),
+      ("Bo", Amounts { new: 500, overpaid_before: 200, pay: 300 }),
+    ]
     expect payroll.payslips(stadium.bo).map(line => line.pay_cents) == [500, 0, 0, 300]
     expect payroll.payslips(stadium.ann).map(line => line.pay_cents) == [500, 1000, 500]
   })
@@ -121,7 +125,7 @@ test "a run with a fingerprint pays just what was checked" {
 
     fresh = preview(december(6)).text_at("fingerprint")
     _ = tip(stadium.north_register, "later", december(12, 15), 600)
-    expect lines_of(pay(december(6), fresh)) == [("Ann", (1000, 0, 0, 1000, 0))]
+    expect lines_of(pay(december(6), fresh)) == [("Ann", Amounts { new: 1000, pay: 1000 })]
   })
 }
 
@@ -150,7 +154,10 @@ test "restoring a canceled assignment doesn't get a supervisor paid" {
     expect scene.listed_assignments()[supervising - 1].span() == minutes(start, end)
     run = pay(december(13))
     expect totals_of(run) == (1400, 400, 500)
-    expect lines_of(run) == [("Ann", (0, -500, 0, 0, 500)), ("Bo", (0, 500, 0, 500, 0))]
+    expect lines_of(run) == [
+      ("Ann", Amounts { adjustment: -500, overpaid_after: 500 }),
+      ("Bo", Amounts { adjustment: 500, pay: 500 }),
+    ]
   })
 }
 
@@ -207,10 +214,12 @@ test "a run that's overtaken by an earlier one is worked out again" {
 
     if earlier.status() == 201 {
       expect lines_of(earlier) == even_lines
-      expect lines_of(later) == [("Ann", (300, 0, 0, 300, 0)), ("Bo", (300, 0, 0, 300, 0))]
+      expect lines_of(later)
+        == [("Ann", Amounts { new: 300, pay: 300 }), ("Bo", Amounts { new: 300, pay: 300 })]
     } else {
       expect earlier.text_at("code") == "already_paid"
-      expect lines_of(later) == [("Ann", (800, 0, 0, 800, 0)), ("Bo", (800, 0, 0, 800, 0))]
+      expect lines_of(later)
+        == [("Ann", Amounts { new: 800, pay: 800 }), ("Bo", Amounts { new: 800, pay: 800 })]
     }
   })
 }
@@ -242,7 +251,8 @@ test "a run sees all of a change or none of it, whenever that comes" {
     })
 
     expect totals_of(run) is (1400, 0, 1400) | (1400, 1400, 0)
-    expect lines_of(pay(december(7))).sum(((_, amounts)) => amounts.4) == run.int_at("pay_cents")
+    overpaid = lines_of(pay(december(7))).sum(((_, amounts)) => amounts.overpaid_after)
+    expect overpaid == run.int_at("pay_cents")
   })
 }
 
@@ -254,7 +264,10 @@ test "a tip doesn't wait for a run, and the next one pays it" {
     })
 
     expect lines_of(run) == even_lines
-    expect lines_of(pay(december(7))) == [("Ann", (0, 100, 0, 100, 0)), ("Bo", (0, 100, 0, 100, 0))]
+    expect lines_of(pay(december(7))) == [
+      ("Ann", Amounts { adjustment: 100, pay: 100 }),
+      ("Bo", Amounts { adjustment: 100, pay: 100 }),
+    ]
   })
 }
 

@@ -61,6 +61,6 @@ pub fn totals_of(run: Reply) -> (Int, Int, Int) {
 }
 
 pub const even_lines: List<(Text, Amounts)> = [
-  ("Ann", (500, 0, 0, 500, 0)),
-  ("Bo", (500, 0, 0, 500, 0)),
+  ("Ann", Amounts { new: 500, pay: 500 }),
+  ("Bo", Amounts { new: 500, pay: 500 }),
 ]

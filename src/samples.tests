@@ -87,15 +87,21 @@ pub fn agreed(id: Int, from: Int, weights: Weights = usual_weights) -> Agreement
   Agreement { id, starts_at: minute(from), weights }
 }
 
-// New, adjustment, overpaid before, pay and overpaid after.
-pub type Amounts = (Int, Int, Int, Int, Int)
+// The cents in a line of a pay run.
+pub data Amounts {
+  new: Int = 0,
+  adjustment: Int = 0,
+  overpaid_before: Int = 0,
+  pay: Int = 0,
+  overpaid_after: Int = 0,
+}
 
 pub fn amounts(line: Line) -> Amounts {
-  (
-    line.new_cents,
-    line.adjustment_cents,
-    line.overpaid_before_cents,
-    line.pay_cents,
-    line.overpaid_after_cents,
-  )
+  Amounts {
+    new: line.new_cents,
+    adjustment: line.adjustment_cents,
+    overpaid_before: line.overpaid_before_cents,
+    pay: line.pay_cents,
+    overpaid_after: line.overpaid_after_cents,
+  }
 }

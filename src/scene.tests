@@ -23,6 +23,13 @@ pub fn fake_keys() -> FakeKeys {
 
 pub fn with_server(scene: fn()) { test_db.run(server.main, database.Migrations.steps, scene) }
 
+// The migrations of an earlier build, which end before the first whose SQL has those words.
+pub fn migrations_before(words: Str) -> List<db.Step> {
+  steps = database.Migrations.steps
+  first_missing = steps.find_where(step => step.statement().with_placeholders().contains(words))
+  copy steps[..(first_missing else panic("no migration has those words"))]
+}
+
 pub fn with_token(name: Str, token: Str) -> TestClient {
   as_user(name).with_header("authorization", "Bearer {token}")
 }
@@ -152,6 +159,20 @@ pub fn listed_assignments(query: Str = "") -> List<Assignment> {
   json.decode<List<Assignment>>(admin().get("/assignments{query}").json_at("items"))
 }
 
+data Account is json.Json { id: Int, name: Text }
+
+fn accounts() -> List<Account> {
+  json.decode<List<Account>>(admin().get("/accounts").json_at("items"))
+}
+
+pub fn id_of(name: Str) -> Int {
+  accounts().first_where(each => each.name == name)?.id else panic("nobody has that name")
+}
+
+pub fn assignments_of(name: Str) -> List<Assignment> {
+  listed_assignments("?worker_id={id_of(name)}")
+}
+
 pub fn history_of(id: Int) -> Reply { admin().get("/assignments/{id}/history") }
 
 pub fn history_size(id: Int) -> Int { history_of(id).int_at("items.size") }
@@ -179,9 +200,9 @@ data Payout is json.Json { worker_id: Int, earned_cents: Int }
 // The name and cents of each person who has a share, in order of id.
 pub fn payouts(query: Str = "") -> List<(Text, Int)> {
   rows = json.decode<List<Payout>>(admin().get("/payouts{query}").json_at("workers"))
-  accounts = admin().get("/accounts")
+  names = Map.of(accounts(), each => (each.id, each.name))
   earners = rows.filter(each => each.earned_cents != 0)
-  earners.map(each => (accounts.text_at("items.{each.worker_id - 1}.name"), each.earned_cents))
+  earners.map(each => (names.get(each.worker_id) else panic("it's listed"), each.earned_cents))
 }
 
 // Expects the request to get that refusal, and to change no row.

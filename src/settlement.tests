@@ -13,19 +13,25 @@ fn settle(paid: Int, overpaid: Int, earlier: Int, new: Int) -> Amounts? {
 }
 
 test "a change to shares that were paid is added to the new ones" {
-  expect settle(paid: 0, overpaid: 0, earlier: 0, new: 500) == (500, 0, 0, 500, 0)
-  expect settle(paid: 500, overpaid: 0, earlier: 1200, new: 300) == (300, 700, 0, 1000, 0)
-  expect settle(paid: 500, overpaid: 0, earlier: 0, new: 300) == (300, -500, 0, 0, 200)
+  expect settle(paid: 0, overpaid: 0, earlier: 0, new: 500) == Amounts { new: 500, pay: 500 }
+  expect settle(paid: 500, overpaid: 0, earlier: 1200, new: 300)
+    == Amounts { new: 300, adjustment: 700, pay: 1000 }
+  expect settle(paid: 500, overpaid: 0, earlier: 0, new: 300)
+    == Amounts { new: 300, adjustment: -500, overpaid_after: 200 }
 }
 
 test "an overpayment is carried until later shares cover it" {
-  expect settle(paid: 500, overpaid: 200, earlier: 300, new: 0) == (0, 0, 200, 0, 200)
-  expect settle(paid: 500, overpaid: 200, earlier: 300, new: 500) == (500, 0, 200, 300, 0)
-  expect settle(paid: 500, overpaid: 200, earlier: 500, new: 0) == (0, 200, 200, 0, 0)
+  expect settle(paid: 500, overpaid: 200, earlier: 300, new: 0)
+    == Amounts { overpaid_before: 200, overpaid_after: 200 }
+  expect settle(paid: 500, overpaid: 200, earlier: 300, new: 500)
+    == Amounts { new: 500, overpaid_before: 200, pay: 300 }
+  expect settle(paid: 500, overpaid: 200, earlier: 500, new: 0)
+    == Amounts { adjustment: 200, overpaid_before: 200 }
 }
 
 test "there's a line even if its amounts cancel out, but not if they're all 0" {
-  expect settle(paid: 500, overpaid: 0, earlier: 200, new: 300) == (300, -300, 0, 0, 0)
+  expect settle(paid: 500, overpaid: 0, earlier: 200, new: 300)
+    == Amounts { new: 300, adjustment: -300 }
   expect settle(paid: 500, overpaid: 0, earlier: 500, new: 0) is none
 }
 
@@ -41,6 +47,8 @@ fn one_tip_for(worker: AccountId, cents: TipCents) -> Totals {
 test "someone who has lost all of their shares has a line, and nobody else pays for it" {
   payees = [payee(ann, 500, 0), payee(bo, 0, 0), payee(cy, 0, 0)]
   settled = lines(payees, earlier: one_tip_for(cy, 500), new: one_tip_for(cy, 70))
-  expect settled.map(line => (line.worker_id, amounts(line)))
-    == [(ann, (0, -500, 0, 0, 500)), (cy, (70, 500, 0, 570, 0))]
+  expect settled.map(line => (line.worker_id, amounts(line))) == [
+    (ann, Amounts { adjustment: -500, overpaid_after: 500 }),
+    (cy, Amounts { new: 70, adjustment: 500, pay: 570 }),
+  ]
 }

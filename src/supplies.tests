@@ -4,7 +4,6 @@ import sql
 import tasks
 import server/scenarios
 import server/test_db
-import ./database
 import ./main as server
 import ./samples { fryer, grill, minute, north, south }
 import ./scene { admin, hire, supply, with_stadium }
@@ -119,7 +118,8 @@ test "a supply from before histories were kept begins with an unsigned line" {
     values (1, 2, '2027-02-28 15:00Z', '2027-02-28 15:00Z'), (1, 2, '2027-02-28 15:10Z', null)
     """
 
-  test_db.run(server.main, database.Migrations.steps[..23], inserts: [rows], () => {
+  old_build = scene.migrations_before("create table supply_version")
+  test_db.run(server.main, old_build, inserts: [rows], () => {
     _ = admin().patch("/supplies/2", json.object().put("ends_at", minute(90)).finish())
     expect history_of(1) == [Line(0, 0, none, none)]
     expect history_of(2) == [Line(10, none, none, none), Line(10, 90, 1, [])]
