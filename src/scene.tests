@@ -125,9 +125,9 @@ pub fn assign(person: Person, place: PlaceId, role: Role, from: Int, to: Int?) -
   record(admin(), samples.works(AccountId(person.id), place, role, from, to)).int_at("id")
 }
 
-pub fn correct(id: Int, times: Span) -> Reply {
+pub fn correct(id: Int, times: Span, reason: Str = "misrecorded") -> Reply {
   body = json.object().put("starts_at", times.starts_at).put("ends_at", times.ends_at)
-  admin().post("/assignments/{id}/corrections", body.put("reason", "misrecorded").finish())
+  admin().post("/assignments/{id}/corrections", body.put("reason", reason).finish())
 }
 
 // Whatever is none is left out of the request. An `ends_at` that's `some(none)` is sent as null.
