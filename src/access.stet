@@ -10,7 +10,8 @@ import server/db { Tx }
 import server/http { SignedIn }
 import server/tables
 import server/verbs
-import ./roster { AccountId, Assignment, PlaceId }
+import ./ids { AccountId, PlaceId }
+import ./records { Assignment }
 import ./span { Span }
 
 // ## Callers

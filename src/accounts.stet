@@ -9,8 +9,8 @@ import server/row
 import server/verbs { Verbs }
 import ./access { Access, AccountKeeper, Identity, Supervisor }
 import ./api { Added, Name, Paging }
+import ./ids { AccountId, PlaceId }
 import ./places
-import ./roster { AccountId, PlaceId }
 
 pub fn add_routes(edit router: http.Router<Identity>) {
   router.read("GET /accounts", list_accounts)

@@ -7,7 +7,8 @@ import server/row
 import server/verbs { Verbs }
 import ./access { Identity, Worker, WritingManager }
 import ./api { Paging, Time }
-import ./roster { AccountId, Weights }
+import ./ids { AccountId }
+import ./records { Weights }
 
 pub fn add_routes(edit router: http.Router<Identity>) {
   router.read("GET /agreements", list_agreements)

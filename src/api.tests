@@ -1,6 +1,6 @@
 import keys
 import server/scenarios
-import ./roster { PlaceId }
+import ./ids { PlaceId }
 import ./samples { grill, minute }
 import ./scene { admin, hire, with_stadium }
 

@@ -9,9 +9,10 @@ import server/verbs { Verbs }
 import ./access { Identity, Worker, WritingSupervisor }
 import ./api { Paging, Period, Time }
 import ./history
+import ./ids { AccountId, PlaceId }
 import ./place_index
 import ./places
-import ./roster { AccountId, Assignment, PlaceId, Role }
+import ./records { Assignment, Role }
 import ./span { Span, is_during }
 
 pub fn add_routes(edit router: http.Router<Identity>) {

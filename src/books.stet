@@ -6,8 +6,10 @@ import error
 import sql { Row }
 import server/db { Tx }
 import ./access
+import ./ids { AccountId, PlaceId }
 import ./place_index
-import ./roster { AccountId, Agreement, Assignment, PlaceId, Roster, Supply }
+import ./records { Agreement, Assignment, Supply }
+import ./roster { Roster }
 import ./span { Span }
 import ./stretch { Tip }
 

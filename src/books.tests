@@ -3,7 +3,7 @@ import json
 import keys
 import server/scenarios
 import server/test_db
-import ./roster { Weights }
+import ./records { Weights }
 import ./samples { grill, minute, north }
 import ./scene { add_register, admin, agree, assign, earned, hire, tip, with_stadium }
 

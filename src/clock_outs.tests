@@ -5,13 +5,14 @@ import tasks
 import server/db
 import server/scenarios { Reply }
 import server/test_db
+import ./ids { AccountId, PlaceId }
 import ./model
 import ./open_stands {
   all_times, anns_job, bos_job, close, cys_job, dis_job, ended_by, history_sizes, new_times,
   with_open_stands,
 }
 import ./payroll
-import ./roster { AccountId, Assignment, PlaceId }
+import ./records { Assignment }
 import ./samples {
   Amounts, december, end_of_9999, grill, hour, hours, minute, minutes, next_december, north, south,
 }

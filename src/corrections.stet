@@ -7,7 +7,7 @@ import ./access { Identity, WritingManager }
 import ./api { Time }
 import ./assignments
 import ./neighbors
-import ./roster { Assignment }
+import ./records { Assignment }
 
 pub fn add_routes(edit router: http.Router<Identity>) {
   router.change("POST /assignments/:id/corrections", correct)

@@ -7,7 +7,7 @@ import sql { Row }
 import server/db { Tx }
 import ./access { Manager }
 import ./parts
-import ./roster { Assignment }
+import ./records { Assignment }
 import ./settlement { Line, Payee }
 import ./span { Span }
 

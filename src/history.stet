@@ -7,7 +7,8 @@ import server/http
 import server/verbs { Verbs }
 import ./access { Identity, Worker }
 import ./api { Paging }
-import ./roster { AccountId, Assignment }
+import ./ids { AccountId }
+import ./records { Assignment }
 
 pub fn add_routes(edit router: http.Router<Identity>) {
   router.query("GET /assignments/:id/history", list_versions)

@@ -1,6 +1,7 @@
 // Shares out one stand's tips for a period, stretch by stretch.
+import ./ids { AccountId, PlaceId }
 import ./pace { give_way }
-import ./roster { AccountId, PlaceId, Roster, crew_lasts, trimming_keeps_crew }
+import ./roster { Roster, crew_lasts, trimming_keeps_crew }
 import ./span { Span, is_during }
 import ./stretch { Stretch, Tip, is_share, pooled_part }
 

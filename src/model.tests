@@ -1,7 +1,9 @@
 // A slow, plain version of the rules, written from SPEC.md and NOTES.md. It looks at each tip by
 // itself, and knows nothing of stretches. It borrows only the rounding, which has its own proof.
 import random
-import ./roster { AccountId, Agreement, Assignment, PlaceId, Role, Roster, Weights }
+import ./ids { AccountId, PlaceId }
+import ./records { Agreement, Assignment, Role, Weights }
+import ./roster { Roster }
 import ./samples { Amounts, agreed, fryer, grill, minute, north, south, supplied, works }
 import ./span { Span }
 import ./split { TipCents, Weight }

@@ -4,12 +4,13 @@ import random
 import tasks
 import server/scenarios
 import server/test_db
+import ./ids { PlaceId }
 import ./open_stands {
   all_times, anns_job, bos_job, close, cys_job, dis_job, ended_by, history_sizes, new_times,
   with_open_stands,
 }
 import ./payroll
-import ./roster { Assignment, PlaceId }
+import ./records { Assignment }
 import ./samples { december, grill, hour, hours, minute, north, south }
 import ./scene { assign, expect_refused, hire, move, with_stadium }
 import ./span { Span }

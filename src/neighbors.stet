@@ -1,7 +1,7 @@
 // What a correction does to the assignments that meet the corrected one, such as the other side of
 // a move. A preview and the correction itself both get that from here.
 import error
-import ./roster { Assignment }
+import ./records { Assignment }
 import ./span { Span, is_during }
 
 // `kept` is the neighbor's new times.

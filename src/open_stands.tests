@@ -1,7 +1,8 @@
 // The match that most tests of moves and clock-outs start from, and the helpers that they share.
 import json
 import server/scenarios { Reply, TestClient }
-import ./roster { Assignment, PlaceId }
+import ./ids { PlaceId }
+import ./records { Assignment }
 import ./samples { december, grill, hour, north, south }
 import ./scene { Person, assign, hire, with_stadium }
 import ./span { Span }

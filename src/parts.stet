@@ -3,8 +3,9 @@
 import error
 import server/db { Tx }
 import ./books
+import ./ids { PlaceId }
 import ./ledger { Ledger }
-import ./roster { PlaceId, Roster }
+import ./roster { Roster }
 import ./span { Span, is_during }
 import ./totals { Totals }
 

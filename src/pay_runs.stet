@@ -10,8 +10,8 @@ import server/verbs { Verbs }
 import ./access { Identity, Manager, WritingManager }
 import ./api { Added, Paging, Time }
 import ./drafts { Draft, Figures }
+import ./ids { AccountId }
 import ./reports
-import ./roster { AccountId }
 import ./settlement { Line }
 
 pub fn add_routes(edit router: http.Router<Identity>) {

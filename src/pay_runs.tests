@@ -5,7 +5,7 @@ import server/scenarios { Reply }
 import server/test_db
 import ./model
 import ./payroll { Stadium, even_lines, lines_of, pay, preview, totals_of, with_first_match }
-import ./roster { Weights }
+import ./records { Weights }
 import ./samples { Amounts, december, minute, minutes, north, south }
 import ./scene { Person, admin, assign, expect_refused, hire, tip, with_stadium }
 import ./stretch { Tip }

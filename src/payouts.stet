@@ -6,10 +6,10 @@ import server/verbs { Verbs }
 import ./access { Identity, Manager, Worker }
 import ./api { Period }
 import ./books
+import ./ids { AccountId, PlaceId }
 import ./ledger { Ledger }
 import ./parts { Sizes }
 import ./reports
-import ./roster { AccountId, PlaceId }
 import ./span { Span }
 import ./stretch { PoolReason, Stretch }
 import ./totals { Totals }

@@ -4,7 +4,7 @@ import server/scenarios
 import server/test_db
 import ./model
 import ./payroll
-import ./roster { Weights }
+import ./records { Weights }
 import ./samples { hour, minute, minutes, north, south }
 import ./scene { add_register, admin, agree, assign, hire, tip, with_stadium }
 

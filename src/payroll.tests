@@ -1,7 +1,7 @@
 // Helpers for the tests of pay runs, and the match that most of them start from.
 import json
 import server/scenarios { Reply, TestClient }
-import ./roster { PlaceId }
+import ./ids { PlaceId }
 import ./samples { Amounts, december, minute, north, south }
 import ./scene { Person, add_register, admin, hire }
 import ./settlement { Line }

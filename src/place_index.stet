@@ -5,7 +5,7 @@
 // A plain `place_id = …` would give the same rows, but more slowly with each season.
 import sql
 import ./access
-import ./roster { PlaceId }
+import ./ids { PlaceId }
 
 // Compares two columns. Keep the result in a constant, since a statement takes no other Sql.
 pub fn same_place(indexed: Sql, other: Sql) -> Sql { "{as_range(indexed)} = {as_range(other)}" }

@@ -7,7 +7,7 @@ import server/http { Created }
 import server/verbs { Verbs }
 import ./access { Identity, Worker, WritingManager }
 import ./api { Added, Name, Paging }
-import ./roster { PlaceId }
+import ./ids { PlaceId }
 
 pub fn add_routes(edit router: http.Router<Identity>) {
   router.read("GET /places", list_places)

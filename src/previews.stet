@@ -9,11 +9,12 @@ import ./access { Identity, Manager }
 import ./api { Time }
 import ./assignments
 import ./books
+import ./ids { AccountId, PlaceId }
 import ./ledger { Ledger }
 import ./neighbors
 import ./parts
+import ./records { Assignment }
 import ./reports
-import ./roster { AccountId, Assignment, PlaceId }
 import ./span { Span }
 import ./totals { Totals }
 

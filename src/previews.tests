@@ -3,7 +3,7 @@ import random
 import server/scenarios
 import server/test_db
 import ./model
-import ./roster { Role }
+import ./records { Role }
 import ./samples { grill, minute, minutes, north, south }
 import ./scene { add_register, admin, agree, assign, earned, hire, supply, tip, with_stadium }
 

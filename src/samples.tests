@@ -1,6 +1,7 @@
 // A small stadium, for tests. Times are in minutes after the kickoff.
 import time { Date }
-import ./roster { AccountId, Agreement, Assignment, PlaceId, Role, Supply, Weights }
+import ./ids { AccountId, PlaceId }
+import ./records { Agreement, Assignment, Role, Supply, Weights }
 import ./settlement { Line }
 import ./span { Span }
 

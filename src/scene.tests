@@ -8,9 +8,10 @@ import server/scenarios { Reply, TestClient, as_user }
 import server/test_db
 import ./access { Access }
 import ./database
+import ./ids { AccountId, PlaceId }
 import ./main as server
 import ./model { Match }
-import ./roster { AccountId, Assignment, PlaceId, Role, Weights }
+import ./records { Assignment, Role, Weights }
 import ./samples { When, fryer, grill, minute, north, south, to_minute, usual_weights }
 import ./span { Span }
 

@@ -1,7 +1,7 @@
 // What a pay run pays each person, from their shares and what the earlier runs paid them.
 import json { Json }
 import sql { Row }
-import ./roster { AccountId }
+import ./ids { AccountId }
 import ./totals { Totals }
 
 // A person, all that the earlier runs have paid them, and what the last one left them overpaid.

@@ -7,10 +7,11 @@ import server/verbs { Verbs }
 import ./access { Identity, Manager, Worker }
 import ./api { Period }
 import ./books
+import ./ids { AccountId, PlaceId }
 import ./ledger { Ledger }
 import ./parts
+import ./records { Role }
 import ./reports
-import ./roster { AccountId, PlaceId, Role }
 import ./span { Span }
 import ./stretch { Stretch }
 

@@ -1,7 +1,8 @@
 // A stretch is a time in which the same people share a stand's tips, by the same weights.
 import json { Json }
 import sql { Row }
-import ./roster { AccountId, Member, PlaceId, Roster }
+import ./ids { AccountId, PlaceId }
+import ./roster { Member, Roster }
 import ./span { Span }
 import ./split { TipCents, is_rounded }
 

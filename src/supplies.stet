@@ -9,8 +9,9 @@ import server/row
 import server/verbs { Verbs }
 import ./access { Identity, Supervisor, WritingSupervisor }
 import ./api { Paging, Period, Time }
+import ./ids { AccountId, PlaceId }
 import ./places
-import ./roster { AccountId, PlaceId, Supply }
+import ./records { Supply }
 
 pub fn add_routes(edit router: http.Router<Identity>) {
   router.read("GET /supplies", list_supplies)

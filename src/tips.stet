@@ -9,7 +9,7 @@ import server/row
 import server/verbs { Verbs }
 import ./access { Identity, Register }
 import ./api { Name, Time }
-import ./roster { PlaceId }
+import ./ids { PlaceId }
 import ./split { TipCents }
 
 pub fn add_routes(edit router: http.Router<Identity>) {

@@ -1,6 +1,6 @@
 // Adds up what each worker and the pool have, over any number of stands.
+import ./ids { AccountId }
 import ./ledger { Ledger }
-import ./roster { AccountId }
 import ./stretch { Stretch }
 
 pub type Totals {
