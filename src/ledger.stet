@@ -1,7 +1,7 @@
 // Shares out one stand's tips for a period, stretch by stretch.
 import ./ids { AccountId, PlaceId }
 import ./pace { give_way }
-import ./roster { Roster, crew_lasts, trimming_keeps_crew }
+import ./roster { Roster, crew_lasts, crew_ignores_other_times }
 import ./span { Span, is_during }
 import ./stretch { Stretch, Tip, is_share, pooled_part }
 
@@ -67,7 +67,7 @@ pub fn Ledger.new(roster: Roster, stand: PlaceId, period: Span) -> Ledger {
     next = Stretch(current, stand, Span { starts_at: at, ends_at: period.ends_at })
 
     // That crew is the whole roster's too, for as long as nothing starts or ends.
-    proof trimming_keeps_crew(current, roster, next.crew, stand, at)
+    proof crew_ignores_other_times(current, roster, next.crew, stand, at)
     prove every moment: Moment {
       if roster.is_steady(at, moment) { next.follows(roster, stand, moment) }
     } by {

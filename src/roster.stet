@@ -1,4 +1,8 @@
-// Who works where and when, and so who shares a tip.
+// Who shares a tip: those who are working at its stand, or in the kitchen that supplies it, and
+// aren't supervising anywhere. `Roster.crew` is that rule. The two other parts of this module only
+// save a ledger work, and each proves that it changes no crew.
+part narrowing, timeline
+
 import ./ids { AccountId, PlaceId }
 import ./pace { give_way }
 import ./records { Agreement, Assignment, Role, Supply, Weights }
@@ -13,16 +17,6 @@ pub data Roster {
 
 // Someone who shares a tip, and the role that they share it in.
 pub data Member { worker_id: AccountId, role: Role, weight: Weight }
-
-pub fn Roster.weights_at(self, at: Moment) -> Weights? {
-  claim (result is not none) == @has_agreement(at)
-  claim if result is some(weights) {
-    any agreement in @agreements { @is_in_force(agreement, at) and agreement.weights == weights }
-  }
-
-  started = @agreements.filter(agreement => agreement.starts_at <= at)
-  started.max_by(agreement => (agreement.starts_at, agreement.id))?.weights
-}
 
 // Returns the people who share a tip that's left at `stand` for an order made at that moment. They
 // are in order of id, so the order of the roster has no effect on who gets an odd cent.
@@ -74,94 +68,15 @@ fn add_once(edit members: List<Member>, new: Member) {
 
 fn Member.rank(self) -> (Int, Int) { (@weight, -Int(@role)) }
 
-// Returns just the records that bear on a stand's crew: the work at its counter, or in a kitchen
-// while that supplies it, and any supervising that overlaps such work. A ledger works out the crew
-// again at each change in its roster, so any other record would only slow it down.
-pub fn Roster.for_stand(self, stand: PlaceId) -> Roster {
-  claim if succeeds { result.is_narrowed_from(self, stand) }
-
-  supplies = @supplies.filter(supply => supply.stand_id == stand)
-  serving = @work_for(stand, supplies)
-  Roster { assignments: serving + @supervising_during(serving), supplies, agreements: @agreements }
-}
-
-fn Roster.work_for(self, stand: PlaceId, supplies: [Supply]) -> List<Assignment> {
-  claim if succeeds {
-    every job in result { @assignments.has(job) }
+// Returns none if no agreement has started by then.
+pub fn Roster.weights_at(self, at: Moment) -> Weights? {
+  claim (result is not none) == @has_agreement(at)
+  claim if result is some(weights) {
+    any agreement in @agreements { @is_in_force(agreement, at) and agreement.weights == weights }
   }
 
-  claim if succeeds {
-    every job in @assignments {
-      if job.role != :supervisor and (job.place_id == stand or is_supplying(job, supplies)) {
-        result.has(job)
-      }
-    }
-  }
-
-  kitchens = Set.of(supplies.map(supply => supply.kitchen_id))
-  var found = List<Assignment>()
-  for job in @assignments {
-    if job.role == :supervisor or not (job.place_id == stand or kitchens.has(job.place_id)) {
-      continue
-    }
-
-    give_way()
-    if job.place_id == stand or is_supplying(job, supplies) { found.push(job) }
-  }
-
-  found
-}
-
-fn is_supplying(job: Assignment, supplies: [Supply]) -> Bool {
-  supplies.any(supply => supply.kitchen_id == job.place_id and supply.span().overlaps(job.span()))
-}
-
-fn Roster.supervising_during(self, work: [Assignment]) -> List<Assignment> {
-  claim if succeeds {
-    every job in result { @assignments.has(job) }
-  }
-
-  claim if succeeds {
-    every job in @assignments {
-      if job.role == :supervisor and is_alongside(job, work) { result.has(job) }
-    }
-  }
-
-  workers = Set.of(work.map(job => job.worker_id))
-  var found = List<Assignment>()
-  for job in @assignments {
-    if job.role != :supervisor or not workers.has(job.worker_id) { continue }
-    give_way()
-    if is_alongside(job, work) { found.push(job) }
-  }
-
-  found
-}
-
-fn is_alongside(job: Assignment, others: [Assignment]) -> Bool {
-  others.any(other => other.worker_id == job.worker_id and other.span().overlaps(job.span()))
-}
-
-// Returns each moment when anything on the roster starts or ends, in no order.
-pub fn Roster.changes(self) -> List<Moment> {
-  claim every from: Moment {
-    every to: Moment {
-      if from <= to and not @is_steady(from, to) {
-        any at in result { from < at <= to }
-      }
-    }
-  }
-
-  var moments = @agreements.map(agreement => agreement.starts_at)
-  spans = @assignments.map(job => job.span()) + @supplies.map(supply => supply.span())
-  for done, span in spans {
-    invariant every i in 0..done { has_ends_of(moments, spans[i]) }
-
-    moments.push(span.starts_at)
-    if span.ends_at is some(end) { moments.push(end) }
-  }
-
-  moments
+  started = @agreements.filter(agreement => agreement.starts_at <= at)
+  started.max_by(agreement => (agreement.starts_at, agreement.id))?.weights
 }
 
 // ## The terms of the claims
@@ -237,77 +152,4 @@ spec fn Roster.is_earned(
   member.weight > 0 and member.weight == weights.for_role(member.role) and any job in @assignments {
     job.worker_id == member.worker_id and job.role == member.role and @serves(job, stand, at)
   }
-}
-
-// ## When a crew can be used again
-
-// Whatever has started or is under way at one of the two moments is so at the other.
-pub spec fn Roster.is_steady(self, from: Moment, to: Moment) -> Bool {
-  every job in @assignments { is_during(job.span(), from) == is_during(job.span(), to) }
-    and every supply in @supplies {
-      is_during(supply.span(), from) == is_during(supply.span(), to)
-    }
-    and every each in @agreements { (each.starts_at <= from) == (each.starts_at <= to) }
-}
-
-pub proof fn crew_lasts(roster: Roster, crew: [Member], stand: PlaceId, from: Moment, to: Moment) {
-  require roster.is_steady(from, to), roster.is_crew(crew, stand, from)
-  claim roster.has_agreement(to) == roster.has_agreement(from)
-  claim roster.is_crew(crew, stand, to)
-}
-
-// It differs from `whole` only in assignments that aren't under way at that moment.
-pub spec fn Roster.is_trimmed_from(self, whole: Roster, at: Moment) -> Bool {
-  @supplies == whole.supplies
-    and @agreements == whole.agreements
-    and every job in @assignments { whole.assignments.has(job) }
-    and every job in whole.assignments {
-      if is_during(job.span(), at) { @assignments.has(job) }
-    }
-}
-
-pub proof fn trimming_keeps_crew(
-  trimmed: Roster,
-  whole: Roster,
-  crew: [Member],
-  stand: PlaceId,
-  at: Moment,
-) {
-  require trimmed.is_trimmed_from(whole, at), trimmed.is_crew(crew, stand, at)
-  claim whole.has_agreement(at) == trimmed.has_agreement(at)
-  claim whole.is_crew(crew, stand, at)
-}
-
-// It lacks only records that have no bearing on the stand's crew.
-pub spec fn Roster.is_narrowed_from(self, whole: Roster, stand: PlaceId) -> Bool {
-  @agreements == whole.agreements
-    and every supply in @supplies { whole.supplies.has(supply) }
-    and every supply in whole.supplies {
-      if supply.stand_id == stand { @supplies.has(supply) }
-    }
-    and every job in @assignments { whole.assignments.has(job) }
-    and every job in whole.assignments {
-      every at: Moment {
-        if job.role != :supervisor and whole.serves(job, stand, at) {
-          @assignments.has(job)
-            and @supervises(job.worker_id, at) == whole.supervises(job.worker_id, at)
-        }
-      }
-    }
-}
-
-pub proof fn narrowing_keeps_crew(
-  own: Roster,
-  whole: Roster,
-  crew: [Member],
-  stand: PlaceId,
-  at: Moment,
-) {
-  require own.is_narrowed_from(whole, stand), own.is_crew(crew, stand, at)
-  claim whole.has_agreement(at) == own.has_agreement(at)
-  claim whole.is_crew(crew, stand, at)
-}
-
-spec fn has_ends_of(moments: [Moment], span: Span) -> Bool {
-  moments.has(span.starts_at) and if span.ends_at is some(end) { moments.has(end) } else { true }
 }
