@@ -37,9 +37,14 @@ pub fn Period.listed<T: sql.Named>(self) -> sql.Where<T> {
 }
 
 pub fn nonempty_span(starts_at: Moment, ends_at: Moment?) -> Span {
-  span = Span { starts_at, ends_at }
-  if span.is_empty() { fail error.bad_request("the end must be after the start") }
-  span
+  check_ends_after_start(starts_at, ends_at)
+  Span { starts_at, ends_at }
+}
+
+pub fn check_ends_after_start(starts_at: Moment, ends_at: Moment?) {
+  if ends_at is some(end) and end <= starts_at {
+    fail error.bad_request("the end must be after the start")
+  }
 }
 
 // A time that's left out stays as it was, and an end that's null is removed. The result may be

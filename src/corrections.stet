@@ -5,9 +5,9 @@ import server/http
 import server/verbs { Verbs }
 import ./access { Identity, WritingManager }
 import ./api { Time }
-import ./assignments
 import ./neighbors
 import ./records { Assignment }
+import ./timesheets
 
 pub fn add_routes(edit router: http.Router<Identity>) {
   router.change("POST /assignments/:id/corrections", correct)
@@ -20,15 +20,15 @@ data Correction is Json { starts_at: Time?, ends_at: Time??, reason: Reason }
 
 fn correct(manager: WritingManager, edit tx: Tx, id: Int, correction: Correction) -> Assignment {
   editor = manager.caller.id
-  job = assignments.lock(edit tx, editor, id)
+  job = timesheets.lock(edit tx, editor, id)
   span = api.revised_span(job.span(), correction.starts_at, correction.ends_at)
   reason = "corrected: {correction.reason}"
 
   rows = access.assignments_edited_by(editor).read_only()
-  others = assignments.others(edit tx, rows, job, job.span().extended_to(span))
+  others = timesheets.others(edit tx, rows, job, job.span().extended_to(span))
   for cut in neighbors.cuts(job, span, others) {
-    _ = assignments.set_times(edit tx, editor, cut.neighbor, cut.kept, reason)
+    _ = timesheets.set_times(edit tx, editor, cut.neighbor, cut.kept, reason)
   }
 
-  assignments.set_times(edit tx, editor, job, span, reason)
+  timesheets.set_times(edit tx, editor, job, span, reason)
 }

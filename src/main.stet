@@ -13,9 +13,11 @@ import ./accounts
 import ./agreements
 import ./api
 import ./assignments
+import ./clock_outs
 import ./corrections
 import ./database
 import ./history
+import ./moves
 import ./pay_runs
 import ./payouts
 import ./payslips
@@ -51,6 +53,8 @@ fn add_routes(edit router: http.Router<Identity>) {
   supplies.add_routes(edit router)
   agreements.add_routes(edit router)
   assignments.add_routes(edit router)
+  moves.add_routes(edit router)
+  clock_outs.add_routes(edit router)
   history.add_routes(edit router)
   tips.add_routes(edit router)
   corrections.add_routes(edit router)

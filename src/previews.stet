@@ -7,7 +7,6 @@ import server/http
 import server/verbs { Verbs }
 import ./access { Identity, Manager }
 import ./api { Time }
-import ./assignments
 import ./books
 import ./ids { AccountId, PlaceId }
 import ./ledger { Ledger }
@@ -16,6 +15,7 @@ import ./parts
 import ./records { Assignment }
 import ./reports
 import ./span { Span }
+import ./timesheets
 import ./totals { Totals }
 
 pub fn add_routes(edit router: http.Router<Identity>) {
@@ -48,7 +48,7 @@ fn show_preview(manager: Manager, id: Int, proposal: Proposal) -> Preview {
     job = error.found(tx.find<Assignment>(rows, id))
     span = api.revised_span(job.span(), proposal.starts_at, proposal.ends_at)
     period = job.span().extended_to(span)
-    others = assignments.others(edit tx, rows, job, period)
+    others = timesheets.others(edit tx, rows, job, period)
 
     corrected = job.with_span(span)
     adjusted = neighbors.cuts(job, span, others).map(cut => cut.neighbor.with_span(cut.kept))
