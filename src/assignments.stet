@@ -51,5 +51,5 @@ fn add_assignment(
   }
 
   editor = supervisor.caller.id
-  Created(timesheets.add(edit tx, editor, new.worker_id, new.place_id, new.role, span, "assigned"))
+  Created(timesheets.add(edit tx, editor, new.worker_id, new.place_id, new.role, span, :assigned))
 }

@@ -6,7 +6,6 @@ import server/http
 import server/verbs { Verbs }
 import ./access { Identity, WritingSupervisor }
 import ./api { Time }
-import ./history
 import ./ids { PlaceId }
 import ./places
 import ./records { Assignment }
@@ -59,5 +58,5 @@ fn clock_out_place(
 }
 
 fn end_at(edit tx: Tx, editor: Identity, job: Assignment, at: Moment) -> Assignment {
-  timesheets.set_times(edit tx, editor, job, timesheets.cut_short(job, at), history.clocked_out)
+  timesheets.set_times(edit tx, editor, job, timesheets.cut_short(job, at), :clocked_out)
 }

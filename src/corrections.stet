@@ -5,6 +5,7 @@ import server/http
 import server/verbs { Verbs }
 import ./access { Identity, WritingManager }
 import ./api { Time }
+import ./history
 import ./neighbors
 import ./records { Assignment }
 import ./timesheets
@@ -22,7 +23,7 @@ fn correct(manager: WritingManager, edit tx: Tx, id: Int, correction: Correction
   editor = manager.caller.id
   job = timesheets.lock(edit tx, editor, id)
   span = api.revised_span(job.span(), correction.starts_at, correction.ends_at)
-  reason = "corrected: {correction.reason}"
+  reason = history.Reason.corrected(correction.reason)
 
   rows = access.assignments_edited_by(editor).read_only()
   others = timesheets.others(edit tx, rows, job, job.span().extended_to(span))

@@ -32,17 +32,30 @@ fn list_versions(worker: Worker, edit tx: Tx, id: Int, paging: Paging) -> Page<V
   tx.page<Version>(access.versions_of(job), "id", paging.page())
 }
 
-pub fn record(edit tx: Tx, editor: Identity, job: Assignment, reason: Str) {
+// Why a line was added. Both kinds of clock-out have the same reason.
+pub type Reason = assigned | moved | clocked_out | corrected(Text)
+
+// These words are saved, and `is_ended_by_clock_out` reads them back, so they can't be changed.
+fn Reason.words(self) -> Text {
+  // No correction can pass for a clock-out, whatever its manager writes.
+  claim (result == "clocked out") == (self is :clocked_out)
+
+  match self {
+    :assigned => "assigned"
+    :moved => "moved"
+    :clocked_out => "clocked out"
+    :corrected(why) => "corrected: {why}"
+  }
+}
+
+pub fn record(edit tx: Tx, editor: Identity, job: Assignment, reason: Reason) {
   tx.execute("""
     insert into {access.versions_recorded_by(editor)}
       (assignment_id, starts_at, ends_at, reason, recorded_by, token_issuers)
-    values ({job.id}, {job.starts_at}, {job.ends_at}, {reason},
+    values ({job.id}, {job.starts_at}, {job.ends_at}, {reason.words()},
       {editor.account}, {editor.token_issuers}::bigint[])
     """)
 }
-
-// The reason that both kinds of clock-out record. No correction's can be just this.
-pub const clocked_out: Str = "clocked out"
 
 // Whether the last change to its end was a clock-out. A later line may have changed only its start.
 pub fn is_ended_by_clock_out(edit tx: Tx, job: Assignment) -> Bool {
@@ -53,5 +66,5 @@ pub fn is_ended_by_clock_out(edit tx: Tx, job: Assignment) -> Bool {
     where ends_at is distinct from ended_before order by id desc limit 1
     """)
 
-  last_change == clocked_out
+  last_change == Reason.clocked_out.words()
 }

@@ -42,7 +42,7 @@ claim never uses access.tips_during except [
 
 // No route records a clock-out that's more than a day ahead of the server's clock.
 claim before history.record(_, _, job, reason) {
-  if reason == history.clocked_out {
+  if reason is :clocked_out {
     any Clock.now() returned now { job.ends_at is some(end) and end <= now + 24h }
   }
 }

@@ -39,8 +39,8 @@ fn move_worker(
   }
 
   rest = Span { starts_at: move.at, ends_at: move.ends_at else job.ends_at }
-  _ = timesheets.set_times(edit tx, editor, job, kept, "moved")
-  Created(timesheets.add(edit tx, editor, job.worker_id, place, role, rest, "moved"))
+  _ = timesheets.set_times(edit tx, editor, job, kept, :moved)
+  Created(timesheets.add(edit tx, editor, job.worker_id, place, role, rest, :moved))
 }
 
 // A clock-out says when work ended at one place, and nothing of someone who had gone to another.

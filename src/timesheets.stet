@@ -5,7 +5,7 @@ import sql
 import server/db { Tx }
 import server/row
 import ./access { Identity, WritingSupervisor }
-import ./history
+import ./history { Reason }
 import ./ids { AccountId, PlaceId }
 import ./place_index
 import ./records { Assignment, Role }
@@ -104,7 +104,7 @@ pub fn add(
   place: PlaceId,
   role: Role,
   span: Span,
-  reason: Str,
+  reason: Reason,
 ) -> Assignment {
   rows = access.assignments_edited_by(editor)
   job = row.required(tx.execute_one<Assignment>("""
@@ -122,7 +122,7 @@ pub fn set_times(
   editor: Identity,
   job: Assignment,
   span: Span,
-  reason: Str,
+  reason: Reason,
 ) -> Assignment {
   changed = job.with_span(span)
   tx.save(access.assignments_edited_by(editor), job, changed)
