@@ -173,7 +173,7 @@ Only tested:
 - That a token names all of its issuers, and that no route changes the hours of its sender, even with a borrowed token. The search takes its routes from the server.
 - That no reply to a worker or a supervisor depends on the size of a tip that only someone else shares. Every route is compared, on one match. NOTES.md says what they can still work out.
 
-test/rush.py sends a half-time rush to two copies of the server, and test/payday.py sends them pay runs, tips and corrections at once. test/closing_time.py races places' clock-outs with moves and corrections, and clocks out 1,500 people at one stand, which took 0.3 s. test/season.py reports on and pays a million tips and 1,500 workers. On four cores, a match's payouts took 0.1 s and the season's 2 s, in under 30 MB. test/seasons_pile_up.py checks that the rows which a report reads grow with the matches that it covers, and hardly with the rest. test/reshuffled.py checks that a season's reports cost about what its matches do one at a time, with kitchens, places and roles drawn at random. test/memory.py checks that more matches take no more memory, and test/large_kitchen.py and test/large_kitchen_unpaid.py pay 150 cooks for 164 and 500 matches.
+test/rush.py sends a half-time rush to two copies of the server, and test/payday.py sends them pay runs, tips and corrections at once. test/closing_time.py races places' clock-outs with moves and corrections, and clocks out 1,500 people at one stand, which took 0.3 s. test/season.py reports on and pays a million tips and 1,500 workers. On four cores, a match's payouts took 0.1 s and the season's 2 s, in under 30 MB. test/seasons_pile_up.py checks that the rows which a report reads grow with the matches that it covers, and hardly with the rest. test/reshuffled.py checks that a season's reports cost about what its matches do one at a time, with kitchens, places and roles drawn at random. test/memory.py checks that more matches take no more memory, and test/large_kitchen_two_runs.py and test/large_kitchen_first_run.py pay 150 cooks for 164 and 500 matches.
 
 slow/rotating_kitchens.py pays ten seasons whose kitchens rotate. It takes a few minutes, so the gate leaves it out. After `stet build`, run it on a new database:
 

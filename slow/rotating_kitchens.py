@@ -7,8 +7,8 @@ from datetime import datetime, timedelta, timezone
 from pathlib import Path
 
 sys.path.append(str(Path(__file__).resolve().parent.parent / "test"))
-import large_stadium
-from stadium import WEIGHTS, call, server, timed
+from helpers import bulk
+from helpers.program import WEIGHTS, call, server, timed
 
 FIRST, MATCHES = datetime(2010, 1, 2, 15, tzinfo=timezone.utc), 250
 THROUGH = "2014-10-12T00:00:00Z"
@@ -20,11 +20,11 @@ def kickoff(n):
 
 with server():
     call("/agreements", {"starts_at": kickoff(0), "weights": WEIGHTS})
-    large_stadium.load(FIRST, MATCHES, sales=10, apart="10 minutes")
+    bulk.load_stadium(FIRST, MATCHES, sales=10, apart="10 minutes")
     with timed("a run's preview, with the same kitchens at every match") as same:
         call(f"/pay-runs/preview?through={THROUGH}")
 
-    large_stadium.replace_supplies(FIRST, MATCHES, rotate=True)
+    bulk.replace_supplies(FIRST, MATCHES, rotate=True)
     with timed("the run, with kitchens that rotate") as rotating:
         run = call("/pay-runs", {"through": THROUGH})
     assert rotating.seconds < 2 * same.seconds

@@ -6,19 +6,11 @@ from collections import Counter
 from concurrent.futures import ThreadPoolExecutor
 from functools import partial
 
-from stadium import PORT, call, minute, psql, server, timed
+from helpers.program import (
+    PORTS, add_account, add_stands, assign, call, minute, new_token, psql, server, timed,
+)
 
 STANDS, WORKERS, ROUNDS, CROWD = 4, 10, 15, 1500
-PORTS = [PORT, PORT + 1]
-
-
-def add_account(access):
-    return call("/accounts", {"name": "someone", "access": access})["id"]
-
-
-def assign(worker, stand, start):
-    job = {"worker_id": worker, "place_id": stand, "role": "cashier", "starts_at": minute(start)}
-    return call("/assignments", job)
 
 
 def move(job, body, token, port):
@@ -40,7 +32,10 @@ def race(pool, managers, stands, workers):
     """Returns the assignments that the replies say were clocked out."""
     rng, ended = random.Random(1), []
     for start in range(0, 100 * ROUNDS, 100):
-        jobs = [assign(worker, stand, start) for worker in workers for stand in rng.sample(stands, 2)]
+        jobs = [
+            assign(worker, stand, "cashier", start)
+            for worker in workers for stand in rng.sample(stands, 2)
+        ]
         requests = [
             (call, f"/places/{stand}/clock-out", {"at": minute(start + at)})
             for stand in stands for at in (50, 50, 60)
@@ -71,9 +66,9 @@ def race(pool, managers, stands, workers):
     return ended
 
 
-with server(), server(PORT + 1), ThreadPoolExecutor(32) as pool:
-    stands = [call("/places", {"name": f"Stand {n}", "kind": "stand"})["id"] for n in range(STANDS)]
-    managers = [call(f"/accounts/{add_account('manager')}/token", {})["token"] for _ in range(16)]
+with server(PORTS[0]), server(PORTS[1]), ThreadPoolExecutor(32) as pool:
+    stands = add_stands(STANDS)
+    managers = [new_token(add_account("manager")) for _ in range(16)]
     workers = [add_account("worker") for _ in range(WORKERS)]
     with timed(f"{ROUNDS} rounds of clock-outs, among moves and corrections"):
         ended = race(pool, managers, stands, workers)
@@ -90,7 +85,8 @@ with server(), server(PORT + 1), ThreadPoolExecutor(32) as pool:
         assert lines[-1]["ends_at"] is not None
     assert recorded == Counter((job["id"], job["starts_at"], job["ends_at"]) for job in ended)
 
-    crowd = list(pool.map(lambda _: assign(add_account("worker"), stands[0], -20), range(CROWD)))
+    hired = pool.map(lambda _: add_account("worker"), range(CROWD))
+    crowd = list(pool.map(lambda worker: assign(worker, stands[0], "cashier", -20), hired))
     with timed(f"clocking out {CROWD} people"):
         ended = call(f"/places/{stands[0]}/clock-out", {"at": minute(-10)})["ended"]
     assert [job["id"] for job in ended] == sorted(job["id"] for job in crowd)

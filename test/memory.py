@@ -3,7 +3,10 @@
 statement, whose reply grows with them, is let off."""
 import os
 
-from stadium import WEIGHTS, call, minute, peak_megabytes, psql, server
+from helpers import bulk
+from helpers.program import (
+    WEIGHTS, add_account, add_place, assign, call, minute, peak_megabytes, psql, server,
+)
 
 COOKS, MATCHES, MAX_GROWTH_MB = 300, 4000, 20
 
@@ -12,14 +15,17 @@ COOKS, MATCHES, MAX_GROWTH_MB = 300, 4000, 20
 KINDS = {
     "shifts": """
         insert into assignment (worker_id, place_id, role, starts_at, ends_at)
-          select 2, {stand}, 'cashier', kickoff, final_whistle from match""",
+          select 2, {stand}, 'cashier', kickoff, kickoff + interval '30 minutes'
+          from match""",
     "supervising": """
         insert into assignment (worker_id, place_id, role, starts_at, ends_at)
-          select 2 + n % {cooks}, 1, 'supervisor', kickoff, final_whistle from match""",
+          select 2 + n % {cooks}, 1, 'supervisor', kickoff, kickoff + interval '30 minutes'
+          from match""",
     "supplies": """
         update supply set ends_at = starts_at where stand_id = {stand};
         insert into supply (stand_id, kitchen_id, starts_at, ends_at)
-          select {stand}, {stand} + 1, kickoff, final_whistle from match""",
+          select {stand}, {stand} + 1, kickoff, kickoff + interval '30 minutes'
+          from match""",
     "agreements": """
         insert into agreement (starts_at, cashier, runner, cook, prep, recorded_by)
           select kickoff, 1, 1, 1 + n % 2, 1, 1 from match""",
@@ -28,27 +34,18 @@ KINDS = {
 
 def load(kind, start, end):
     """Returns the id of a cook's assignment."""
-    stand = call("/places", {"name": f"{kind} stand", "kind": "stand"})["id"]
-    kitchen = call("/places", {"name": f"{kind} kitchen", "kind": "kitchen"})["id"]
-    register = call("/accounts", {"name": kind, "access": "register", "stand_id": stand})["id"]
+    stand = add_place(f"{kind} stand", "stand")
+    kitchen = add_place(f"{kind} kitchen", "kitchen")
+    register = add_account("register", stand_id=stand)
     times = {"starts_at": minute(start), "ends_at": minute(end)}
     call("/supplies", {"stand_id": stand, "kitchen_id": kitchen, **times})
     for cook in range(2, 2 + COOKS):
-        job = call("/assignments", {"worker_id": cook, "place_id": kitchen, "role": "cook", **times})
+        job = assign(cook, kitchen, "cook", start, end)
 
-    psql(f"""
-    create temporary view match as
-      select n, kickoff, kickoff + interval '30 minutes' as final_whistle
-      from generate_series(0, {MATCHES - 1}) n,
-        lateral (select timestamptz '{minute(start)}' + n * interval '1 hour') start (kickoff);
+    bulk.load(bulk.schedule(minute(start), range(MATCHES), apart="1 hour") + f"""
     {KINDS[kind].format(stand=stand, cooks=COOKS)};
-    insert into assignment_version (assignment_id, starts_at, ends_at, reason, recorded_by)
-      select id, starts_at, ends_at, 'assigned', 1 from assignment where id > {job["id"]};
-    insert into supply_version (supply_id, starts_at, ends_at, recorded_by, token_issuers)
-      select id, starts_at, ends_at, 1, array[]::bigint[] from supply where stand_id = {stand};
     insert into tip (register_id, order_id, stand_id, ordered_at, cents)
       select {register}, n, {stand}, kickoff, 1000 from match;
-    analyze place, account, supply, assignment, tip;
     """)
     return job["id"]
 
@@ -71,7 +68,7 @@ os.sched_setaffinity(0, {max(os.sched_getaffinity(0))})
 
 with server():
     call("/agreements", {"starts_at": minute(0), "weights": WEIGHTS})
-    call("/places", {"name": "Office", "kind": "kitchen"})
+    add_place("Office", "kitchen")
     psql(f"insert into account (name, access) select n, 'worker' from generate_series(1, {COOKS}) n")
 
 peaks, length = [], MATCHES * 60

@@ -3,31 +3,19 @@
 import random
 from concurrent.futures import ThreadPoolExecutor
 
-from stadium import PORT, WEIGHTS, call, check_settled, minute, server, timed
+from helpers.program import (
+    PORTS, WEIGHTS, add_account, add_stands, assign, call, check_settled, minute, new_token, server,
+    timed,
+)
 
 STANDS, RUNS, TIPS_PER_RUN = 6, 60, 20
-PORTS = [PORT, PORT + 1]
 
-
-def add_account(**fields):
-    return call("/accounts", {"name": "someone", **fields})["id"]
-
-
-def new_token(**fields):
-    return call(f"/accounts/{add_account(**fields)}/token", {})["token"]
-
-
-def hire(stand):
-    job = {"worker_id": add_account(access="worker"), "place_id": stand, "role": "cashier"}
-    return call("/assignments", {**job, "starts_at": minute(0), "ends_at": minute(RUNS)})["id"]
-
-
-with server(), server(PORT + 1), ThreadPoolExecutor(48) as pool:
+with server(PORTS[0]), server(PORTS[1]), ThreadPoolExecutor(48) as pool:
     call("/agreements", {"starts_at": minute(0), "weights": WEIGHTS})
-    stands = [call("/places", {"name": f"Stand {n}", "kind": "stand"})["id"] for n in range(STANDS)]
-    registers = [new_token(access="register", stand_id=stand) for stand in stands]
-    managers = [new_token(access="manager") for _ in range(4)]
-    jobs = [hire(stand) for stand in stands * 2]
+    stands = add_stands(STANDS)
+    registers = [new_token(add_account("register", stand_id=stand)) for stand in stands]
+    managers = [new_token(add_account("manager")) for _ in range(4)]
+    jobs = [assign(add_account("worker"), stand, "cashier", 0, RUNS)["id"] for stand in stands * 2]
 
     rng, sent = random.Random(1), []
     with timed(f"{2 * RUNS} pay runs, among tips and corrections"):

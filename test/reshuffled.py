@@ -4,12 +4,12 @@ afresh. However they fall, a report on the season gives the same cents as its ma
 time, for about as much work. This counts the server's CPU time, which a busy machine hardly alters."""
 from collections import Counter
 
-from large_stadium import weekly
-from stadium import KICKOFF, WEIGHTS, call, cpu_seconds, minute, psql, server
+from helpers import bulk
+from helpers.program import KICKOFF, WEIGHTS, call, cpu_seconds, minute, server
 
 MATCHES, WEEK = 25, 7 * 24 * 60
 
-SEASON = weekly(KICKOFF, MATCHES) + """
+SEASON = bulk.schedule(KICKOFF, range(MATCHES)) + """
 select setseed(0.5);
 insert into place (name, kind)
   select n, case when n <= 60 then 'stand' else 'kitchen' end from generate_series(1, 80) n;
@@ -20,8 +20,6 @@ insert into supply (stand_id, kitchen_id, starts_at, ends_at)
   select stand, 61 + floor(random() * 20),
     kickoff + half * interval '1 hour', kickoff + (half + 1) * interval '1 hour'
   from match, generate_series(1, 60) stand, generate_series(0, 1) half;
-insert into supply_version (supply_id, starts_at, ends_at, recorded_by, token_issuers)
-  select id, starts_at, ends_at, 1, array[]::bigint[] from supply;
 
 -- Someone's two assignments may overlap, so some supervise one place while they work at another.
 insert into assignment (worker_id, place_id, role, starts_at, ends_at)
@@ -30,13 +28,10 @@ insert into assignment (worker_id, place_id, role, starts_at, ends_at)
     kickoff + (half + random() / 2) * interval '50 minutes',
     kickoff + (half + 1 + random() / 2) * interval '50 minutes'
   from match, generate_series(2, 601) worker, generate_series(0, 1) half order by n;
-insert into assignment_version (assignment_id, starts_at, ends_at, reason, recorded_by)
-  select id, starts_at, ends_at, 'assigned', 1 from assignment;
 
 insert into tip (register_id, order_id, stand_id, ordered_at, cents)
   select 601 + stand, n * 10 + sale, stand, kickoff + sale * interval '13 minutes', 100
   from match, generate_series(0, 9) sale, generate_series(1, 60) stand;
-analyze place, account, supply, assignment, tip;
 """
 
 
@@ -55,7 +50,7 @@ def cents(rows, field):
 
 with server() as process:
     call("/agreements", {"starts_at": minute(0), "weights": WEIGHTS})
-    psql(SEASON)
+    bulk.load(SEASON)
     matches, budget = measured(process, [
         f"/payouts?from={minute(n * WEEK)}&to={minute((n + 1) * WEEK)}" for n in range(MATCHES)
     ])

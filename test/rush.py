@@ -6,29 +6,27 @@ from collections import Counter
 from concurrent.futures import ThreadPoolExecutor
 from fractions import Fraction
 
-from stadium import PORT, WEIGHTS, call, minute, server, timed
+from helpers.program import (
+    PORTS, WEIGHTS, add_account, add_place, add_stands, assign, call, minute, new_token, server,
+    timed,
+)
 
 STANDS, TIPS = 20, 5000
 
 
-def add_account(**fields):
-    account = call("/accounts", {"name": "someone", **fields})["id"]
-    return account, call(f"/accounts/{account}/token", {})["token"]
-
-
 def hire(place, role):
-    worker, token = add_account(access="worker")
-    job = {"worker_id": worker, "place_id": place, "role": role, "starts_at": minute(0)}
-    return {**call("/assignments", job), "token": token}
+    """Returns a new worker's assignment, with their token."""
+    worker = add_account("worker")
+    return {**assign(worker, place, role, 0), "token": new_token(worker)}
 
 
-with server(), server(PORT + 1), ThreadPoolExecutor(48) as pool:
+with server(PORTS[0]), server(PORTS[1]), ThreadPoolExecutor(48) as pool:
     call("/agreements", {"starts_at": minute(0), "weights": WEIGHTS})
-    kitchen = call("/places", {"name": "Grill", "kind": "kitchen"})["id"]
-    stands = [call("/places", {"name": f"Stand {n}", "kind": "stand"})["id"] for n in range(STANDS)]
+    kitchen = add_place("Grill", "kitchen")
+    stands = add_stands(STANDS)
     for stand in stands:
         call("/supplies", {"stand_id": stand, "kitchen_id": kitchen, "starts_at": minute(0)})
-    registers = [add_account(access="register", stand_id=stand)[1] for stand in stands]
+    registers = [new_token(add_account("register", stand_id=stand)) for stand in stands]
     cashiers = [hire(stand, "cashier") for stand in stands]
     cook, supervisor = hire(kitchen, "cook"), hire(kitchen, "supervisor")
 
@@ -37,7 +35,7 @@ with server(), server(PORT + 1), ThreadPoolExecutor(48) as pool:
     for order in range(TIPS):
         n, at, cents = rng.randrange(STANDS), rng.uniform(45, 60), rng.choice([1, 50, 100, 200])
         tip = {"order_id": str(order), "ordered_at": minute(at), "cents": cents}
-        requests += [("/tips", tip, registers[n], port) for port in (PORT, PORT + 1)]
+        requests += [("/tips", tip, registers[n], port) for port in PORTS]
         exact[cashiers[n if at < 52 else n - 1]["worker_id"]] += Fraction(cents * 4, 7)
         exact[cook["worker_id"]] += Fraction(cents * 3, 7)
     for n, job in enumerate(cashiers):

@@ -3,13 +3,13 @@
 workers who each move once a match, and a million tips. Then it pays them."""
 from concurrent.futures import ThreadPoolExecutor
 
-import large_stadium
-from stadium import KICKOFF, WEIGHTS, call, check_settled, minute, server, timed
+from helpers import bulk
+from helpers.program import KICKOFF, WEIGHTS, call, check_settled, minute, new_token, server, timed
 
 with server():
     call("/agreements", {"starts_at": minute(0), "weights": WEIGHTS})
     with timed("loading"):
-        large_stadium.load(KICKOFF, matches=25, sales=400, apart="15 seconds")
+        bulk.load_stadium(KICKOFF, matches=25, sales=400, apart="15 seconds")
 
     for name, query, tipped in [("match", f"?to={minute(200)}", 4 * 10**6), ("season", "", 10**8)]:
         with timed(f"a {name}'s payouts"):
@@ -32,7 +32,7 @@ with server():
     assert changes and sum(changes) + preview["pool"]["change_cents"] == 0
 
     # Two workers fill the pool's queue, while a crowd asks for the last match's statements.
-    tokens = [call(f"/accounts/{worker}/token", {})["token"] for worker in range(2, 202)]
+    tokens = [new_token(worker) for worker in range(2, 202)]
     last_match = f"/statement?from={minute(24 * 7 * 24 * 60)}"
     with ThreadPoolExecutor(50) as crowd:
         slow = [crowd.submit(call, "/pool", token=token) for token in tokens[:2]]

@@ -4,7 +4,8 @@ matches that it's about, however many others there are. This counts the rows tha
 which unlike a time doesn't depend on the machine."""
 import time
 
-from stadium import WEIGHTS, call, minute, psql, server
+from helpers import bulk
+from helpers.program import WEIGHTS, call, minute, psql, server
 
 COOK, CASHIER = 2, 22
 ONE_MATCH = f"?from={minute(0)}&to={minute(120)}"
@@ -29,29 +30,18 @@ insert into account (name, access, stand_id) select n, 'register', n from genera
 
 
 def add_matches(first, end):
-    psql(f"""
-    create temporary view match as
-      select n, timestamptz '{minute(0)}' + n * interval '72 hours' as kickoff
-      from generate_series({first}, {end - 1}) n;
-
-    with added as (
-      insert into supply (stand_id, kitchen_id, starts_at, ends_at)
-        select stand, 11, kickoff, kickoff + interval '2 hours'
-        from match, generate_series(1, 10) stand order by n returning *)
-    insert into supply_version (supply_id, starts_at, ends_at, recorded_by, token_issuers)
-      select id, starts_at, ends_at, 1, array[]::bigint[] from added;
-    with added as (
-      insert into assignment (worker_id, place_id, role, starts_at, ends_at)
-        select worker, case when worker < 22 then 11 else 1 + worker % 10 end,
-          case when worker % 7 = 0 then 'supervisor' when worker < 22 then 'cook' else 'cashier' end,
-          kickoff, kickoff + interval '2 hours'
-        from match, generate_series(2, 61) worker order by n, worker returning *)
-    insert into assignment_version (assignment_id, starts_at, ends_at, reason, recorded_by)
-      select id, starts_at, ends_at, 'assigned', 1 from added;
+    bulk.load(bulk.schedule(minute(0), range(first, end), apart="72 hours") + """
+    insert into supply (stand_id, kitchen_id, starts_at, ends_at)
+      select stand, 11, kickoff, kickoff + interval '2 hours'
+      from match, generate_series(1, 10) stand order by n;
+    insert into assignment (worker_id, place_id, role, starts_at, ends_at)
+      select worker, case when worker < 22 then 11 else 1 + worker % 10 end,
+        case when worker % 7 = 0 then 'supervisor' when worker < 22 then 'cook' else 'cashier' end,
+        kickoff, kickoff + interval '2 hours'
+      from match, generate_series(2, 61) worker order by n, worker;
     insert into tip (register_id, order_id, stand_id, ordered_at, cents)
       select 61 + stand, n * 5 + sale, stand, kickoff + sale * interval '20 minutes', 100
       from match, generate_series(0, 4) sale, generate_series(1, 10) stand order by n;
-    analyze place, account, supply, assignment, tip;
     """)
 
 

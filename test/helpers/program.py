@@ -1,4 +1,4 @@
-"""Helpers for the scripts that run the built program."""
+"""Starts, calls and measures the built program. The tests are the scripts in the folder above."""
 import contextlib
 import http.client
 import json
@@ -12,6 +12,7 @@ from types import SimpleNamespace
 
 ADMIN = "the-admin-token-for-scripts"
 PORT = int(os.environ["PORT"])
+PORTS = [PORT, PORT + 1]  # For a test that runs two copies of the server.
 KICKOFF = datetime(2024, 8, 17, 15, tzinfo=timezone.utc)
 WEIGHTS = {"cashier": 4, "runner": 2, "cook": 3, "prep": 1}
 
@@ -35,6 +36,28 @@ def call(path, body=None, token=ADMIN, port=PORT, unless=None):
         return None
     assert reply.status in (200, 201), (path, reply.status, text)
     return json.loads(text)
+
+
+def add_account(access, **fields):
+    return call("/accounts", {"name": "someone", "access": access, **fields})["id"]
+
+
+def new_token(account):
+    return call(f"/accounts/{account}/token", {})["token"]
+
+
+def add_place(name, kind):
+    return call("/places", {"name": name, "kind": kind})["id"]
+
+
+def add_stands(count):
+    return [add_place(f"Stand {n}", "stand") for n in range(count)]
+
+
+def assign(worker, place, role, start, end=None):
+    """Returns the assignment. Its times are given in minutes."""
+    job = {"worker_id": worker, "place_id": place, "role": role, "starts_at": minute(start)}
+    return call("/assignments", job if end is None else {**job, "ends_at": minute(end)})
 
 
 def psql(statements):
