@@ -1,29 +1,28 @@
 # Stadium tips
 
-An HTTP service on Postgres that shares each tip among the counter and kitchen staff who were working when its order was made.
+This service shares out the tips from a stadium's food and drink stands. Each tip goes to the people who were working when its order was made, at the counter and in the kitchen that supplied it, by weights that are agreed for their roles. Nobody shares while supervising. A tip that nobody can share goes to a pool that staff can see.
 
-It stores the tips and the roster, and works out shares whenever they're read. So a register never waits for the roster, and a move that's recorded after the rush still counts from when it happened. A pay run records what each person is paid, and the next one settles whatever has changed since.
+Registers send the tips, and supervisors record who works where. Workers read their own statements. Managers correct the hours, and make the pay runs that record what each person is paid.
 
-## Running it
-With Postgres 14 or later installed, this serves http://127.0.0.1:8080 on a development database:
+It's an HTTP service that keeps its data in Postgres. It stores the tips and the roster, and works out shares whenever they're read. So a register never waits for the roster, and a move that's recorded after the rush still counts from when it happened.
 
-    export ADMIN_TOKEN=$(openssl rand -hex 16)
-    stet run
+## Sharing and paying a match's tips
+To run the server, you need `stet` and Postgres 14 or later. The example also needs bash, jq, and curl 7.82 or later.
 
-`stet release` builds it for production. There it also needs DATABASE_URL, and reads HOST, PORT and HOSTS (the names that it answers to). Any number of copies can share a database.
-
-To upgrade from a build that kept no history of supplies, stop the old copies first. If it didn't record who hands out tokens either, end any assignment of the admin's own before that. Afterward an old token can't edit the hours of anyone who was a manager then, so have the admin replace those that need to.
-
-Clocking out a place takes one of Postgres's locks for each person there. With 60 connections and the default `max_locks_per_transaction`, that had room for 7,000 people at one place, but 8,000 got 503 and changed nothing.
-
-When a manager leaves, revoke their token, since replacing it ends only that one. A revocation also ends every manager's and supervisor's token that came through them. Workers' and registers' tokens stay, so that no tip is refused. After the match, replace those that have the manager among their `token_issuers` in `GET /accounts`. If anyone was revoked by a build that ended only their own token, revoke them again.
-
-ADMIN_TOKEN signs in the first manager. With the same token in another shell, try this on an empty database:
+Run this in the project's folder. It serves http://127.0.0.1:8080, on a development database that `stet` starts for you. ADMIN_TOKEN signs in the first manager, who is called the admin.
 
 ```sh
+ADMIN_TOKEN=only-for-trying-it-out stet run
+```
+
+Once it's listening, paste this into another shell. It relies on the ids that an empty database gives out, so it works only once on each database.
+
+```sh
+ADMIN_TOKEN=only-for-trying-it-out
 get() { curl -s "127.0.0.1:8080$1" -H "Authorization: Bearer ${2:-$ADMIN_TOKEN}"; echo; }
 post() { curl -s "127.0.0.1:8080$1" --json "$2" -H "Authorization: Bearer ${3:-$ADMIN_TOKEN}"; echo; }
 
+# Add a stand, a kitchen, two workers and a register. The admin is account 1.
 post /places '{"name": "North", "kind": "stand"}'
 post /places '{"name": "Grill", "kind": "kitchen"}'
 post /accounts '{"name": "Ann", "access": "worker"}'
@@ -32,17 +31,20 @@ post /accounts '{"name": "North 1", "access": "register", "stand_id": 1}'
 ann=$(post /accounts/2/token '{}' | jq -r .token)
 register=$(post /accounts/4/token '{}' | jq -r .token)
 
+# Agree on the weights, record the roster, and take a tip.
 post /agreements '{"starts_at": "2026-08-01T00:00:00Z", "weights": {"cashier": 3, "runner": 1, "cook": 2, "prep": 1}}'
 post /supplies '{"stand_id": 1, "kitchen_id": 2, "starts_at": "2026-12-26T14:00:00Z"}'
 post /assignments '{"worker_id": 2, "place_id": 1, "role": "cashier", "starts_at": "2026-12-26T14:00:00Z"}'
 post /assignments '{"worker_id": 3, "place_id": 2, "role": "cook", "starts_at": "2026-12-26T16:00:00Z"}'
 post /tips '{"order_id": "1226-17", "ordered_at": "2026-12-26T15:50:00Z", "cents": 500}' "$register"
 
+# Bo really started before that order, so correct his hours.
 get /statement "$ann"                                        # Ann has all 500 cents.
 get '/assignments/2/preview?starts_at=2026-12-26T15:30:00Z'  # Bo would get 200 of them.
 post /assignments/2/corrections '{"starts_at": "2026-12-26T15:30:00Z", "reason": "badge reader was down"}'
 get /payouts                                                 # Ann has 300, and Bo 200.
 
+# Clock everyone out, and pay them.
 post /assignments/1/end '{"at": "2026-12-26T18:00:00Z"}'
 post /places/2/clock-out '{"at": "2026-12-26T18:00:00Z"}'    # Everyone in the Grill.
 get '/pay-runs/preview?through=2026-12-27T00:00:00Z'
@@ -92,14 +94,66 @@ A move to another place needs `ends_at` if the last change to the assignment's e
 
 Someone in a clock-out's `left` goes on earning, so have another supervisor or the admin clock them out.
 
-Either kind of clock-out gets 400 `future_clock_out` if its `at` is more than 24 hours ahead of the server's clock. **A wrong end that's given when assigning, moving or correcting isn't caught.** It may be any time, so one in the wrong year goes on earning, and doesn't stop a pay run.
+Either kind of clock-out gets 400 `future_clock_out` if its `at` is more than 24 hours ahead of the server's clock.
 
 ## Pay runs
-A run has a line for each person with anything to settle. Their `pay_cents` is their `new_cents` (shares since the last run's `through`), plus `adjustment_cents` (the change in their earlier shares), less `overpaid_before_cents`. If that's below 0 they're paid nothing, and the rest is carried to the next run as `overpaid_after_cents`. Pooled cents stay unpaid until the roster gives them to someone.
+No period is ever closed. A late tip, a late assignment, a clock-out, a correction or a backdated agreement can change shares that have been paid, and the next run settles the difference.
 
-A run is refused with 400 if `through` is missing or in the future, or with 400 `odd_key` if its `idempotency-key` header is empty. Then it gets 409 `already_paid` if that isn't after the last run's, `open_assignments` if someone hasn't been clocked out, and `preview_changed` if the fingerprint is out of date.
+A run has a line for each person with anything to settle. Their `pay_cents` is their `new_cents` (shares since the last run's `through`), plus `adjustment_cents` (the change in their earlier shares), less `overpaid_before_cents`. If that's below 0 they're paid nothing, and the rest is carried to the next run as `overpaid_after_cents`. Pooled cents stay unpaid until the missing assignment, supply or agreement is recorded.
 
-A paid period is never closed, so each run and preview shares all earlier tips again, and takes as long as `GET /payouts` does for all time. **A run is stopped after two minutes, and that limits both the tips and the roster that a database can have.** It then gets 503 and saves nothing. Paying more often doesn't help, as it's everything before `through` that counts.
+A run is refused with 400 if `through` is missing or in the future, or with 400 `odd_key` if its `idempotency-key` header is empty. Then it gets 409 `already_paid` if `through` isn't after the last run's, `open_assignments` if someone hasn't been clocked out, and `preview_changed` if the fingerprint is out of date.
+
+## What's proved, and what's only tested
+`stet prove` checks the proofs, and `stet test --scripts` runs the tests. NOTES.md lists the rules that must always hold.
+
+### Proved
+Most of the proofs are of calculations, and hold for any roster, tips and earlier pay that have been read from the database.
+
+- **Who shares.** A tip goes to its stand's crew at the time of its order, or to the pool if there's no crew. The crew is just those who are working at the stand or in the kitchen that supplies it, in a role whose agreed weight is then above 0. It leaves out anyone who is supervising then, and has nobody twice.
+- **How much.** Each of the crew gets their part of each tip by weight, to within a cent. Nobody else gets any of it, and nobody loses by it.
+- **No cent is lost.** The workers' cents and the pool's add up to the cents that were tipped, in each stretch of time and in the payouts. Each worker keeps their own cents in the rows of payouts, previews and statements, and a stand's rows in the pool hide no pooled cent.
+- **Saving time and memory.** Leaving out the records that don't bear on a stand changes none of its crews. When a period is divided, each moment is in just one piece.
+- **Corrections.** An assignment's neighbors are the worker's others that meet it, such as the other side of a move. A correction cuts back each neighbor that its new times overlap, just far enough to meet them. It cuts no other assignment, and lengthens no neighbor. The cuts are refused just if the new times cross a neighbor's far end, or remove the end when a neighbor follows. Restoring a canceled assignment never cuts one in the supervisor role.
+- **Clock-outs.** The times that one works out for an assignment keep all that it had before `at`, and nothing else. No route records a clock-out that's more than 24 hours ahead of the server's clock.
+- **Pay.** A person's earlier pay plus their line's pay, less what they're left overpaid, equals their own shares. Whoever has no line has been paid exactly their shares already. No line pays less than 0, or more than its person is still owed.
+- **Statements.** `GET /statement` asks only for its caller's statement. The compiler also checks that only the six report handlers and `POST /pay-runs` reach the function that reads every register's tips.
+
+The proofs say whose cents are in a report's rows and how many, but nothing of the times, roles, weights or tip counts beside them. They take three lookups on trust: a role's weight, a record's times and a worker's total. They don't show that a report or a pay run finishes.
+
+### Checked by the database
+These aren't proved, but Postgres refuses any commit that would break one.
+
+- A tip, an agreement, a line of history, a pay run and its lines are never changed or removed. A register has one tip for each order.
+- An assignment or a supply is never removed, only its times change, and the last line of its history has its current times.
+- Every new line of history names who recorded it. None comes from an assignment's own worker, or from a token that they're an issuer of.
+- A pay run has all of its lines, and at most one for each person. None pays less than 0, and their pay adds up to the run's. No two runs follow the same one.
+- All that the runs have paid, less what the newest leaves overpaid, is its tipped cents less its pooled cents.
+
+### Only tested
+Whether a route uses the proved calculations rightly is only tested.
+
+- **Reading and adding up.** Reports and pay runs read the right roster, tips and earlier pay, and count each stand, piece of time and tip once. They're compared with a plain model on random matches, and tried on microseconds, ties and far dates. Odd cents even out, and never move between readings.
+- **Changing the roster.** Corrections, moves and clock-outs find the right assignments, accept the times that they should, and save and report the right changes. A preview matches what its correction then does.
+- **Repeats, races and crashes.** A tip counts once, and nothing is paid twice. A correction, a move, a place's clock-out or a pay run is saved whole or not at all. A run sees one moment, and holds up no tip.
+- **Access.** Each route admits just the ranks that it should, and none lets anyone change their own hours. A revocation ends just the right tokens, and a token that has ended can't write. Statements and payslips have only their caller's rows, and no reply to a worker or a supervisor depends on the size of a tip that only others share.
+- **Refusals.** Bad requests get the errors that are given here and in NOTES.md, and a pay run's fingerprint changes just when its times, lines or amounts do.
+- **Size and speed.** The scripts in test/ run the built program through a half-time rush, a payday and closing time on two copies, and through a season of a million tips. They also check that a report's work follows the matches that it covers, and that its memory doesn't grow with them.
+
+slow/rotating_kitchens.py pays ten seasons whose kitchens rotate. It takes a few minutes, so `stet test` leaves it out. It needs Python 3 and psql, as the other scripts do. After `stet build`, run it on a new database:
+
+    DATA=$(mktemp -d) PORT=8080 PROGRAM=tmp/main kit/bin/with-database slow/rotating_kitchens.py
+
+## Known limits
+- **A tip can't be voided or refunded.** That includes one that a dismissed manager made up with a register's token, or one that a register's reset clock dated 1970.
+- **A manager who also works can backdate the weights in their own favor.** A misdated agreement can be overridden by another with the same start, but it can't be withdrawn.
+- **Someone can be left earning at two counters.** That can follow from an assignment that's sent twice without an idempotency key, or from a move that's corrected twice.
+- **A register that restarts its order numbers gets 409** `order_reused`, and those tips aren't saved.
+- **A wrong end isn't caught when it's given in an assignment, a move or a correction.** One in the wrong year goes on earning, and doesn't stop a pay run.
+- **A change of role after a clock-out lets a later move take that clock-out's end, with no 409.** The new role's assignment got its end from a move, so moving it to another place needs no `ends_at`.
+- **Upgrading from the first build while the admin has an open assignment stops all pay runs,** since nobody can end it afterward.
+- **Statements with no period are costly after many seasons.** A crowd of them gets 503, and a very long one gets 507. Ask for a shorter period.
+- **Clocking out a place has room for about 7,000 people.** It takes one of Postgres's locks for each. With 60 connections and the default `max_locks_per_transaction`, 8,000 got 503 and changed nothing.
+- **A pay run is stopped after two minutes, which limits both the tips and the roster that a database can have.** It then gets 503 and saves nothing. Paying more often doesn't help, since each run and preview shares all earlier tips again.
 
 These are the times to work out a run on four cores, which varied by about a third. Everyone has two assignments a match, and they start and end at different moments.
 
@@ -114,67 +168,16 @@ These are the times to work out a run on four cores, which varied by about a thi
 | 1,500 cooks, who supply one stand | 25 | 75,000 | 25 | 45 s | 75 MB |
 | | 50 | 150,000 | 50 | stopped | 75 MB |
 
-So with about a dozen people at each place, allow for 60 million tips or 6 million assignments, but not both. **Large crews reach the limit far sooner,** since each start or end takes time by the square of the crew's size, at each stand that the crew serves. 150 cooks who supply 40 stands reach it at about 500 matches.
+So with about a dozen people at each place, allow for 60 million tips or 6 million assignments, but not both. Large crews reach the limit far sooner, since each start or end takes time by the square of the crew's size, at each stand that the crew serves.
 
 A run's memory goes by how many people are on duty at once, and not by the number of matches. An assignment that was never ended counts as on duty at every later match.
 
-## What's proved, and what's tested
-Proved of shares, for any roster and tips that a report has read:
-- A tip goes to its stand's crew at the time of its order, or to the pool if there's no crew.
-- The crew is just those who are working at the stand or in the kitchen that supplies it, in a role whose agreed weight is then above 0. It leaves out anyone who is supervising then, and has nobody twice.
-- Each of the crew gets their part of each tip by weight, to within a cent. Nobody else gets any of it, and nobody loses by it.
-- The workers' cents and the pool's add up to the cents that were tipped, in each stretch of time and in the payouts.
-- When shares are added up into the rows of payouts, previews and statements, each worker keeps their own cents. Making the pool's rows for a stand, joining them and dropping the empty ones loses no pooled cent.
-- Leaving out the records that don't bear on a stand changes none of its crews. When a period is divided to save memory, each moment is in just one piece.
-- `GET /statement` asks only for its caller's statement. That the reply has nobody else's rows is only tested.
+## Running it in production
+`stet release` builds the server. It needs DATABASE_URL, and an ADMIN_TOKEN of at least 16 bytes that nobody could guess. It also reads HOST, PORT and HOSTS (the names that it answers to). Any number of copies can share a database.
 
-Proved of how a correction cuts back its neighbors, which are the worker's assignments that meet the corrected one, such as the other side of a move:
-- Each neighbor that the new times overlap is cut back just far enough to meet them. No other assignment is cut, and none is lengthened.
-- The cuts are refused just if the new times cross a neighbor's far end, or remove the end when a neighbor follows.
-- Restoring a canceled assignment never cuts an assignment in the supervisor role.
+When a manager leaves, revoke their token, since replacing it ends only that one. A revocation also ends every manager's and supervisor's token that came through them. Workers' and registers' tokens stay, so that no tip is refused. After the match, replace those that have the manager among their `token_issuers` in `GET /accounts`.
 
-Proved of clock-outs:
-- The new times that one works out for an assignment keep all of the time that it had before `at`, and have no other.
-- No route records one that's more than 24 hours ahead of the server's clock. That an earlier one is accepted is only tested.
-
-Proved of a pay run's lines, from the people, shares and earlier pay that it has read:
-- A person's earlier pay plus their line's pay, less what they're left overpaid, equals their own shares. Whoever has no line has been paid exactly their shares already.
-- No line pays less than 0, or more than its person is still owed. That nobody has two lines in a run is checked by the database, and not proved.
-
-Those proofs are of the calculations. Whether a route uses them rightly is only tested: who is signed in, which records it reads, that it counts each stand, piece of time and tip once, and what it saves and sends. Of a report's rows they cover whose cents they are and how many, but not the times, roles, weights or tip counts beside them. They don't show that a report or a pay run finishes, or how much time and memory it takes. They also take three of the code's lookups on trust: a role's weight, a record's times and a worker's total.
-
-Checked by the compiler:
-- Only the six report handlers, which save nothing, and `POST /pay-runs` reach the function that reads every register's tips.
-
-Checked by the database at each commit, whichever route makes it, and not proved:
-- A tip, an agreement or a line of history is never changed or removed. A register has one tip for each order.
-- An assignment or a supply is never removed, only its times change, and the last line of its history has its current times.
-- Every new line of history names who recorded it. None comes from an assignment's own worker, or from a token that they're an issuer of.
-- A pay run has all of its lines, and at most one for each person. None pays less than 0, and their pay adds up to the run's. Neither a run nor a line is ever changed or removed. No two runs follow the same one.
-- All that the runs have paid, less what the newest leaves overpaid, is its tipped cents less its pooled cents.
-
-Only tested:
-- Reading the right roster and tips from the database, counting each tip once, those three lookups, and putting the stands together in a reply. These are compared with a plain model on random matches, and tried on microseconds, ties and far dates.
-- That payouts and the pool are the same, stretch for stretch, however their period is divided.
-- That odd cents even out, and never move between readings.
-- That a preview matches what its correction then does.
-- That a correction finds its neighbors, and saves their times and histories with its own or not at all, through races and crashes.
-- That clocking out a place finds the right assignments, saves those times, and changes no share of an earlier order. It's compared with a plain model on random matches.
-- That it's saved whole or not at all, and that `ended` lists just what it changed, through races and crashes. That everyone else who was on duty is in `left`, on random matches and in a race.
-- Which end a move gives, and when it needs one, after random edits. That a move is saved whole or not at all, through crashes, and takes its turn with a clock-out.
-- That a tip counts once, through repeats, races and crashes.
-- That a pay run reads the right shares and earlier pay. It's compared with a plain model on random matches, with late tips and corrections between runs.
-- That a run sees one moment, holds up no tip, and pays nothing twice through repeats, races and crashes.
-- When a run is refused, when its fingerprint changes, and that payslips have only their caller's lines.
-- Who may call each route. The test fails until a new route is listed with its rank.
-- That no route ignores a misspelled name in its query, and that each one that takes an idempotency key refuses an empty one. The tests take their routes from the server.
-- That a revoked or replaced token can't write, on any route, and that no race undoes a revocation.
-- That a revocation ends just the tokens that it should, on random chains of handouts, and while more are being handed out.
-- That a token names all of its issuers, and that no route changes the hours of its sender, even with a borrowed token. The search takes its routes from the server.
-- That no reply to a worker or a supervisor depends on the size of a tip that only someone else shares. Every route is compared, on one match. NOTES.md says what they can still work out.
-
-test/rush.py sends a half-time rush to two copies of the server, and test/payday.py sends them pay runs, tips and corrections at once. test/closing_time.py races places' clock-outs with moves and corrections, and clocks out 1,500 people at one stand, which took 0.3 s. test/season.py reports on and pays a million tips and 1,500 workers. On four cores, a match's payouts took 0.1 s and the season's 2 s, in under 30 MB. test/seasons_pile_up.py checks that the rows which a report reads grow with the matches that it covers, and hardly with the rest. test/reshuffled.py checks that a season's reports cost about what its matches do one at a time, with kitchens, places and roles drawn at random. test/memory.py checks that more matches take no more memory, and test/large_kitchen_two_runs.py and test/large_kitchen_first_run.py pay 150 cooks for 164 and 500 matches.
-
-slow/rotating_kitchens.py pays ten seasons whose kitchens rotate. It takes a few minutes, so the gate leaves it out. After `stet build`, run it on a new database:
-
-    DATA=$(mktemp -d) PORT=8080 PROGRAM=tmp/main kit/bin/with-database slow/rotating_kitchens.py
+Upgrading from an early build takes more steps:
+- If it kept no history of supplies, stop the old copies first.
+- If it didn't record who hands out tokens, as the first build didn't, end any assignment of the admin's own before you stop them. Afterward an old token can't edit the hours of anyone who was a manager then, so have the admin replace those that need to.
+- If it ended only a revoked manager's own token, revoke those managers again, since an upgrade ends no tokens.
