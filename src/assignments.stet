@@ -1,6 +1,5 @@
 // Supervisors record who works where, in which role, and when. Once it's recorded, an assignment is
 // changed in moves.stet, clock_outs.stet and corrections.stet.
-import error
 import json { Json }
 import server/db { Page, Tx }
 import server/http { Created }
@@ -8,7 +7,6 @@ import server/verbs { Verbs }
 import ./access { Identity, Worker, WritingSupervisor }
 import ./api { Paging, Period, Time }
 import ./ids { AccountId, PlaceId }
-import ./places
 import ./records { Assignment, Role }
 import ./timesheets
 
@@ -45,11 +43,6 @@ fn add_assignment(
   new: NewAssignment,
 ) -> Created<Assignment> {
   span = api.nonempty_span(new.starts_at, new.ends_at)
-  places.check_exists(edit tx, new.place_id)
-  if not access.is_person(edit tx, new.worker_id) {
-    fail error.bad_request("no person has that id", code: "no_such_worker")
-  }
-
   editor = supervisor.caller.id
   Created(timesheets.add(edit tx, editor, new.worker_id, new.place_id, new.role, span, :assigned))
 }

@@ -20,7 +20,6 @@ pub fn add_routes(edit router: http.Router<Identity>) {
 // What's left out is as in the old assignment. An `ends_at` that's null means no end.
 data Move is Json { at: Time, place_id: PlaceId?, role: Role?, ends_at: Time?? }
 
-// NOTES.md gives the order of the refusals, so keep the checks in this order.
 fn move_worker(
   supervisor: WritingSupervisor,
   edit tx: Tx,
@@ -33,8 +32,9 @@ fn move_worker(
   job = timesheets.lock(edit tx, editor, id)
   kept = timesheets.cut_short(job, move.at)
   (place, role) = (move.place_id else job.place_id, move.role else job.role)
-  places.check_exists(edit tx, place)
   if move.ends_at is none and needs_own_end(edit tx, job, place) {
+    // Giving an end wouldn't help a move to an unknown place, so that's reported first.
+    places.check_exists(edit tx, place)
     fail error.conflict("the assignment was clocked out, so give ends_at", code: "end_needed")
   }
 

@@ -8,6 +8,7 @@ import ./access { Identity, WritingSupervisor }
 import ./history { Reason }
 import ./ids { AccountId, PlaceId }
 import ./place_index
+import ./places
 import ./records { Assignment, Role }
 import ./span { Span, is_during }
 
@@ -106,6 +107,11 @@ pub fn add(
   span: Span,
   reason: Reason,
 ) -> Assignment {
+  places.check_exists(edit tx, place)
+  if not access.is_person(edit tx, worker) {
+    fail error.bad_request("no person has that id", code: "no_such_worker")
+  }
+
   rows = access.assignments_edited_by(editor)
   job = row.required(tx.execute_one<Assignment>("""
     insert into {rows} (worker_id, place_id, role, starts_at, ends_at)
