@@ -2,7 +2,7 @@ import keys
 import server/scenarios
 import server/test_db
 import ./payroll { even_lines, lines_of, preview, totals_of, with_first_match }
-import ./samples { december, minute, minutes, north, south }
+import ./samples { december, minute, north, south }
 import ./scene { admin, assign, tip }
 
 with scenarios, Keys, keys.KeyChecks = scene.fake_keys()

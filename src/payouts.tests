@@ -1,5 +1,4 @@
 import keys
-import tasks
 import server/scenarios
 import server/test_db
 import ./model

@@ -8,7 +8,7 @@ import server/verbs { Verbs }
 import ./access { Identity, Manager }
 import ./api { Time }
 import ./books
-import ./ids { AccountId, PlaceId }
+import ./ids { AccountId }
 import ./ledger { Ledger }
 import ./neighbors
 import ./parts

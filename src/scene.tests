@@ -2,7 +2,6 @@
 // and clock.
 import json
 import keys { FakeKeys }
-import tasks
 import server/db { Schema }
 import server/scenarios { Reply, TestClient, as_user }
 import server/test_db

@@ -1,6 +1,5 @@
 import json
 import keys
-import sql
 import tasks
 import server/scenarios
 import server/test_db
